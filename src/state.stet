@@ -1,0 +1,59 @@
+// The stored data, and the rules that it follows. Rows are kept in memory, and each change is
+// synced to a log on disk before its response is sent.
+part access
+
+import error
+import server/saved_state { Tx }
+import server/store
+import ./city { BoroughId, City }
+
+const max_cities_per_member = 20
+
+pub data CityIndexes { mayor: store.Index<Text> }
+
+pub CityIndexes is store.Indexes<Text, City> {
+  fn add_keys(edit self, _id: Text, city: City) {
+    for borough in city.boroughs {
+      if borough.mayor is some(mayor) { @mayor.add(mayor.id) }
+    }
+  }
+}
+
+// The tables are private, so handlers only reach them through access.stet.
+pub type State { cities: store.Table<Text, City, store.InMemory, CityIndexes> = store.Table() }
+pub State is store.Tables
+
+pub const database = saved_state.Database<State>.new()
+
+// Resigns from all of a removed member's boroughs. The library calls it as that member.
+pub fn State.remove_member(edit self, edit tx: Tx, _member_id: Str) {
+  State { cities: _ } = self  // A new table won't compile until it's listed here.
+  for city_id in @cities.all_with_key(it => it.mayor, tx.user_id).keys() { @resign(tx, city_id) }
+}
+
+pub State is saved_state.Stored {
+  keeps_members = true
+
+  // This runs after every change, whichever route or job made it. If a rule is broken, nothing is
+  // saved.
+  fn rules(before: State, after: State, edit tx: Tx) {
+    State { cities } = after  // A new table won't compile until it's listed here.
+
+    only_mayors = cities.all_changes(before.cities, (_, old_city, new_city) => {
+      is_mayor(old_city, tx.user_id) or is_mayor(new_city, tx.user_id)
+    })
+
+    tx.guard_rule("only its mayors can change a city", only_mayors)
+
+    count = cities.count_by(it => it.mayor, tx.user_id)
+    tx.guard_rule(
+      "a member is a mayor in at most 20 cities",
+      count <= max_cities_per_member,
+      message: "You're a mayor in too many cities.",
+    )
+  }
+}
+
+fn is_mayor(city: City?, member_id: Str) -> Bool {
+  city is some(found) and found.borough_of_mayor(member_id) is not none
+}
