@@ -13,10 +13,34 @@ pub fn State.seat(self, member_id: Str, city_id: Str) -> Seat {
   Seat { city, borough }
 }
 
+pub fn State.city_ids_of(self, member_id: Str) -> List<Text> {
+  @cities.all_with_key(it => it.mayor, member_id).keys()
+}
+
+// Makes a change that's only for the host.
+pub fn State.as_host(edit self, tx: Tx, city_id: Str, change: fn(edit City)) {
+  var seat = @seat(tx.user_id, city_id)
+  if seat.borough != seat.city.host { fail Refusal.not_host.to_error() }
+  change(edit seat.city)
+  @cities.put(city_id, seat.city)
+}
+
 pub fn State.add_city(edit self, edit tx: Tx, take city: City) -> Text {
   city_id = tx.new_id()
   @cities.insert(city_id, city)
   city_id
+}
+
+// A wrong code looks the same as a city that doesn't exist.
+pub fn State.join(edit self, tx: Tx, city_id: Str, code: Str, borough_name: Name) -> BoroughId {
+  var city = error.found(@cities.get(city_id))
+  if not city.accepts_code(code) { fail error.not_found() }
+  borough = city.add_mayor(caller_as_mayor(tx), borough_name) catch refusal {
+    fail refusal.to_error()
+  }
+
+  @cities.put(city_id, city)
+  borough
 }
 
 // The city is deleted when its last mayor resigns.
@@ -24,4 +48,9 @@ pub fn State.resign(edit self, tx: Tx, city_id: Str) {
   var seat = @seat(tx.user_id, city_id)
   seat.city.resign(seat.borough)
   if seat.city.has_mayors() { @cities.put(city_id, seat.city) } else { @cities.remove(city_id) }
+}
+
+pub fn caller_as_mayor(tx: Tx) -> Mayor {
+  member = tx.members.get(tx.user_id) else panic("a write's caller is still a member")
+  Mayor { id: tx.user_id, name: member.name }
 }

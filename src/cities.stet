@@ -1,12 +1,21 @@
-// The routes for founding a city.
+// The routes for founding a city, looking at it, joining it and leaving it.
 import json { Json }
+import uuid
 import server/http { Created, Reply, Request, Response, SignedIn }
-import server/saved_state { Tx }
 import server/verbs { Verbs }
-import ./city { BoroughId, City, Mayor, Name }
-import ./state { database }
+import ./city { BoroughId, City, Name }
+import ./state { caller_as_mayor, database }
+import ./views { CityView }
 
-pub fn add_routes(edit router: http.Router<Text>) { router.write("POST /cities", found) }
+pub fn add_routes(edit router: http.Router<Text>) {
+  router.write("POST /cities", found)
+  router.read("GET /cities", list)
+  router.read("GET /cities/:city_id", show)
+  router.write("POST /cities/:city_id/invitation", invite)
+  router.write("DELETE /cities/:city_id/invitation", end_invitation)
+  router.write("POST /cities/:city_id/mayors", join)
+  router.write("DELETE /cities/:city_id/mayors/me", resign)
+}
 
 data NewCity is Json { name: Name, borough_name: Name }
 data Seated is Json { id: Text, your_borough: BoroughId }
@@ -18,7 +27,50 @@ fn found(caller: SignedIn<Text>, request: Request, new: NewCity) -> Response {
   })
 }
 
-fn caller_as_mayor(tx: Tx) -> Mayor {
-  member = tx.members.get(tx.user_id) else panic("a write's caller is still a member")
-  Mayor { id: tx.user_id, name: member.name }
+data ListedCity { id: Text, name: Text }
+data CityList is Json { cities: List<ListedCity> }
+
+fn list(caller: SignedIn<Text>, request: Request) -> CityList {
+  database.read(request, state => {
+    ids = state.city_ids_of(caller.id)
+    CityList { cities: ids.map(id => ListedCity { id, name: state.seat(caller.id, id).city.name }) }
+  })
+}
+
+fn show(caller: SignedIn<Text>, request: Request, city_id: Str) -> CityView {
+  database.read(request, state => views.city_view(state.seat(caller.id, city_id)))
+}
+
+data Invitation is Json { code: Text }
+
+fn invite(caller: SignedIn<Text>, request: Request, city_id: Str) -> Response {
+  database.write(request, caller, (state, tx) => {
+    code = "{uuid.v4(Random.bytes(16))}"
+    state.as_host(tx, city_id, city => city.set_invitation(code))
+    tx.mark_response_secret()
+    Created(Invitation { code }).respond()
+  })
+}
+
+fn end_invitation(caller: SignedIn<Text>, request: Request, city_id: Str) -> Response {
+  database.write(request, caller, (state, tx) => {
+    state.as_host(tx, city_id, city => city.set_invitation(none))
+    http.empty(204)
+  })
+}
+
+data NewMayor is Json { code: Text, borough_name: Name }
+
+fn join(caller: SignedIn<Text>, request: Request, city_id: Str, new: NewMayor) -> Response {
+  database.write(request, caller, (state, tx) => {
+    your_borough = state.join(tx, city_id, new.code, new.borough_name)
+    Created(Seated { id: city_id, your_borough }).respond()
+  })
+}
+
+fn resign(caller: SignedIn<Text>, request: Request, city_id: Str) -> Response {
+  database.write(request, caller, (state, tx) => {
+    state.resign(tx, city_id)
+    http.empty(204)
+  })
 }

@@ -1,5 +1,7 @@
 // One game: a city, its boroughs and their mayors.
+import sha256
 import server/store
+import ./refusals { Refusal }
 
 pub const max_boroughs = 6
 
@@ -18,6 +20,7 @@ pub type City {
   pub readonly name: Name,
   pub readonly boroughs: List<Borough>,
   pub readonly host: BoroughId = 0,  // This borough's mayor is the host.
+  invitation: [u8; 32]? = none,      // the hash of the code that lets someone join
 }
 
 pub City is store.Row, Equal
@@ -34,9 +37,32 @@ pub fn City.borough_of_mayor(self, member_id: Str) -> BoroughId? {
 
 pub fn City.has_mayors(self) -> Bool { @boroughs.any(borough => borough.mayor is not none) }
 
-// A host who resigns is followed by the mayor of the first borough that has one.
+// Replaces any earlier code. With none, nobody can join.
+pub fn City.set_invitation(edit self, code: Str?) {
+  @invitation = code.map(it => sha256.sha256(it))
+}
+
+pub fn City.accepts_code(self, code: Str) -> Bool { @invitation == sha256.sha256(code) }
+
+// The new mayor takes over the first borough that has none, or else founds the next one.
+pub fn City.add_mayor(edit self, mayor: Mayor, borough_name: Name) -> BoroughId {
+  if @borough_of_mayor(mayor.id) is not none { fail Refusal.already_a_mayor }
+  if @boroughs.find_where(borough => borough.mayor is none) is some(vacant) {
+    @boroughs[vacant].name = borough_name
+    @boroughs[vacant].mayor = mayor
+    return BoroughId(vacant)
+  }
+
+  id = BoroughId.of(@boroughs.size) else fail Refusal.city_full
+  @boroughs.push(Borough { name: borough_name, mayor })
+  id
+}
+
+// A host who resigns is followed by the mayor of the first borough that has one. Any resignation
+// ends the invitation, since whoever leaves may know its code.
 pub fn City.resign(edit self, id: BoroughId) {
   @boroughs[id].mayor = none
+  @invitation = none
   if id == @host and @boroughs.find_where(borough => borough.mayor is not none) is some(next) {
     @host = BoroughId(next)
   }

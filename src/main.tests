@@ -1,5 +1,6 @@
 // These tests run the real server on a simulated network, disk and clock.
 import json
+import tasks
 import server/access_test { Customer }
 import server/request_search
 import server/scenarios { Reply, TestClient, anonymous, as_user, day, kill, start, wait }
@@ -21,6 +22,25 @@ fn found_city(host: TestClient) -> Text {
   "/cities/{host.post("/cities", body.finish()).text_at("id")}"
 }
 
+fn invite(host: TestClient, city: Str) -> Text {
+  host.post("{city}/invitation", "").text_at("code")
+}
+
+fn join(friend: TestClient, city: Str, code: Str) -> Reply {
+  body = json.object().put("code", code).put("borough_name", "{friend.name} hill")
+  friend.post("{city}/mayors", body.finish())
+}
+
+// Ann hosts the city, and Bo governs the borough to the east of hers.
+fn two_mayors() -> (TestClient, TestClient, Text) {
+  (ann, bo) = (sign_up("ann"), sign_up("bo"))
+  city = found_city(ann)
+  expect join(bo, city, invite(ann, city)).int_at("your_borough") == 1
+  (ann, bo, city)
+}
+
+// ## Mayors
+
 test "founding a city takes an account and two names" with scenarios {
   with_server(() => {
     body = `{"name":"Eastwick","borough_name":"Docks"}`
@@ -28,6 +48,52 @@ test "founding a city takes an account and two names" with scenarios {
     ann = sign_up("ann")
     expect ann.post("/cities", `{"name":" ","borough_name":"Docks"}`).status() == 400
     expect ann.post("/cities", body).int_at("your_borough") == 0
+  })
+}
+
+test "only the host's latest code lets someone in" with scenarios {
+  with_server(() => {
+    (ann, bo, city) = two_mayors()
+    cy = sign_up("cy")
+    expect bo.post("{city}/invitation", "").status() == 403
+    (replaced, latest) = (invite(ann, city), invite(ann, city))
+    expect join(cy, city, replaced).status() == 404 and cy.get(city).status() == 404
+    expect join(bo, city, latest).text_at("error") == "already_a_mayor"
+
+    expect ann.delete("{city}/invitation").status() == 204
+    expect join(cy, city, latest).status() == 404
+    expect join(cy, city, invite(ann, city)).status() == 201
+    expect cy.get(city).text_at("boroughs.2.mayor") == "cy"
+    expect cy.get("/cities").text_at("cities.0.name") == "ann city"
+  })
+}
+
+test "when two friends race for the last borough, one gets it" with scenarios {
+  with_server(() => {
+    (ann, _, city) = two_mayors()
+    code = invite(ann, city)
+    for name in ["cy", "di", "ed"] { expect join(sign_up(name), city, code).status() == 201 }
+    late = [sign_up("flo"), sign_up("gus")]
+    statuses = simulate(only: [], () => tasks.map_index(2, i => join(late[i], city, code).status()))
+    expect statuses.sorted() == [201, 409]
+    expect ann.get(city).int_at("boroughs.size") == 6
+  })
+}
+
+test "a host who leaves hands the city on, and the next to join takes their borough"
+    with scenarios {
+  with_server(() => {
+    (ann, bo, city) = two_mayors()
+    old_code = invite(ann, city)
+    expect ann.delete("{city}/mayors/me").status() == 204
+    expect ann.get(city).status() == 404 and join(ann, city, old_code).status() == 404
+    expect bo.get(city).int_at("host_borough") == 1
+    expect join(sign_up("cy"), city, invite(bo, city)).int_at("your_borough") == 0
+
+    expect bo.delete("/me").status() == 204
+    wait(1m)
+    seen = log_in("cy").get(city)
+    expect seen.json_at("boroughs.1.mayor") == "null" and seen.int_at("host_borough") == 0
   })
 }
 
@@ -44,14 +110,23 @@ test "an old session needs the password to delete the account" with scenarios {
 
 // A customer is one city's mayors. The next two tests find each route by themselves.
 fn set_up_customer(name: Str) -> Customer {
-  (host, spare) = (sign_up(name), log_in(name))
-  _ = found_city(host)
-  Customer { people: [host], leavers: [(spare, spare.new_request("POST", "/logout", ""))] }
+  (host, neighbor, leaver) = (sign_up(name), sign_up("{name}-neighbor"), sign_up("{name}-leaver"))
+  city = found_city(host)
+  code = invite(host, city)
+  for friend in [leaver, neighbor] { _ = join(friend, city, code) }
+  Customer {
+    people: [host, neighbor],
+    leavers: [(leaver, leaver.new_request("DELETE", "{city}/mayors/me", ""))],
+  }
 }
 
 test "each route keeps cities apart" with scenarios {
   set_time_limit(5m)
-  access_test.run(with_server, set_up_customer)
+
+  // An invitation works for whoever has its code.
+  access_test.run(with_server, set_up_customer, [
+    :shared_input("POST /cities/:city_id/mayors", "code"),
+  ])
 }
 
 test "no sequence of requests breaks a rule" (seed: request_search.Seed) with scenarios {

@@ -5,7 +5,8 @@ part access
 import error
 import server/saved_state { Tx }
 import server/store
-import ./city { BoroughId, City }
+import ./city { BoroughId, City, Mayor, Name }
+import ./refusals { Refusal }
 
 const max_cities_per_member = 20
 
@@ -28,7 +29,7 @@ pub const database = saved_state.Database<State>.new()
 // Resigns from all of a removed member's boroughs. The library calls it as that member.
 pub fn State.remove_member(edit self, edit tx: Tx, _member_id: Str) {
   State { cities: _ } = self  // A new table won't compile until it's listed here.
-  for city_id in @cities.all_with_key(it => it.mayor, tx.user_id).keys() { @resign(tx, city_id) }
+  for city_id in @city_ids_of(tx.user_id) { @resign(tx, city_id) }
 }
 
 pub State is saved_state.Stored {

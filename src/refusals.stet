@@ -1,0 +1,13 @@
+// The ways in which the game refuses a player. A case's name is the code that the client gets.
+import error
+
+pub type Refusal = not_host | already_a_mayor | city_full
+
+pub fn Refusal.to_error(self) -> error.Error {
+  code: error.Sentence = "{self}"
+  match self {
+    :not_host => error.forbidden("Only the host can do that.", code)
+    :already_a_mayor => error.conflict("You already govern a borough of this city.", code)
+    :city_full => error.conflict("Every borough of this city has a mayor.", code)
+  }
+}
