@@ -17,12 +17,25 @@ pub fn State.city_ids_of(self, member_id: Str) -> List<Text> {
   @cities.all_with_key(it => it.mayor, member_id).keys()
 }
 
+// Makes a change for the caller's own borough.
+pub fn State.as_mayor<R: Owned>(
+  edit self,
+  tx: Tx,
+  city_id: Str,
+  change: fn(edit City, BoroughId) -> R fails Refusal,
+) -> R {
+  var seat = @seat(tx.user_id, city_id)
+  outcome = change(edit seat.city, seat.borough) catch refusal { fail refusal.to_error() }
+  @cities.put(city_id, seat.city)
+  outcome
+}
+
 // Makes a change that's only for the host.
 pub fn State.as_host(edit self, tx: Tx, city_id: Str, change: fn(edit City)) {
-  var seat = @seat(tx.user_id, city_id)
-  if seat.borough != seat.city.host { fail Refusal.not_host.to_error() }
-  change(edit seat.city)
-  @cities.put(city_id, seat.city)
+  @as_mayor(tx, city_id, (city, borough) => {
+    if borough != city.host { fail Refusal.not_host }
+    change(edit city)
+  })
 }
 
 pub fn State.add_city(edit self, edit tx: Tx, take city: City) -> Text {

@@ -3,7 +3,8 @@ import json { Json }
 import uuid
 import server/http { Created, Reply, Request, Response, SignedIn }
 import server/verbs { Verbs }
-import ./city { BoroughId, City, Name }
+import ./city { City, Name }
+import ./grid { BoroughId }
 import ./state { caller_as_mayor, database }
 import ./views { CityView }
 

@@ -2,32 +2,38 @@
 import sha256
 import server/store
 import ./refusals { Refusal }
+import ./grid { BoroughId, Lot }
+import ./town { Town }
+import ./zones { Zone }
 
-pub const max_boroughs = 6
+const starting_treasury = 10_000
 
 pub type Name = Text
   where not it.is_blank() and it.char_count() <= 60, "must have 1 to 60 characters"
 
-// A borough's position in its city's list, which also fixes where it lies on the map.
-pub type BoroughId = Int where 0 <= it < max_boroughs
-
 pub data Mayor { id: Text, name: Text }
 
 // A borough whose mayor has left carries on as it was, until someone else takes it over.
-pub data Borough { name: Name, mayor: Mayor? }
+pub data Borough { name: Name, mayor: Mayor?, treasury: Int = starting_treasury }
 
 pub type City {
   pub readonly name: Name,
   pub readonly boroughs: List<Borough>,
+  pub readonly town: Town,
   pub readonly host: BoroughId = 0,  // This borough's mayor is the host.
   invitation: [u8; 32]? = none,      // the hash of the code that lets someone join
 }
+  claim @boroughs.size == @town.borough_count
 
 pub City is store.Row, Equal
 
 pub fn City.new(name: Name, borough_name: Name, founder: Mayor) -> City {
-  City { name, boroughs: [Borough { name: borough_name, mayor: founder }] }
+  var town = Town()
+  town.add_borough()
+  City { name, boroughs: [Borough { name: borough_name, mayor: founder }], town }
 }
+
+// ## Mayors
 
 pub fn City.borough_of_mayor(self, member_id: Str) -> BoroughId? {
   claim if result is some(id) { @boroughs[id].mayor?.id == member_id }
@@ -55,6 +61,7 @@ pub fn City.add_mayor(edit self, mayor: Mayor, borough_name: Name) -> BoroughId 
 
   id = BoroughId.of(@boroughs.size) else fail Refusal.city_full
   @boroughs.push(Borough { name: borough_name, mayor })
+  @town.add_borough()
   id
 }
 
@@ -66,4 +73,20 @@ pub fn City.resign(edit self, id: BoroughId) {
   if id == @host and @boroughs.find_where(borough => borough.mayor is not none) is some(next) {
     @host = BoroughId(next)
   }
+}
+
+// ## Governing
+
+// Zones all of the lots or none, and returns what that cost. Clearing land is free.
+pub fn City.rezone(edit self, borough: BoroughId, lots: [Lot], zone: Zone) -> Int {
+  claim if fails { self == old self }
+
+  if lots.any(lot => grid.borough_of(lot) != borough) { fail Refusal.not_your_land }
+  changed = lots.filter(lot => @town.zones[lot] != zone)
+  cost = changed.size * zone.price
+  if cost > @boroughs[borough].treasury { fail Refusal.cannot_afford }
+
+  @boroughs[borough].treasury -= cost
+  for lot in changed { @town.rezone(lot, zone) }
+  cost
 }

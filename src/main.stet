@@ -4,7 +4,7 @@
 // What must never happen, and what stops it. NOTES.md has these rules in a player's words.
 // - Someone outside a city sees it. The tables are private to state.stet and its part access.stet,
 //   which only gives a city to one of its mayors.
-// - Someone outside a city changes it. `State.rules` refuses that, whichever route tries.
+// - Someone changes a borough that isn't theirs. `State.rules` refuses that, whichever route tries.
 
 import cores
 import settings
@@ -16,11 +16,13 @@ import server/members
 import server/saved_state
 import ./accounts
 import ./cities
+import ./mayors
 import ./state { database }
 
 fn add_routes(edit router: http.Router<Text>) {
   accounts.add_routes(edit router)
   cities.add_routes(edit router)
+  mayors.add_routes(edit router)
   router.health("/healthz", () => true)
 }
 

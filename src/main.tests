@@ -106,6 +106,42 @@ test "an old session needs the password to delete the account" with scenarios {
   })
 }
 
+// ## Governing
+
+fn point(x: Int, y: Int) -> Text { "\{\"x\":{x},\"y\":{y}}" }
+
+fn zone(mayor: TestClient, city: Str, use: Str, from: (Int, Int), to: (Int, Int)) -> Reply {
+  corners = "\"from\":{point(from.0, from.1)},\"to\":{point(to.0, to.1)}"
+  mayor.post("{city}/zoning", "\{\"zone\":\"{use}\",{corners}}")
+}
+
+test "each mayor zones their own land, and all of them see it" with scenarios {
+  with_server(() => {
+    (ann, bo, city) = two_mayors()
+    expect zone(ann, city, "street", (0, 1), (7, 1)).body == `{"cost":800,"treasury":9200}`
+    expect bo.post("{city}/zoning", `{"zone":"park","from":{"x":9,"y":1}}`).status() == 200
+    expect zone(bo, city, "homes", (7, 1), (8, 1)).status() == 403
+    expect zone(bo, city, "homes", (8, 1), (24, 1)).status() == 400
+    expect zone(bo, city, "castle", (8, 1), (8, 1)).status() == 400
+
+    kill()
+    start([])
+    expect bo.get(city).text_at("map.1") == "########.P......"
+  })
+}
+
+test "two plans at once can't spend the same money" with scenarios {
+  with_server(() => {
+    (ann, _, city) = two_mayors()
+    statuses = simulate(only: [], () => {
+      tasks.map_index(2, y => zone(ann, city, "factory", (0, y), (7, y)).status())
+    })
+
+    expect statuses.sorted() == [200, 409]
+    expect ann.get(city).int_at("boroughs.0.treasury") == 2000
+  })
+}
+
 // ## Every route
 
 // A customer is one city's mayors. The next two tests find each route by themselves.
@@ -114,8 +150,10 @@ fn set_up_customer(name: Str) -> Customer {
   city = found_city(host)
   code = invite(host, city)
   for friend in [leaver, neighbor] { _ = join(friend, city, code) }
+  _ = zone(host, city, "street", (0, 1), (7, 1))
+  for x, use in ["homes", "shops", "factory", "park"] { _ = zone(host, city, use, (x, 0), (x, 0)) }
   Customer {
-    people: [host, neighbor],
+    people: [host, neighbor, leaver],
     leavers: [(leaver, leaver.new_request("DELETE", "{city}/mayors/me", ""))],
   }
 }

@@ -1,7 +1,7 @@
 // The ways in which the game refuses a player. A case's name is the code that the client gets.
 import error
 
-pub type Refusal = not_host | already_a_mayor | city_full
+pub type Refusal = not_host | already_a_mayor | city_full | not_your_land | cannot_afford
 
 pub fn Refusal.to_error(self) -> error.Error {
   code: error.Sentence = "{self}"
@@ -9,5 +9,7 @@ pub fn Refusal.to_error(self) -> error.Error {
     :not_host => error.forbidden("Only the host can do that.", code)
     :already_a_mayor => error.conflict("You already govern a borough of this city.", code)
     :city_full => error.conflict("Every borough of this city has a mayor.", code)
+    :not_your_land => error.forbidden("That land isn't in your borough.", code)
+    :cannot_afford => error.conflict("Your borough's treasury can't pay for that.", code)
   }
 }

@@ -5,7 +5,8 @@ part access
 import error
 import server/saved_state { Tx }
 import server/store
-import ./city { BoroughId, City, Mayor, Name }
+import ./city { City, Mayor, Name }
+import ./grid { BoroughId }
 import ./refusals { Refusal }
 
 const max_cities_per_member = 20
@@ -46,6 +47,12 @@ pub State is saved_state.Stored {
 
     tx.guard_rule("only its mayors can change a city", only_mayors)
 
+    only_own_borough = cities.all_changes(before.cities, (_, old_city, new_city) => {
+      spares_other_boroughs(old_city else return true, new_city else return true, tx.user_id)
+    })
+
+    tx.guard_rule("only its mayor can change a borough", only_own_borough)
+
     count = cities.count_by(it => it.mayor, tx.user_id)
     tx.guard_rule(
       "a member is a mayor in at most 20 cities",
@@ -57,4 +64,15 @@ pub State is saved_state.Stored {
 
 fn is_mayor(city: City?, member_id: Str) -> Bool {
   city is some(found) and found.borough_of_mayor(member_id) is not none
+}
+
+fn spares_other_boroughs(was: City, now: City, member_id: Str) -> Bool {
+  for id, borough in was.boroughs {
+    is_taken_over = borough.mayor is none and now.borough_of_mayor(member_id) == id
+    if borough.mayor?.id == member_id or is_taken_over { continue }
+    if now.boroughs[id] != borough { return false }
+    if grid.lots_of(id).any(lot => now.town.zones[lot] != was.town.zones[lot]) { return false }
+  }
+
+  true
 }

@@ -4,19 +4,33 @@ import ./city { Mayor }
 
 fn mayor(name: Str) -> Mayor { Mayor { id: name, name } }
 
-// Returns whether the rules let this member make the edit, starting from one city, which Ann hosts.
+// Returns whether the rules let this member make the edit, starting from a city that Ann hosts,
+// and in which Bo governs borough 1.
 fn is_allowed(member_id: Str, make_edit: fn(edit State)) -> Bool {
-  var before = State {}
-  before.cities.put("c", City("Eastwick", "Docks", mayor("ann")))
+  var before = State {}, city = City("Eastwick", "Docks", mayor("ann"))
+  _ = city.add_mayor(mayor("bo"), "Hill")
+  before.cities.put("c", city)
   var after = copy before, tx = saved_state.fake_tx(member_id, Moment.epoch())
   make_edit(edit after)
   saved_state.run_rules(before, after, edit tx)
   tx.broken_rule is none
 }
 
+fn may_change(member_id: Str, change: fn(edit City) fails Refusal) -> Bool {
+  is_allowed(member_id, state => {
+    _ = state.cities.update("c", city => change(edit city)) catch _ { panic("the game allows it") }
+  })
+}
+
 test "only its mayors can change a city" {
   expect is_allowed("ann", state => state.cities.remove("c"))
   expect not is_allowed("eve", state => state.cities.remove("c"))
+}
+
+test "only its mayor can change a borough" {
+  expect may_change("bo", city => { _ = city.rezone(1, [64], :street) })
+  expect not may_change("ann", city => { _ = city.rezone(1, [64], :street) })
+  expect not may_change("ann", city => city.resign(1))
 }
 
 test "a member is a mayor in at most 20 cities" {

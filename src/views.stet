@@ -1,7 +1,8 @@
 // What mayors are shown of a city. These have their own types, so that a field that's added to the
 // stored city isn't sent by accident.
 import json { Json }
-import ./city { BoroughId }
+import ./grid { BoroughId, Point }
+import ./town { Town }
 import ./state { Seat }
 
 pub data CityView {
@@ -9,19 +10,54 @@ pub data CityView {
   your_borough: BoroughId,
   host_borough: BoroughId,
   boroughs: List<BoroughView>,
+  map: List<Text>,
 }
 
 pub CityView is Json
 
-pub data BoroughView { id: BoroughId, name: Text, mayor: Text? }
+pub data BoroughView {
+  id: BoroughId,
+  name: Text,
+  mayor: Text?,
+  from: Point,
+  to: Point,
+  treasury: Int,
+}
+
 pub BoroughView is Json { writes_null = true }
 
 pub fn city_view(seat: Seat) -> CityView {
   city = seat.city
   var boroughs = List<BoroughView>()
   for id, borough in city.boroughs {
-    boroughs.push(BoroughView { id, name: borough.name, mayor: borough.mayor?.name })
+    lots = grid.lots_of(id)
+    boroughs.push(BoroughView {
+      id,
+      name: borough.name,
+      mayor: borough.mayor?.name,
+      from: grid.point_of(lots[0]),
+      to: grid.point_of(lots[lots.size - 1]),
+      treasury: borough.treasury,
+    })
   }
 
-  CityView { name: city.name, your_borough: seat.borough, host_borough: city.host, boroughs }
+  CityView {
+    name: city.name,
+    your_borough: seat.borough,
+    host_borough: city.host,
+    boroughs,
+    map: map_rows(city.town),
+  }
+}
+
+// Returns a symbol for each lot. Within a row, lots with higher numbers lie farther east.
+fn map_rows(town: Town) -> List<Text> {
+  var rows = List<Text>()
+  for lot, zone in town.zones {
+    y = grid.point_of(lot).y
+    rows.grow_to(y + 1, "")
+    rows[y].add(zone.symbol)
+  }
+
+  rows
 }

@@ -1,0 +1,72 @@
+// The map. Each borough is a square of lots, and has a fixed place that borders an earlier one:
+//
+//     0 1 4
+//     2 3 5
+import json { Json }
+
+pub const max_boroughs = 6
+pub const borough_width = 8
+pub const lots_per_borough = borough_width * borough_width
+pub const max_lots = max_boroughs * lots_per_borough
+
+// A borough's position in its city's list.
+pub type BoroughId = Int where 0 <= it < max_boroughs
+
+// Lots are numbered borough by borough, so a new borough adds its lots to the end of a list.
+pub type Lot = Int where 0 <= it < max_lots
+
+pub type Column = Int where 0 <= it < 3 * borough_width
+pub type Row = Int where 0 <= it < 2 * borough_width
+
+// How players name a lot. x grows to the east, and y to the south.
+pub data Point { x: Column, y: Row }
+pub Point is Json
+
+// Each borough's northwest lot.
+const corners: [Point; max_boroughs] = [
+  Point { x: 0, y: 0 },
+  Point { x: 8, y: 0 },
+  Point { x: 0, y: 8 },
+  Point { x: 8, y: 8 },
+  Point { x: 16, y: 0 },
+  Point { x: 16, y: 8 },
+]
+
+pub fn borough_of(lot: Lot) -> BoroughId { lot / lots_per_borough }
+
+pub fn lots_of(borough: BoroughId) -> List<Lot> {
+  List.filled_by(lots_per_borough, i => Lot(borough * lots_per_borough + i))
+}
+
+pub fn point_of(lot: Lot) -> Point {
+  corner = corners[borough_of(lot)]
+  within_borough = lot % lots_per_borough
+  Point {
+    x: corner.x + within_borough % borough_width,
+    y: corner.y + within_borough / borough_width,
+  }
+}
+
+pub fn Point.lot(self) -> Lot {
+  claim point_of(result) == self
+
+  (east, south) = (@x / borough_width, @y / borough_width)
+  borough = if east == 2 { 4 + south } else { 2 * south + east }
+  borough * lots_per_borough + @y % borough_width * borough_width + @x % borough_width
+}
+
+// Returns the lots of the rectangle that has these opposite corners.
+pub fn rectangle(a: Point, b: Point) -> List<Lot> {
+  var lots = List<Lot>()
+  for y in min(a.y, b.y)..=max(a.y, b.y) {
+    for x in min(a.x, b.x)..=max(a.x, b.x) { lots.push(Point { x, y }.lot()) }
+  }
+
+  lots
+}
+
+test "every lot has a point of its own" {
+  for lot in 0..max_lots { expect point_of(lot).lot() == lot }
+}
+
+expect rectangle(Point { x: 8, y: 1 }, Point { x: 7, y: 0 }) == [7, 64, 15, 72]

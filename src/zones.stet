@@ -1,0 +1,15 @@
+// What a lot can be used for.
+import json { Json }
+
+// `dwellings` is how many households a lot holds, and `jobs` how many workers. `price` is paid
+// once, and `upkeep` and `wage` every night.
+pub table Zone | symbol: Str | price: Int | upkeep: Int | dwellings: Int | jobs: Int | wage: Int {
+  empty        | "."         | 0          | 0           | 0              | 0         | 0
+  street       | "#"         | 100        | 20          | 0              | 0         | 0
+  homes        | "H"         | 400        | 40          | 8              | 0         | 0
+  shops        | "S"         | 500        | 40          | 0              | 8         | 200
+  factory      | "F"         | 1000       | 80          | 0              | 20        | 240
+  park         | "P"         | 500        | 60          | 0              | 0         | 0
+}
+
+pub Zone is Json
