@@ -2,7 +2,7 @@
 import sha256
 import server/store
 import ./refusals { Refusal }
-import ./grid { BoroughId, Lot }
+import ./grid { BoroughId, Crossing, Lot }
 import ./town { Town }
 import ./zones { Zone }
 
@@ -14,7 +14,12 @@ pub type Name = Text
 pub data Mayor { id: Text, name: Text }
 
 // A borough whose mayor has left carries on as it was, until someone else takes it over.
-pub data Borough { name: Name, mayor: Mayor?, treasury: Int = starting_treasury }
+pub data Borough {
+  name: Name,
+  mayor: Mayor?,
+  treasury: Int = starting_treasury,
+  consents: List<Crossing> = [],  // where it agrees to a bridge
+}
 
 pub type City {
   pub readonly name: Name,
@@ -89,4 +94,38 @@ pub fn City.rezone(edit self, borough: BoroughId, lots: [Lot], zone: Zone) -> In
   @boroughs[borough].treasury -= cost
   for lot in changed { @town.rezone(lot, zone) }
   cost
+}
+
+// ## Bridges
+
+pub fn City.set_consent(edit self, borough: BoroughId, crossing: Crossing, is_given: Bool) {
+  if not crossing.touches(borough) { fail Refusal.not_your_land }
+  if crossing.high >= @town.zones.size { fail Refusal.no_neighbor }
+  edit consents = @boroughs[borough].consents
+  if is_given { consents.push_unique(crossing) } else { consents.retain(it => it != crossing) }
+}
+
+pub type BridgeStatus = needs_consent | needs_streets | open
+
+pub fn City.bridge_status(self, crossing: Crossing) -> BridgeStatus {
+  ends = [crossing.low, crossing.high]
+  if not ends.all(lot => @boroughs[grid.borough_of(lot)].consents.has(crossing)) {
+    return :needs_consent
+  }
+
+  if ends.all(lot => @town.zones[lot] == :street) { :open } else { :needs_streets }
+}
+
+// Returns each crossing at which at least one side wants a bridge.
+pub fn City.proposed_bridges(self) -> List<Crossing> {
+  Set.of(@boroughs.flat_map(borough => borough.consents)).keys()
+}
+
+pub fn City.open_bridges(self) -> List<Crossing> {
+  claim every bridge in result {
+    @boroughs[grid.borough_of(bridge.low)].consents.has(bridge)
+      and @boroughs[grid.borough_of(bridge.high)].consents.has(bridge)
+  }
+
+  @proposed_bridges().filter(crossing => @bridge_status(crossing) == :open)
 }

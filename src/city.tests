@@ -32,3 +32,27 @@ test "the last coin can be spent" {
   expect city.rezone(0, grid.lots_of(0)[..10], :factory) == starting_treasury
   expect city.rezone(0, [10], :street) fails :cannot_afford
 }
+
+fn crossing_in_row(y: grid.Row) -> Crossing { Crossing { low: lot_at(7, y), high: lot_at(8, y) } }
+
+test "a bridge is open only with both sides' consent and a street at each end" {
+  var city = two_boroughs(), count = 0
+  crossing = crossing_in_row(3)
+  for side, lot in [crossing.low, crossing.high] {
+    (agrees, zone) = (each(true, false), each(Zone.street, Zone.park))
+    city.set_consent(side, crossing, agrees)
+    _ = city.rezone(side, [lot], zone)
+    if agrees and zone == :street { count += 1 }
+  }
+
+  expect city.open_bridges() == if count == 2 { [crossing] } else { [] }
+}
+
+test "consent is only given at a borough's own border with a neighbor" {
+  var city = two_boroughs()
+  to_the_south = Crossing { low: lot_at(3, 7), high: lot_at(3, 8) }
+  expect city.set_consent(0, to_the_south, true) fails :no_neighbor
+  _ = city.add_mayor(Mayor { id: "cy", name: "cy" }, "Marsh")
+  expect city.set_consent(1, to_the_south, true) fails :not_your_land
+  expect city.proposed_bridges() == []
+}

@@ -65,8 +65,38 @@ pub fn rectangle(a: Point, b: Point) -> List<Lot> {
   lots
 }
 
+// Counts the steps between two lots, going only north, south, east and west.
+pub fn distance(a: Lot, b: Lot) -> Int {
+  (from, to) = (point_of(a), point_of(b))
+  (from.x - to.x).abs() + (from.y - to.y).abs()
+}
+
+// A place for a bridge: two lots that face each other across a border.
+pub data Crossing { low: Lot, high: Lot }
+  where borough_of(low) < borough_of(high) and distance(low, high) == 1
+
+pub fn crossing_between(a: Lot, b: Lot) -> Crossing? {
+  if borough_of(a) == borough_of(b) or distance(a, b) != 1 { return none }
+  Crossing { low: min(a, b), high: max(a, b) }
+}
+
+pub fn Crossing.touches(self, borough: BoroughId) -> Bool {
+  borough == borough_of(@low) or borough == borough_of(@high)
+}
+
 test "every lot has a point of its own" {
   for lot in 0..max_lots { expect point_of(lot).lot() == lot }
 }
 
 expect rectangle(Point { x: 8, y: 1 }, Point { x: 7, y: 0 }) == [7, 64, 15, 72]
+
+test "there are eight crossings on each of the seven borders" {
+  var count = 0
+  for a in 0..max_lots {
+    for b in 0..a {
+      if crossing_between(a, b) is not none { count += 1 }
+    }
+  }
+
+  expect count == 7 * 8
+}

@@ -142,6 +142,31 @@ test "two plans at once can't spend the same money" with scenarios {
   })
 }
 
+// Gives or takes back consent to a bridge between boroughs 0 and 1.
+fn consent(mayor: TestClient, city: Str, y: Int, is_given: Bool) -> Reply {
+  ends = "\"from\":{point(7, y)},\"to\":{point(8, y)}"
+  mayor.put("{city}/bridges", "\{{ends},\"consent\":{is_given}}")
+}
+
+test "a bridge opens when both sides agree, and either can close it" with scenarios {
+  with_server(() => {
+    (ann, bo, city) = two_mayors()
+    _ = zone(ann, city, "street", (7, 1), (7, 1))
+    for _ in 0..2 {
+      expect consent(ann, city, 1, true).text_at("status") == "needs_consent"
+    }
+
+    expect bo.get(city).json_at("bridges.0.agreed_by") == "[0]"
+    expect consent(bo, city, 1, true).text_at("status") == "needs_streets"
+    _ = zone(bo, city, "street", (8, 1), (8, 1))
+    expect ann.get(city).text_at("bridges.0.status") == "open"
+    expect consent(ann, city, 1, false).text_at("status") == "needs_consent"
+
+    inland = `{"from":{"x":1,"y":1},"to":{"x":2,"y":1},"consent":true}`
+    expect ann.put("{city}/bridges", inland).text_at("error") == "not_a_crossing"
+  })
+}
+
 // ## Every route
 
 // A customer is one city's mayors. The next two tests find each route by themselves.
@@ -152,6 +177,7 @@ fn set_up_customer(name: Str) -> Customer {
   for friend in [leaver, neighbor] { _ = join(friend, city, code) }
   _ = zone(host, city, "street", (0, 1), (7, 1))
   for x, use in ["homes", "shops", "factory", "park"] { _ = zone(host, city, use, (x, 0), (x, 0)) }
+  _ = consent(host, city, 1, true)
   Customer {
     people: [host, neighbor, leaver],
     leavers: [(leaver, leaver.new_request("DELETE", "{city}/mayors/me", ""))],

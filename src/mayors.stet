@@ -3,11 +3,14 @@ import json { Json }
 import server/http { Request, Response, SignedIn }
 import server/verbs { Verbs }
 import ./grid { Point }
+import ./refusals { Refusal }
+import ./views
 import ./state { database }
 import ./zones { Zone }
 
 pub fn add_routes(edit router: http.Router<Text>) {
   router.write("POST /cities/:city_id/zoning", zone)
+  router.write("PUT /cities/:city_id/bridges", set_consent)
 }
 
 // `from` and `to` are opposite corners of a rectangle. Without `to`, it's one lot.
@@ -20,6 +23,19 @@ fn zone(caller: SignedIn<Text>, request: Request, city_id: Str, zoning: Zoning) 
     state.as_mayor(tx, city_id, (city, borough) => {
       cost = city.rezone(borough, lots, zoning.zone)
       http.json_of(200, Bill { cost, treasury: city.boroughs[borough].treasury })
+    })
+  })
+}
+
+data Consent is Json { from: Point, to: Point, consent: Bool }
+
+fn set_consent(caller: SignedIn<Text>, request: Request, city_id: Str, sent: Consent) -> Response {
+  crossing = grid.crossing_between(sent.from.lot(), sent.to.lot())
+    else fail Refusal.not_a_crossing.to_error()
+  database.write(request, caller, (state, tx) => {
+    state.as_mayor(tx, city_id, (city, borough) => {
+      city.set_consent(borough, crossing, sent.consent)
+      http.json_of(200, views.bridge_view(city, crossing))
     })
   })
 }

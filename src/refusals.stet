@@ -1,7 +1,14 @@
 // The ways in which the game refuses a player. A case's name is the code that the client gets.
 import error
 
-pub type Refusal = not_host | already_a_mayor | city_full | not_your_land | cannot_afford
+pub type Refusal =
+  | not_host
+  | already_a_mayor
+  | city_full
+  | not_your_land
+  | cannot_afford
+  | not_a_crossing
+  | no_neighbor
 
 pub fn Refusal.to_error(self) -> error.Error {
   code: error.Sentence = "{self}"
@@ -11,5 +18,8 @@ pub fn Refusal.to_error(self) -> error.Error {
     :city_full => error.conflict("Every borough of this city has a mayor.", code)
     :not_your_land => error.forbidden("That land isn't in your borough.", code)
     :cannot_afford => error.conflict("Your borough's treasury can't pay for that.", code)
+    :not_a_crossing =>
+      error.bad_request("A bridge joins two lots that face each other across a border.", code)
+    :no_neighbor => error.conflict("There's no borough on the other side yet.", code)
   }
 }

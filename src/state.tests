@@ -31,6 +31,10 @@ test "only its mayor can change a borough" {
   expect may_change("bo", city => { _ = city.rezone(1, [64], :street) })
   expect not may_change("ann", city => { _ = city.rezone(1, [64], :street) })
   expect not may_change("ann", city => city.resign(1))
+
+  crossing = grid.Crossing { low: 7, high: 64 }
+  expect may_change("bo", city => city.set_consent(1, crossing, true))
+  expect not may_change("ann", city => city.set_consent(1, crossing, true))
 }
 
 test "a member is a mayor in at most 20 cities" {

@@ -1,7 +1,8 @@
 // What mayors are shown of a city. These have their own types, so that a field that's added to the
 // stored city isn't sent by accident.
 import json { Json }
-import ./grid { BoroughId, Point }
+import ./city { City }
+import ./grid { BoroughId, Crossing, Point }
 import ./town { Town }
 import ./state { Seat }
 
@@ -11,6 +12,7 @@ pub data CityView {
   host_borough: BoroughId,
   boroughs: List<BoroughView>,
   map: List<Text>,
+  bridges: List<BridgeView>,
 }
 
 pub CityView is Json
@@ -47,6 +49,7 @@ pub fn city_view(seat: Seat) -> CityView {
     host_borough: city.host,
     boroughs,
     map: map_rows(city.town),
+    bridges: city.proposed_bridges().map(crossing => bridge_view(city, crossing)),
   }
 }
 
@@ -60,4 +63,17 @@ fn map_rows(town: Town) -> List<Text> {
   }
 
   rows
+}
+
+pub data BridgeView { from: Point, to: Point, status: Text, agreed_by: List<BoroughId> }
+pub BridgeView is Json
+
+pub fn bridge_view(city: City, crossing: Crossing) -> BridgeView {
+  sides: List<BoroughId> = [grid.borough_of(crossing.low), grid.borough_of(crossing.high)]
+  BridgeView {
+    from: grid.point_of(crossing.low),
+    to: grid.point_of(crossing.high),
+    status: city.bridge_status(crossing).name,
+    agreed_by: sides.filter(side => city.boroughs[side].consents.has(crossing)),
+  }
 }
