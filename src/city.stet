@@ -11,6 +11,11 @@ const starting_treasury = 10_000
 pub type Name = Text
   where not it.is_blank() and it.char_count() <= 60, "must have 1 to 60 characters"
 
+pub type TaxPercent = Int where 0 <= it <= 100
+
+// How many households come to look at the city each night.
+pub type Newcomers = Int where 0 <= it <= 5000
+
 pub data Mayor { id: Text, name: Text }
 
 // A borough whose mayor has left carries on as it was, until someone else takes it over.
@@ -18,6 +23,7 @@ pub data Borough {
   name: Name,
   mayor: Mayor?,
   treasury: Int = starting_treasury,
+  tax_percent: TaxPercent = 10,
   consents: List<Crossing> = [],  // where it agrees to a bridge
 }
 
@@ -25,6 +31,7 @@ pub type City {
   pub readonly name: Name,
   pub readonly boroughs: List<Borough>,
   pub readonly town: Town,
+  pub readonly newcomers_per_night: Newcomers = 20,
   pub readonly host: BoroughId = 0,  // This borough's mayor is the host.
   invitation: [u8; 32]? = none,      // the hash of the code that lets someone join
 }
@@ -81,6 +88,12 @@ pub fn City.resign(edit self, id: BoroughId) {
 }
 
 // ## Governing
+
+pub fn City.set_tax(edit self, borough: BoroughId, percent: TaxPercent) {
+  @boroughs[borough].tax_percent = percent
+}
+
+pub fn City.set_newcomers(edit self, per_night: Newcomers) { @newcomers_per_night = per_night }
 
 // Zones all of the lots or none, and returns what that cost. Clearing land is free.
 pub fn City.rezone(edit self, borough: BoroughId, lots: [Lot], zone: Zone) -> Int {

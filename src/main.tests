@@ -142,6 +142,21 @@ test "two plans at once can't spend the same money" with scenarios {
   })
 }
 
+test "each mayor sets their own tax, and only the host sets the pace" with scenarios {
+  with_server(() => {
+    (ann, bo, city) = two_mayors()
+    expect bo.put("{city}/tax", `{"percent":25}`).status() == 204
+    expect bo.put("{city}/tax", `{"percent":-1}`).status() == 400
+    expect ann.put("{city}/newcomers", `{"per_night":7}`).status() == 204
+    expect bo.put("{city}/newcomers", `{"per_night":500}`).status() == 403
+
+    seen = ann.get(city)
+    expect seen.int_at("boroughs.0.tax_percent") == 10
+      and seen.int_at("boroughs.1.tax_percent") == 25
+    expect seen.int_at("newcomers_per_night") == 7
+  })
+}
+
 // Gives or takes back consent to a bridge between boroughs 0 and 1.
 fn consent(mayor: TestClient, city: Str, y: Int, is_given: Bool) -> Reply {
   ends = "\"from\":{point(7, y)},\"to\":{point(8, y)}"

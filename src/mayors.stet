@@ -1,7 +1,8 @@
-// The routes by which a mayor governs their borough.
+// The routes by which a mayor governs their borough, and the host sets the pace.
 import json { Json }
 import server/http { Request, Response, SignedIn }
 import server/verbs { Verbs }
+import ./city { Newcomers, TaxPercent }
 import ./grid { Point }
 import ./refusals { Refusal }
 import ./views
@@ -11,6 +12,8 @@ import ./zones { Zone }
 pub fn add_routes(edit router: http.Router<Text>) {
   router.write("POST /cities/:city_id/zoning", zone)
   router.write("PUT /cities/:city_id/bridges", set_consent)
+  router.write("PUT /cities/:city_id/tax", set_tax)
+  router.write("PUT /cities/:city_id/newcomers", set_newcomers)
 }
 
 // `from` and `to` are opposite corners of a rectangle. Without `to`, it's one lot.
@@ -37,5 +40,23 @@ fn set_consent(caller: SignedIn<Text>, request: Request, city_id: Str, sent: Con
       city.set_consent(borough, crossing, sent.consent)
       http.json_of(200, views.bridge_view(city, crossing))
     })
+  })
+}
+
+data Tax is Json { percent: TaxPercent }
+
+fn set_tax(caller: SignedIn<Text>, request: Request, city_id: Str, tax: Tax) -> Response {
+  database.write(request, caller, (state, tx) => {
+    state.as_mayor(tx, city_id, (city, borough) => city.set_tax(borough, tax.percent))
+    http.empty(204)
+  })
+}
+
+data Pace is Json { per_night: Newcomers }
+
+fn set_newcomers(caller: SignedIn<Text>, request: Request, city_id: Str, pace: Pace) -> Response {
+  database.write(request, caller, (state, tx) => {
+    state.as_host(tx, city_id, city => city.set_newcomers(pace.per_night))
+    http.empty(204)
   })
 }

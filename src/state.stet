@@ -53,6 +53,15 @@ pub State is saved_state.Stored {
 
     tx.guard_rule("only its mayor can change a borough", only_own_borough)
 
+    only_host = cities.all_changes(before.cities, (_, old_city, new_city) => {
+      was = old_city else return true
+      now = new_city else return true
+      was.borough_of_mayor(tx.user_id) == was.host
+        or now.newcomers_per_night == was.newcomers_per_night
+    })
+
+    tx.guard_rule("only the host sets how quickly newcomers arrive", only_host)
+
     count = cities.count_by(it => it.mayor, tx.user_id)
     tx.guard_rule(
       "a member is a mayor in at most 20 cities",

@@ -31,10 +31,16 @@ test "only its mayor can change a borough" {
   expect may_change("bo", city => { _ = city.rezone(1, [64], :street) })
   expect not may_change("ann", city => { _ = city.rezone(1, [64], :street) })
   expect not may_change("ann", city => city.resign(1))
+  expect not may_change("ann", city => city.set_tax(1, 50))
 
   crossing = grid.Crossing { low: 7, high: 64 }
   expect may_change("bo", city => city.set_consent(1, crossing, true))
   expect not may_change("ann", city => city.set_consent(1, crossing, true))
+}
+
+test "only the host sets how quickly newcomers arrive" {
+  expect may_change("ann", city => city.set_newcomers(0))
+  expect not may_change("bo", city => city.set_newcomers(0))
 }
 
 test "a member is a mayor in at most 20 cities" {

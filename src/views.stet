@@ -10,6 +10,7 @@ pub data CityView {
   name: Text,
   your_borough: BoroughId,
   host_borough: BoroughId,
+  newcomers_per_night: Int,
   boroughs: List<BoroughView>,
   map: List<Text>,
   bridges: List<BridgeView>,
@@ -24,6 +25,7 @@ pub data BoroughView {
   from: Point,
   to: Point,
   treasury: Int,
+  tax_percent: Int,
 }
 
 pub BoroughView is Json { writes_null = true }
@@ -40,6 +42,7 @@ pub fn city_view(seat: Seat) -> CityView {
       from: grid.point_of(lots[0]),
       to: grid.point_of(lots[lots.size - 1]),
       treasury: borough.treasury,
+      tax_percent: borough.tax_percent,
     })
   }
 
@@ -47,6 +50,7 @@ pub fn city_view(seat: Seat) -> CityView {
     name: city.name,
     your_borough: seat.borough,
     host_borough: city.host,
+    newcomers_per_night: city.newcomers_per_night,
     boroughs,
     map: map_rows(city.town),
     bridges: city.proposed_bridges().map(crossing => bridge_view(city, crossing)),
