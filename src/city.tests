@@ -1,4 +1,4 @@
-import ./grid { Point }
+import ./sketches { at, crossing_in_row }
 
 // Ann governs borough 0, and Bo borough 1, to the east.
 fn two_boroughs() -> City {
@@ -6,8 +6,6 @@ fn two_boroughs() -> City {
   _ = city.add_mayor(Mayor { id: "bo", name: "bo" }, "Hill")
   city
 }
-
-fn lot_at(x: grid.Column, y: grid.Row) -> Lot { Point { x, y }.lot() }
 
 test "a mayor pays only for the lots that change" {
   var city = two_boroughs()
@@ -21,8 +19,8 @@ test "a mayor pays only for the lots that change" {
 
 test "a plan that crosses a border or costs too much changes nothing" {
   var city = two_boroughs()
-  expect city.rezone(0, [lot_at(7, 0), lot_at(8, 0)], :street) fails :not_your_land
-  expect city.rezone(0, [lot_at(0, 8)], :street) fails :not_your_land
+  expect city.rezone(0, [at(7, 0), at(8, 0)], :street) fails :not_your_land
+  expect city.rezone(0, [at(0, 8)], :street) fails :not_your_land
   expect city.rezone(0, grid.lots_of(0), :factory) fails :cannot_afford
   expect city == two_boroughs()
 }
@@ -32,8 +30,6 @@ test "the last coin can be spent" {
   expect city.rezone(0, grid.lots_of(0)[..10], :factory) == starting_treasury
   expect city.rezone(0, [10], :street) fails :cannot_afford
 }
-
-fn crossing_in_row(y: grid.Row) -> Crossing { Crossing { low: lot_at(7, y), high: lot_at(8, y) } }
 
 test "a bridge is open only with both sides' consent and a street at each end" {
   var city = two_boroughs(), count = 0
@@ -50,7 +46,7 @@ test "a bridge is open only with both sides' consent and a street at each end" {
 
 test "consent is only given at a borough's own border with a neighbor" {
   var city = two_boroughs()
-  to_the_south = Crossing { low: lot_at(3, 7), high: lot_at(3, 8) }
+  to_the_south = Crossing { low: at(3, 7), high: at(3, 8) }
   expect city.set_consent(0, to_the_south, true) fails :no_neighbor
   _ = city.add_mayor(Mayor { id: "cy", name: "cy" }, "Marsh")
   expect city.set_consent(1, to_the_south, true) fails :not_your_land

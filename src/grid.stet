@@ -71,6 +71,17 @@ pub fn distance(a: Lot, b: Lot) -> Int {
   (from.x - to.x).abs() + (from.y - to.y).abs()
 }
 
+// Returns the lots that share a side with this one, leaving out any across a border.
+pub fn neighbors_in_borough(lot: Lot) -> List<Lot> {
+  (column, row) = (lot % borough_width, lot % lots_per_borough / borough_width)
+  var neighbors = List<Lot>()
+  if row > 0 { neighbors.push(lot - borough_width) }
+  if column > 0 { neighbors.push(lot - 1) }
+  if column < borough_width - 1 { neighbors.push(lot + 1) }
+  if row < borough_width - 1 { neighbors.push(lot + borough_width) }
+  neighbors
+}
+
 // A place for a bridge: two lots that face each other across a border.
 pub data Crossing { low: Lot, high: Lot }
   where borough_of(low) < borough_of(high) and distance(low, high) == 1
