@@ -1,0 +1,27 @@
+import ./sketches { at, crossing_in_row, sketch }
+
+// Borough 0 taxes at 10%, and borough 1 at 25%.
+fn outlook_of(rows: [Str], bridges: [grid.Crossing]) -> Outlook {
+  zones = sketch(rows)
+  Outlook(zones, [10, 25], Network(zones, bridges), Traffic())
+}
+
+test "a commuter pays half of each borough's rate, and has no job without the bridge" {
+  rows = [".....PH##F"]
+  place = Place { home: at(6, 0), job: at(9, 0) }
+  expect outlook_of(rows, [crossing_in_row(0)]).conditions(place)
+    == Conditions { wage: 240, tax: 12 + 30, commute: Trip { clear_seconds: 240 }, parks: 1 }
+  expect outlook_of(rows, []).conditions(place) == Conditions { parks: 1 }
+}
+
+test "smoke reaches two steps, even over a border, and only three parks count" {
+  outlook = outlook_of(
+    [
+      ".....PPHFFF",
+      "......PP",
+    ],
+    [],
+  )
+  expect outlook.conditions(Place { home: at(7, 0), job: none })
+    == Conditions { parks: 3, factories: 2 }
+}

@@ -1,0 +1,55 @@
+// How a household judges a place to live.
+import json { Json }
+import ./roads { Trip }
+
+// What life is like somewhere. `wage` and `tax` are for one night, and are 0 without a job. `parks`
+// and `factories` count those near the home.
+pub data Conditions {
+  wage: Int = 0,
+  tax: Int = 0,
+  commute: Trip = Trip {},
+  parks: Int = 0,
+  factories: Int = 0,
+}
+
+// The ordinary town that newcomers come from, and that anyone can go back to.
+pub const elsewhere = Conditions {
+  wage: 200,
+  tax: 30,
+  commute: Trip { clear_seconds: 900, delay_seconds: 300 },
+}
+
+// The points that a household gives to each thing. A coin of wages is one point to all of them.
+pub table Taste | per_coin_of_tax: Int | per_minute: Int | per_park: Int | per_factory: Int {
+  thrifty       | 3                    | 2               | 6             | 10
+  hurried       | 2                    | 4               | 6             | 10
+  outdoorsy     | 2                    | 2               | 15            | 30
+}
+
+// The parts of a score, each named for the complaint of a household that leaves over it.
+pub type Reason = no_job | low_pay | high_tax | long_commute | traffic | few_parks | smoke
+pub Reason is Json
+
+// Any job is worth this much, and the rest of its wage counts as pay.
+const basic_wage = 200
+
+fn Taste.points(self, conditions: Conditions, part: Reason) -> Int {
+  match part {
+    :no_job => min(conditions.wage, basic_wage)
+    :low_pay => max(conditions.wage - basic_wage, 0)
+    :high_tax => -conditions.tax * @per_coin_of_tax
+    :long_commute => -conditions.commute.clear_seconds * @per_minute / 60
+    :traffic => -conditions.commute.delay_seconds * @per_minute / 60
+    :few_parks => conditions.parks * @per_park
+    :smoke => -conditions.factories * @per_factory
+  }
+}
+
+pub fn Taste.score(self, conditions: Conditions) -> Int {
+  Reason.all.sum(part => @points(conditions, part))
+}
+
+// Returns the part of the score that a move improves the most.
+pub fn Taste.reason_to_leave(self, from: Conditions, to: Conditions) -> Reason {
+  Reason.all.max_by(part => @points(to, part) - @points(from, part)) else panic("there are reasons")
+}
