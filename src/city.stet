@@ -101,6 +101,7 @@ pub fn City.rezone(edit self, borough: BoroughId, lots: [Lot], zone: Zone) -> In
 
   if lots.any(lot => grid.borough_of(lot) != borough) { fail Refusal.not_your_land }
   changed = lots.filter(lot => @town.zones[lot] != zone)
+  if changed.any(lot => @town.tenants[lot] > 0) { fail Refusal.people_live_there }
   cost = changed.size * zone.price
   if cost > @boroughs[borough].treasury { fail Refusal.cannot_afford }
 

@@ -1,4 +1,5 @@
 import ./sketches { at, crossing_in_row }
+import ./outlook
 
 // Ann governs borough 0, and Bo borough 1, to the east.
 fn two_boroughs() -> City {
@@ -23,6 +24,19 @@ test "a plan that crosses a border or costs too much changes nothing" {
   expect city.rezone(0, [at(0, 8)], :street) fails :not_your_land
   expect city.rezone(0, grid.lots_of(0), :factory) fails :cannot_afford
   expect city == two_boroughs()
+}
+
+test "homes that people live in can't be rezoned" {
+  var city = two_boroughs()
+  _ = city.rezone(0, [0, 1], :homes)
+  city.town.admit(town.Household {
+    id: 0,
+    taste: :thrifty,
+    place: outlook.Place { home: 1, job: none },
+  })
+
+  expect city.rezone(0, [0, 1], :park) fails :people_live_there
+  expect city.rezone(0, [0, 1], :homes) == 0 and city.rezone(0, [0], :park) == 500
 }
 
 test "the last coin can be spent" {

@@ -7,6 +7,7 @@ pub type Refusal =
   | city_full
   | not_your_land
   | cannot_afford
+  | people_live_there
   | not_a_crossing
   | no_neighbor
 
@@ -18,6 +19,7 @@ pub fn Refusal.to_error(self) -> error.Error {
     :city_full => error.conflict("Every borough of this city has a mayor.", code)
     :not_your_land => error.forbidden("That land isn't in your borough.", code)
     :cannot_afford => error.conflict("Your borough's treasury can't pay for that.", code)
+    :people_live_there => error.conflict("Homes can only be rezoned once they're empty.", code)
     :not_a_crossing =>
       error.bad_request("A bridge joins two lots that face each other across a border.", code)
     :no_neighbor => error.conflict("There's no borough on the other side yet.", code)

@@ -1,5 +1,6 @@
 // Lets tests draw a map with the symbols that players see.
 import ./grid { Crossing, Lot, Point }
+import ./town { Town }
 import ./zones { Zone }
 
 pub fn at(x: grid.Column, y: grid.Row) -> Lot { Point { x, y }.lot() }
@@ -18,4 +19,11 @@ pub fn sketch(rows: [Str]) -> List<Zone> {
   }
 
   zones
+}
+
+pub fn town_of(rows: [Str]) -> Town {
+  var town = Town()
+  for _ in 0..2 { town.add_borough() }
+  for lot, zone in sketch(rows) { town.rezone(lot, zone) }
+  town
 }

@@ -11,6 +11,7 @@ pub data CityView {
   your_borough: BoroughId,
   host_borough: BoroughId,
   newcomers_per_night: Int,
+  population: Int,
   boroughs: List<BoroughView>,
   map: List<Text>,
   bridges: List<BridgeView>,
@@ -26,12 +27,17 @@ pub data BoroughView {
   to: Point,
   treasury: Int,
   tax_percent: Int,
+  population: Int,
 }
 
 pub BoroughView is Json { writes_null = true }
 
 pub fn city_view(seat: Seat) -> CityView {
+  claim result.boroughs.sum(borough => borough.population) == result.population
+  claim result.population == seat.city.town.households.size
+
   city = seat.city
+  populations = city.town.populations()
   var boroughs = List<BoroughView>()
   for id, borough in city.boroughs {
     lots = grid.lots_of(id)
@@ -43,6 +49,7 @@ pub fn city_view(seat: Seat) -> CityView {
       to: grid.point_of(lots[lots.size - 1]),
       treasury: borough.treasury,
       tax_percent: borough.tax_percent,
+      population: populations[id],
     })
   }
 
@@ -51,6 +58,7 @@ pub fn city_view(seat: Seat) -> CityView {
     your_borough: seat.borough,
     host_borough: city.host,
     newcomers_per_night: city.newcomers_per_night,
+    population: city.town.households.size,
     boroughs,
     map: map_rows(city.town),
     bridges: city.proposed_bridges().map(crossing => bridge_view(city, crossing)),

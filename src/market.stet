@@ -1,0 +1,64 @@
+// Finds the best home and job that still have room.
+import ./grid { Lot }
+import ./outlook { Outlook, Place }
+import ./scores { Taste }
+import ./town { Town }
+
+data Offer { job: Lot, score: Int }
+
+// `offers` has the jobs that can be reached from each home, best first. It's by taste and then by
+// lot. Ties go to the lot with the lower number.
+pub type Market { offers: List<List<List<Offer>>> }
+
+pub fn Market.new(town: Town, outlook: Outlook) -> Market {
+  offers = Taste.all.map(taste => {
+    List.filled_by(town.zones.size, home => offers_from(town, outlook, taste, home))
+  })
+
+  Market { offers }
+}
+
+fn offers_from(town: Town, outlook: Outlook, taste: Taste, home: Lot) -> List<Offer> {
+  var offers = List<Offer>()
+  if town.zones[home].dwellings == 0 { return offers }
+  for job in 0..town.zones.size {
+    if not outlook.can_commute(home, job) { continue }
+    offers.push(Offer { job, score: outlook.score(taste, Place { home, job }) })
+  }
+
+  offers.sort_by_int(offer => -offer.score)
+  offers
+}
+
+// Returns the best job for someone who lives at `place`, which may be the one that they have.
+pub fn Market.best_job(self, town: Town, taste: Taste, place: Place) -> Lot? {
+  claim town.can_hire(result, place.job)
+
+  @offers[Int(taste)][place.home].first_where(offer => town.can_hire(offer.job, place.job))?.job
+}
+
+// Returns the best free home that has a job to go with it, which may be `present_job`.
+pub fn Market.best_place(self, town: Town, taste: Taste, present_job: Lot?) -> Place? {
+  claim if result is some(place) {
+    town.has_free_home(place.home) and town.can_hire(place.job, present_job)
+  }
+
+  var best: Place? = none, best_score = Int.min_value()
+  for home, offers in @offers[Int(taste)] {
+    invariant if best is some(place) {
+      town.has_free_home(place.home) and town.can_hire(place.job, present_job)
+    }
+
+    if not town.has_free_home(home) { continue }
+    for offer in offers {
+      if offer.score <= best_score { break }
+      if town.can_hire(offer.job, present_job) {
+        best = Place { home, job: offer.job }
+        best_score = offer.score
+        break
+      }
+    }
+  }
+
+  best
+}

@@ -1,0 +1,63 @@
+import ./roads { Network, Traffic }
+import ./sketches { at, town_of }
+
+// The roads are clear, and both boroughs have this tax rate.
+fn outlook_at(town: Town, tax_percent: Int) -> Outlook {
+  Outlook(town.zones, [tax_percent, tax_percent], Network(town.zones, []), Traffic())
+}
+
+fn welcome(edit town: Town, count: Size, tax_percent: Int) -> Int {
+  outlook = outlook_at(town, tax_percent)
+  welcome_newcomers(edit town, outlook, Market(town, outlook), town.households.size, count).size
+}
+
+test "newcomers stop at the host's pace, the last home or the last job" {
+  (rows, count, expected) =
+    each((["H#S"], 5, 5), (["H##F"], 50, 8), (["H#S", "H#"], 50, 8), (["H#.#S"], 50, 0))
+  var town = town_of(rows)
+  expect welcome(edit town, count, 10) == expected
+}
+
+test "high taxes put off the thrifty first" {
+  var town = town_of(["H#S"])
+  expect welcome(edit town, 6, 80) == 0 and welcome(edit town, 6, 23) == 4
+  expect town.households.all(it => it.taste != :thrifty)
+}
+
+test "each newcomer takes the place that suits its own taste" {
+  var town = town_of([
+    "H.....HP",
+    "########",
+    "S",
+  ])
+  _ = welcome(edit town, 3, 10)
+  expect town.households.map(it => (it.taste, it.place.home))
+    == [(:thrifty, at(0, 0)), (:hurried, at(0, 0)), (:outdoorsy, at(6, 0))]
+}
+
+test "a worker takes a better job, and someone jobless gets the one that they leave" {
+  // The jobless household came first, and can't reach the factory's street.
+  var town = town_of([
+    "H#S#H",
+    "...##",
+  ])
+  town.admit(Household { id: 0, taste: :thrifty, place: Place { home: at(0, 0), job: none } })
+  for id in 1..=8 {
+    town.admit(Household { id, taste: :thrifty, place: Place { home: at(4, 0), job: at(2, 0) } })
+  }
+
+  match_jobs(edit town, outlook_at(town, 10))
+  expect town.households[0].place.job is none
+
+  town.rezone(at(5, 1), :factory)
+  match_jobs(edit town, outlook_at(town, 10))
+  expect town.workers[at(5, 1)] == 8 and town.households[0].place.job == at(2, 0)
+}
+
+test "a job is lost when the way to it is cut" {
+  var town = town_of(["H###S"])
+  _ = welcome(edit town, 3, 10)
+  town.rezone(at(2, 0), :empty)
+  match_jobs(edit town, outlook_at(town, 10))
+  expect town.households.size == 3 and town.workers[at(4, 0)] == 0
+}
