@@ -2,11 +2,15 @@
 import ./grid { Lot }
 import ./market { Market }
 import ./outlook { Outlook, Place }
-import ./scores { Taste, elsewhere }
+import ./scores { Reason, Taste, elsewhere }
 import ./town { Household, Town, has_same_homes }
 
-// Nobody changes job for fewer points than this, or they'd chase every shift in the traffic.
+// Nobody changes home or job for fewer points than this, or they'd chase every shift in the
+// traffic.
 const worthwhile_gain = 10
+
+// A household is unhappy unless its place beats living elsewhere by this many points.
+const contentment = 60
 
 // Afterward everyone who has a job can reach it.
 pub fn match_jobs(edit town: Town, outlook: Outlook) {
@@ -30,6 +34,63 @@ pub fn match_jobs(edit town: Town, outlook: Outlook) {
       if gain >= worthwhile_gain { town.set_job(at, job) }
     }
   }
+}
+
+// `to` is none for a household that has left the city.
+pub data Move { from: Lot, to: Lot?, reason: Reason }
+
+pub fn is_unhappy(household: Household, outlook: Outlook) -> Bool {
+  outlook.score(household.taste, household.place) < household.taste.score(elsewhere) + contentment
+}
+
+// Moves each unhappy household to the best free home, if that's clearly better than its own and no
+// worse than elsewhere.
+pub fn move_unhappy(edit town: Town, outlook: Outlook, market: Market) -> List<Move> {
+  claim town.households.size == (old town).households.size
+
+  var moves = List<Move>()
+  for at in 0..town.households.size {
+    Household { taste, place, .. } = town.households[at]
+    if not is_unhappy(town.households[at], outlook) { continue }
+    to = market.best_place(town, taste, place.job) else continue
+    score = outlook.score(taste, to)
+    is_worth_it =
+      score >= outlook.score(taste, place) + worthwhile_gain and score >= taste.score(elsewhere)
+    if to.home == place.home or not is_worth_it { continue }
+
+    town.move(at, to, outlook)
+    reason = taste.reason_to_leave(outlook.conditions(place), outlook.conditions(to))
+    moves.push(Move { from: place.home, to: to.home, reason })
+  }
+
+  moves
+}
+
+// The grievance that a household puts up with. It varies, so that a jam clears when the first few
+// leave, before it has driven everyone out.
+fn patience(household: Household) -> Int { 50 + 25 * (household.id % 10) }
+
+// Each night adds to a grievance what elsewhere would have scored more, or takes off what it would
+// have scored less. So a mayor can't wipe out a crushing tax with one mild night.
+pub fn lose_the_fed_up(edit town: Town, outlook: Outlook) -> List<Move> {
+  claim town.households.size == (old town).households.size - result.size
+
+  var moves = List<Move>()
+  for at in reverse 0..town.households.size {
+    household = town.households[at]
+    Household { taste, place, .. } = household
+    shortfall = taste.score(elsewhere) - outlook.score(taste, place)
+    grievance = max(household.grievance + shortfall, 0)
+    if shortfall > 0 and grievance > patience(household) {
+      town.move_away(at, outlook)
+      reason = taste.reason_to_leave(outlook.conditions(place), elsewhere)
+      moves.push(Move { from: place.home, to: none, reason })
+    } else {
+      town.set_grievance(at, grievance)
+    }
+  }
+
+  moves
 }
 
 // Lets `count` households look at the city, with ids from `first_id`. Each stays if the best free

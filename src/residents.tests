@@ -61,3 +61,46 @@ test "a job is lost when the way to it is cut" {
   match_jobs(edit town, outlook_at(town, 10))
   expect town.households.size == 3 and town.workers[at(4, 0)] == 0
 }
+
+// One thrifty household in borough 0, beside its job. Borough 1 has a home and a job to spare.
+fn town_with_one_household() -> Town {
+  var town = town_of(["H#S.....H#S"])
+  town.admit(Household { id: 0, taste: :thrifty, place: Place { home: at(0, 0), job: at(2, 0) } })
+  town
+}
+
+test "only an unhappy household moves, and only to somewhere clearly better" {
+  (taxes, does_move) = each(
+    ([30, 10], true),
+    ([10, 0], false),   // It's content where it is.
+    ([20, 20], false),  // a tie
+    ([20, 19], false),  // 6 points better
+    ([20, 18], true),   // 12 points better
+    ([90, 50], false),  // better, but worse than elsewhere
+  )
+  var town = town_with_one_household()
+  outlook = Outlook(town.zones, taxes, Network(town.zones, []), Traffic())
+  moves = move_unhappy(edit town, outlook, Market(town, outlook))
+  if does_move {
+    expect moves == [Move { from: at(0, 0), to: at(8, 0), reason: :high_tax }]
+    expect town.households[0].place == Place { home: at(8, 0), job: at(10, 0) }
+  } else {
+    expect moves == [] and town == town_with_one_household()
+  }
+}
+
+test "a household leaves the city once its grievance outgrows its patience" {
+  var town = town_with_one_household()
+  harsh = outlook_at(town, 25)  // 22 points worse than elsewhere
+  for _ in 0..2 { expect lose_the_fed_up(edit town, harsh) == [] }
+  expect lose_the_fed_up(edit town, outlook_at(town, 21)) == []  // 2 points better
+  expect lose_the_fed_up(edit town, harsh) == [Move { from: at(0, 0), to: none, reason: :high_tax }]
+  expect town.households == []
+}
+
+test "good nights wear a grievance away" {
+  var town = town_with_one_household()
+  for night in 0..20 {
+    expect lose_the_fed_up(edit town, outlook_at(town, if night % 3 == 2 { 10 } else { 25 })) == []
+  }
+}

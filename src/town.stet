@@ -6,8 +6,9 @@ import ./outlook { Outlook, Place }
 import ./scores { Taste, elsewhere }
 import ./zones { Zone }
 
-// A household takes one dwelling and has one worker.
-pub data Household { id: Int, taste: Taste, place: Place }
+// A household takes one dwelling and has one worker. `grievance` is how many points it has lost
+// lately by not living elsewhere.
+pub data Household { id: Int, taste: Taste, place: Place, grievance: Size = 0 }
 
 pub type Town {
   pub readonly borough_count: Int = 0,
@@ -122,6 +123,13 @@ pub fn Town.set_job(edit self, at: Size, job: Lot?) {
 
   transfer_worker(edit @workers, @households[at].place.job, job)
   @households[at].place.job = job
+}
+
+pub fn Town.set_grievance(edit self, at: Size, grievance: Size) {
+  claim @households
+    == (old @households).with_item_at(at, Household { ..(old @households)[at], grievance })
+
+  @households[at].grievance = grievance
 }
 
 // This and `move_away` are the only ways for a household to leave its home, and each caller has to
