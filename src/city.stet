@@ -3,6 +3,9 @@ import sha256
 import server/store
 import ./refusals { Refusal }
 import ./grid { BoroughId, Crossing, Lot }
+import ./night { Policies }
+import ./reports { Report }
+import ./roads { Traffic }
 import ./town { Town }
 import ./zones { Zone }
 
@@ -32,6 +35,9 @@ pub type City {
   pub readonly boroughs: List<Borough>,
   pub readonly town: Town,
   pub readonly newcomers_per_night: Newcomers = 20,
+  pub readonly nights: Int = 0,           // how many have passed
+  pub readonly traffic: Traffic = Map(),  // last night's
+  next_household_id: Int = 0,
   pub readonly host: BoroughId = 0,  // This borough's mayor is the host.
   invitation: [u8; 32]? = none,      // the hash of the code that lets someone join
 }
@@ -95,15 +101,16 @@ pub fn City.set_tax(edit self, borough: BoroughId, percent: TaxPercent) {
 
 pub fn City.set_newcomers(edit self, per_night: Newcomers) { @newcomers_per_night = per_night }
 
-// Zones all of the lots or none, and returns what that cost. Clearing land is free.
+// Zones all of the lots or none, and returns what that cost. Clearing land is free, even for a
+// borough in debt.
 pub fn City.rezone(edit self, borough: BoroughId, lots: [Lot], zone: Zone) -> Int {
-  claim if fails { self == old self }
+  claim if fails { identical(self, old self) }
 
   if lots.any(lot => grid.borough_of(lot) != borough) { fail Refusal.not_your_land }
   changed = lots.filter(lot => @town.zones[lot] != zone)
   if changed.any(lot => @town.tenants[lot] > 0) { fail Refusal.people_live_there }
   cost = changed.size * zone.price
-  if cost > @boroughs[borough].treasury { fail Refusal.cannot_afford }
+  if cost > 0 and cost > @boroughs[borough].treasury { fail Refusal.cannot_afford }
 
   @boroughs[borough].treasury -= cost
   for lot in changed { @town.rezone(lot, zone) }
@@ -142,4 +149,28 @@ pub fn City.open_bridges(self) -> List<Crossing> {
   }
 
   @proposed_bridges().filter(crossing => @bridge_status(crossing) == :open)
+}
+
+// ## Nights
+
+fn City.policies(self) -> Policies {
+  Policies {
+    tax_percents: @boroughs.map(borough => Int(borough.tax_percent)),
+    open_bridges: @open_bridges(),
+    newcomers: @newcomers_per_night,
+  }
+}
+
+// Returns a report for each borough.
+pub fn City.pass_night(edit self) -> List<Report> {
+  claim @nights == old @nights + 1
+
+  tonight = night.run(edit @town, @policies(), @traffic, @next_household_id)
+  @nights += 1
+  @traffic = tonight.traffic
+  @next_household_id += @newcomers_per_night
+
+  morning = List.filled_by(@boroughs.size, id => reports.report_on(id, @town, tonight, @nights))
+  for id, report in morning { @boroughs[id].treasury += report.revenue.net }
+  morning
 }

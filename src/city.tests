@@ -66,3 +66,58 @@ test "consent is only given at a borough's own border with a neighbor" {
   expect city.set_consent(1, to_the_south, true) fails :not_your_land
   expect city.proposed_bridges() == []
 }
+
+// Ann has the homes and Bo the factory, with one bridge between them. Eight households live there.
+fn commuter_city() -> City {
+  var city = two_boroughs()
+  for lot, zone in sketches.sketch(["......H##F"]) {
+    _ = city.rezone(grid.borough_of(lot), [lot], zone)
+  }
+
+  for side in 0..2 { city.set_consent(side, crossing_in_row(0), true) }
+  city.set_tax(1, 20)
+  expect city.pass_night()[0].newcomers == 8
+  city
+}
+
+test "each side taxes its half of a commuter's wage, and counts the cars on the bridge" {
+  var city = commuter_city()
+  treasury = city.boroughs[1].treasury
+  [ann, bo] = city.pass_night() else panic("there are two boroughs")
+  expect ann.revenue
+    == reports.Revenue { tax_on_residents: 96, tax_on_workers: 0, grant: 200, upkeep: 60, net: 236 }
+  expect bo.revenue == reports.Revenue {
+    tax_on_residents: 0,
+    tax_on_workers: 192,
+    grant: 200,
+    upkeep: 100,
+    net: 292,
+  }
+
+  expect city.boroughs[1].treasury == treasury + 292
+  expect ann.traffic.map(it => (it.at.x, it.bridge_to?.x, it.cars, it.delay_seconds))
+    == [(7, some(8), 8, 8), (7, none, 8, 2)]
+  expect bo.traffic.map(it => (it.at.x, it.bridge_to?.x)) == [(8, none), (7, some(8))]
+}
+
+test "closing the only bridge stops the traffic at once, and drives the commuters away" {
+  var city = commuter_city()
+  city.set_consent(1, crossing_in_row(0), false)
+  first = city.pass_night()[0]
+  expect first.traffic == [] and first.revenue.tax_on_residents == 0
+  expect first.departures
+    == [reports.Departures { reason: :no_job, to_borough: none, households: 1 }]
+  expect (first.population, first.jobless, first.unhappy) == (7, 7, 7)
+
+  for _ in 0..5 { _ = city.pass_night() }
+  expect city.town.households == []
+}
+
+test "a borough in debt can't build, but can clear land" {
+  var city = two_boroughs()
+  _ = city.rezone(0, grid.lots_of(0)[..10], :factory)
+  _ = city.pass_night()
+  expect city.boroughs[0].treasury == -600
+  expect city.rezone(0, [10], :street) fails :cannot_afford
+  expect city.rezone(0, grid.lots_of(0), :empty) == 0
+}

@@ -1,11 +1,18 @@
 // The road network, and the quickest ways through it.
-import ./grid { Crossing, Lot }
+import ./grid { BoroughId, Crossing, Lot }
 import ./zones { Zone }
 
 pub type Road = street(Lot) | bridge(Crossing)
 
 // How many cars use each road in a night. A road that's left out has none.
 pub type Traffic = Map<Road, Int>
+
+pub fn Road.touches(self, borough: BoroughId) -> Bool {
+  match self {
+    :street(lot) => grid.borough_of(lot) == borough
+    :bridge(bridge) => bridge.touches(borough)
+  }
+}
 
 pub fn Road.clear_seconds(self) -> Int {
   if self is :street(_) { 60 } else { 120 }

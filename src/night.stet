@@ -1,0 +1,45 @@
+// One night in the city, from matching jobs to the last newcomer.
+import ./commutes { Commute }
+import ./grid { Crossing, Lot }
+import ./market { Market }
+import ./outlook { Outlook }
+import ./residents { Move }
+import ./roads { Network, Traffic }
+import ./town { Town }
+
+// What the mayors and the host have decided.
+pub data Policies { tax_percents: List<Int>, open_bridges: List<Crossing>, newcomers: Size }
+
+// What happened. `outlook` is the one by which households moved.
+pub data Night {
+  commutes: List<Commute>,
+  traffic: Traffic,
+  outlook: Outlook,
+  moves: List<Move>,
+  newcomers_homes: List<Lot>,
+}
+
+pub fn run(
+  edit town: Town,
+  policies: Policies,
+  last_traffic: Traffic,
+  next_household_id: Int,
+) -> Night {
+  claim town.borough_count == (old town).borough_count
+
+  // Jobs are chosen before anyone sets out, so they go by last night's traffic.
+  network = Network(town.zones, policies.open_bridges)
+  residents.match_jobs(edit town, Outlook(town.zones, policies.tax_percents, network, last_traffic))
+
+  trips = town.households.filter_map(it => Commute { home: it.place.home, job: try it.place.job })
+  traffic = commutes.route(network, trips)
+
+  // Residents get the first choice of the free homes.
+  outlook = Outlook(town.zones, policies.tax_percents, network, traffic)
+  market = Market(town, outlook)
+  var moves = residents.move_unhappy(edit town, outlook, market)
+  moves.append(residents.lose_the_fed_up(edit town, outlook))
+  newcomers_homes =
+    residents.welcome_newcomers(edit town, outlook, market, next_household_id, policies.newcomers)
+  Night { commutes: trips, traffic, outlook, moves, newcomers_homes }
+}
