@@ -30,12 +30,30 @@ pub fn State.as_mayor<R: Owned>(
   outcome
 }
 
+fn State.hosted_city(self, member_id: Str, city_id: Str) -> City {
+  seat = @seat(member_id, city_id)
+  if seat.borough != seat.city.host { fail Refusal.not_host.to_error() }
+  seat.city
+}
+
 // Makes a change that's only for the host.
 pub fn State.as_host(edit self, tx: Tx, city_id: Str, change: fn(edit City)) {
-  @as_mayor(tx, city_id, (city, borough) => {
-    if borough != city.host { fail Refusal.not_host }
-    change(edit city)
-  })
+  var city = @hosted_city(tx.user_id, city_id)
+  change(edit city)
+  @cities.put(city_id, city)
+}
+
+// Passes an extra night for the host, and returns their own borough's report.
+pub fn State.call_night(edit self, tx: Tx, city_id: Str) -> Report {
+  city = @hosted_city(tx.user_id, city_id)
+  host = city.host
+  @pass_night(city_id, city)[host]
+}
+
+// Returns the reports on the caller's own borough, newest first.
+pub fn State.latest_reports(self, member_id: Str, city_id: Str, limit: Size) -> List<Report> {
+  borough = @seat(member_id, city_id).borough
+  @reports.all().under((city_id, borough)).reversed().limit(limit).values()
 }
 
 pub fn State.add_city(edit self, edit tx: Tx, take city: City) -> Text {
@@ -60,7 +78,12 @@ pub fn State.join(edit self, tx: Tx, city_id: Str, code: Str, borough_name: Name
 pub fn State.resign(edit self, tx: Tx, city_id: Str) {
   var seat = @seat(tx.user_id, city_id)
   seat.city.resign(seat.borough)
-  if seat.city.has_mayors() { @cities.put(city_id, seat.city) } else { @cities.remove(city_id) }
+  if seat.city.has_mayors() {
+    @cities.put(city_id, seat.city)
+  } else {
+    @cities.remove(city_id)
+    _ = @reports.remove_range(:under(city_id))
+  }
 }
 
 pub fn caller_as_mayor(tx: Tx) -> Mayor {

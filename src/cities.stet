@@ -23,7 +23,7 @@ data Seated is Json { id: Text, your_borough: BoroughId }
 
 fn found(caller: SignedIn<Text>, request: Request, new: NewCity) -> Response {
   database.write(request, caller, (state, tx) => {
-    city = City(new.name, new.borough_name, caller_as_mayor(tx))
+    city = City(new.name, new.borough_name, caller_as_mayor(tx), tx.now)
     Created(Seated { id: state.add_city(edit tx, city), your_borough: city.host }).respond()
   })
 }

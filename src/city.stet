@@ -35,7 +35,8 @@ pub type City {
   pub readonly boroughs: List<Borough>,
   pub readonly town: Town,
   pub readonly newcomers_per_night: Newcomers = 20,
-  pub readonly nights: Int = 0,           // how many have passed
+  pub readonly nights: Int = 0,  // how many have passed
+  pub readonly next_midnight: Moment,
   pub readonly traffic: Traffic = Map(),  // last night's
   next_household_id: Int = 0,
   pub readonly host: BoroughId = 0,  // This borough's mayor is the host.
@@ -45,10 +46,11 @@ pub type City {
 
 pub City is store.Row, Equal
 
-pub fn City.new(name: Name, borough_name: Name, founder: Mayor) -> City {
+pub fn City.new(name: Name, borough_name: Name, founder: Mayor, now: Moment) -> City {
   var town = Town()
   town.add_borough()
-  City { name, boroughs: [Borough { name: borough_name, mayor: founder }], town }
+  boroughs: List<Borough> = [Borough { name: borough_name, mayor: founder }]
+  City { name, boroughs, town, next_midnight: now.round_down(24h) + 24h }
 }
 
 // ## Mayors
@@ -174,3 +176,6 @@ pub fn City.pass_night(edit self) -> List<Report> {
   for id, report in morning { @boroughs[id].treasury += report.revenue.net }
   morning
 }
+
+// This counts from the last midnight and not from the clock, so nights that were missed catch up.
+pub fn City.schedule_next_midnight(edit self) { @next_midnight += 24h }

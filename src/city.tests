@@ -3,7 +3,7 @@ import ./outlook
 
 // Ann governs borough 0, and Bo borough 1, to the east.
 fn two_boroughs() -> City {
-  var city = City("Eastwick", "Docks", Mayor { id: "ann", name: "ann" })
+  var city = City("Eastwick", "Docks", Mayor { id: "ann", name: "ann" }, Moment.epoch())
   _ = city.add_mayor(Mayor { id: "bo", name: "bo" }, "Hill")
   city
 }

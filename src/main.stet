@@ -17,12 +17,14 @@ import server/saved_state
 import ./accounts
 import ./cities
 import ./mayors
+import ./nights
 import ./state { database }
 
 fn add_routes(edit router: http.Router<Text>) {
   accounts.add_routes(edit router)
   cities.add_routes(edit router)
   mayors.add_routes(edit router)
+  nights.add_routes(edit router)
   router.health("/healthz", () => true)
 }
 

@@ -182,6 +182,106 @@ test "a bridge opens when both sides agree, and either can close it" with scenar
   })
 }
 
+// ## Nights
+
+// Gives each of the two mayors 16 homes and 20 jobs on a street, and bridges the two streets.
+fn build_both_boroughs(ann: TestClient, bo: TestClient, city: Str) {
+  for side, mayor in [ann, bo] {
+    x = 8 * side
+    expect zone(mayor, city, "street", (x, 1), (x + 7, 1)).status() == 200
+    expect zone(mayor, city, "homes", (x, 0), (x + 1, 0)).status() == 200
+    expect zone(mayor, city, "factory", (x + 4, 0), (x + 4, 0)).status() == 200
+    expect consent(mayor, city, 1, true).status() == 200
+  }
+}
+
+test "a mayor who raises the tax is told that people left over it, and only they are"
+    with scenarios {
+  with_server(() => {
+    (ann, bo, city) = two_mayors()
+    build_both_boroughs(ann, bo, city)
+    _ = ann.put("{city}/newcomers", `{"per_night":9}`)
+    expect bo.post("{city}/nights", "").status() == 403
+
+    // Eight fill Ann's best lot, and the ninth takes its twin in Bo's borough.
+    expect ann.post("{city}/nights", "").int_at("population") == 8
+
+    _ = ann.put("{city}/newcomers", `{"per_night":0}`)
+    _ = ann.put("{city}/tax", `{"percent":30}`)
+    expect ann.post("{city}/nights", "").json_at("departures")
+      == `[{"reason":"high_tax","to_borough":1,"households":8}]`
+
+    told = bo.get("{city}/reports?limit=5")
+    expect told.int_at("reports.size") == 2 and told.int_at("reports.0.moved_in") == 8
+    expect not told.contains("high_tax")
+    expect sign_up("eve").get("{city}/reports").status() == 404
+    expect bo.get(city).int_at("population") == 9
+      and bo.get(city).int_at("boroughs.1.population") == 9
+  })
+}
+
+test "a night passes at each midnight, and those that the server missed catch up" with scenarios {
+  with_server(() => {
+    (ann, _, city) = two_mayors()
+    expect ann.get(city).text_at("next_midnight") == "2027-03-02T00:00:00.000Z"
+    wait(14h)
+    expect ann.get(city).int_at("nights") == 0
+    wait(1h + 1m)
+    expect ann.get(city).int_at("nights") == 1
+
+    kill()
+    wait(day * 3)
+    start([])
+    wait(1m)
+    expect ann.get(city).int_at("nights") == 4
+      and ann.get("{city}/reports").int_at("reports.0.night") == 4
+  })
+}
+
+test "whatever fails, a midnight and a retried extra night each happen once" with scenarios {
+  set_time_limit(5m)
+  with_server(() => {
+    (ann, _, city) = two_mayors()
+    retrying = ann.with_header("idempotency-key", "k")
+    wait(15h - 1m)
+    simulate(() => {
+      _ = retrying.post("{city}/nights", "")
+      wait(2m)
+    })
+
+    wait(5m)
+    expect retrying.post("{city}/nights", "").status() == 201
+    seen = ann.get(city)
+    expect seen.int_at("nights") == 2 and seen.int_at("boroughs.0.treasury") == 10_400
+    expect ann.get("{city}/reports?limit=30").int_at("reports.size") == 2
+  })
+}
+
+test "a night and a mayor's plan at the same time are both kept" with scenarios {
+  with_server(() => {
+    (ann, bo, city) = two_mayors()
+    simulate(only: [], () => {
+      _ = tasks.map_index(2, i => if i == 0 {
+        ann.post("{city}/nights", "")
+      } else {
+        zone(bo, city, "park", (8, 0), (8, 0))
+      })
+    })
+
+    net = bo.get("{city}/reports").int_at("reports.0.revenue.net")
+    expect bo.get(city).int_at("boroughs.1.treasury") == 10_000 - 500 + net
+  })
+}
+
+test "a host can call 60 nights a minute, and the last 30 reports are kept" with scenarios {
+  with_server(() => {
+    (ann, _, city) = two_mayors()
+    for _ in 0..60 { expect ann.post("{city}/nights", "").status() == 201 }
+    expect ann.post("{city}/nights", "").status() == 429
+    expect ann.get("{city}/reports?limit=30").int_at("reports.29.night") == 31
+  })
+}
+
 // ## Every route
 
 // A customer is one city's mayors. The next two tests find each route by themselves.
@@ -193,6 +293,7 @@ fn set_up_customer(name: Str) -> Customer {
   _ = zone(host, city, "street", (0, 1), (7, 1))
   for x, use in ["homes", "shops", "factory", "park"] { _ = zone(host, city, use, (x, 0), (x, 0)) }
   _ = consent(host, city, 1, true)
+  _ = host.post("{city}/nights", "")
   Customer {
     people: [host, neighbor, leaver],
     leavers: [(leaver, leaver.new_request("DELETE", "{city}/mayors/me", ""))],

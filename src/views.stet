@@ -11,6 +11,8 @@ pub data CityView {
   your_borough: BoroughId,
   host_borough: BoroughId,
   newcomers_per_night: Int,
+  nights: Int,
+  next_midnight: Moment,
   population: Int,
   boroughs: List<BoroughView>,
   map: List<Text>,
@@ -58,6 +60,8 @@ pub fn city_view(seat: Seat) -> CityView {
     your_borough: seat.borough,
     host_borough: city.host,
     newcomers_per_night: city.newcomers_per_night,
+    nights: city.nights,
+    next_midnight: city.next_midnight,
     population: city.town.households.size,
     boroughs,
     map: map_rows(city.town),

@@ -1,0 +1,45 @@
+// Runs each city's nights, and gives mayors their reports.
+import error
+import json { Json }
+import server/http { Created, Reply, Request, Response, SignedIn }
+import server/jobs
+import server/rate
+import server/verbs { Verbs }
+import ./reports { Report }
+import ./state { State, database, nights_of_reports }
+
+pub fn add_routes(edit router: http.Router<Text>) {
+  router.write("POST /cities/:city_id/nights", call_night)
+  router.read("GET /cities/:city_id/reports", list_reports)
+  router.background(() => jobs.when_due(database, state => state.midnights(), State.pass_midnight))
+}
+
+// Every other write waits while a night runs, so one host mustn't call them without a pause.
+const extra_nights = rate.Rate { name: "extra nights", n: 60, per: 1m }
+
+fn call_night(caller: SignedIn<Text>, request: Request, city_id: Str) -> Response {
+  if not rate.spend(extra_nights, caller.id, 1) {
+    fail error.new(429, "You can call 60 nights a minute.", code: "too_many_nights")
+  }
+
+  database.write(request, caller, (state, tx) => Created(state.call_night(tx, city_id)).respond())
+}
+
+type NightCount = Int where 1 <= it <= nights_of_reports
+data Wanted is http.Query { limit: NightCount = 1 }
+data ReportList is Json { borough_name: Text, reports: List<Report> }
+
+fn list_reports(
+  caller: SignedIn<Text>,
+  request: Request,
+  city_id: Str,
+  wanted: Wanted,
+) -> ReportList {
+  database.read(request, state => {
+    seat = state.seat(caller.id, city_id)
+    ReportList {
+      borough_name: seat.city.boroughs[seat.borough].name,
+      reports: state.latest_reports(caller.id, city_id, wanted.limit),
+    }
+  })
+}
