@@ -1,5 +1,10 @@
+import random
+import ./outlook { Outlook }
+import ./grid { Point }
+import ./residents
+import ./roads { Network }
+import ./scores
 import ./sketches { at, crossing_in_row }
-import ./outlook
 
 // Ann governs borough 0, and Bo borough 1, to the east.
 fn two_boroughs() -> City {
@@ -120,4 +125,109 @@ test "a borough in debt can't build, but can clear land" {
   expect city.boroughs[0].treasury == -600
   expect city.rezone(0, [10], :street) fails :cannot_afford
   expect city.rezone(0, grid.lots_of(0), :empty) == 0
+}
+
+// ## Whole games
+
+// Three boroughs, with streets along every third row and at both edges, and the rest at random.
+fn random_city(edit rng: random.Rng) -> City {
+  var city = two_boroughs()
+  _ = city.add_mayor(Mayor { id: "cy", name: "cy" }, "Marsh")
+  for lot in 0..city.town.zones.size {
+    Point { x, y } = grid.point_of(lot)
+    is_street = y % 3 == 1 or x % 8 == 0 or x % 8 == 7
+    city.town.rezone(lot, if is_street { :street } else { Zone.all[rng.below(Zone.all.size)] })
+  }
+
+  for edit borough in city.boroughs { borough.treasury = 1_000_000 }
+  city
+}
+
+fn govern_at_random(edit city: City, edit rng: random.Rng) {
+  side = BoroughId(rng.below(3))
+  offset = rng.below(8)
+  crossing = if rng.chance(0.5) {
+    crossing_in_row(offset)
+  } else {
+    Crossing { low: at(offset, 7), high: at(offset, 8) }
+  }
+
+  match rng.below(8) {
+    0 => city.set_tax(side, rng.below(40))
+    1 => city.set_newcomers(rng.below(80))
+    2 | 3 => _ = city.rezone(side, [grid.lots_of(side)[rng.below(64)]], Zone.all[rng.below(6)])
+    else => city.set_consent(side, crossing, rng.chance(0.8))
+  }
+}
+
+// Checks a night by comparing the city before and after it, and counting everything afresh.
+fn check_night(was: City, now: City, morning: [Report]) {
+  for lot, zone in now.town.zones {
+    expect now.town.households.count(it => it.place.home == lot) <= zone.dwellings
+    expect now.town.households.count(it => it.place.job == lot) <= zone.jobs
+  }
+
+  expect morning.sum(report => report.population) == now.town.households.size
+  for id, report in morning {
+    left = report.departures.sum(group => group.households)
+    expect report.population
+      == was.town.populations()[id] + report.newcomers + report.moved_in - left
+    expect report.moved_in
+      == morning
+        .flat_map(other => other.departures)
+        .filter(it => it.to_borough == id)
+        .sum(it => it.households)
+  }
+
+  expect morning.sum(report => report.newcomers) <= was.newcomers_per_night
+  for road, _ in now.traffic {
+    :bridge(bridge) = road else continue
+    expect was.boroughs.count(borough => borough.consents.has(bridge)) == 2
+  }
+
+  check_moves(was, now)
+}
+
+// Whoever has a new home, or has gone, prefers that to their old one in tonight's traffic.
+fn check_moves(was: City, now: City) {
+  (zones, taxes) = (was.town.zones, was.boroughs.map(borough => Int(borough.tax_percent)))
+  network = Network(zones, was.open_bridges())
+  var matched = copy was.town
+  residents.match_jobs(edit matched, Outlook(zones, taxes, network, was.traffic))
+
+  tonight = Outlook(zones, taxes, network, now.traffic)
+  places = Map.of(now.town.households, it => (it.id, it.place))
+  expect places.size == now.town.households.size
+  for household in matched.households {
+    old_score = tonight.score(household.taste, household.place)
+    match places.get(household.id) {
+      some(place) =>
+        expect place == household.place or tonight.score(household.taste, place) > old_score
+      none => expect household.taste.score(scores.elsewhere) > old_score
+    }
+  }
+}
+
+test "every night of a random game keeps the rules, and its reports add up" {
+  set_time_limit(120s)
+  var moved = 0, gone = 0, crossed = 0
+  for seed in 0..20 {
+    var rng = random.new(seed), city = random_city(edit rng)
+    for _ in 0..25 {
+      // Some are refused.
+      for _ in 0..8 {
+        govern_at_random(edit city, edit rng) catch _ {}
+      }
+
+      was = copy city
+      morning = city.pass_night()
+      check_night(was, city, morning)
+
+      moved += morning.sum(report => report.moved_in)
+      gone += morning.flat_map(it => it.departures).count(it => it.to_borough is none)
+      crossed += city.traffic.count((road, _) => road is :bridge(_))
+    }
+  }
+
+  expect min(moved, min(gone, crossed)) > 100  // The games were busy enough to test something.
 }
