@@ -5,6 +5,7 @@ import server/http { Created, Reply, Request, Response, SignedIn }
 import server/verbs { Verbs }
 import ./city { City, Name }
 import ./grid { BoroughId }
+import ./picture
 import ./state { caller_as_mayor, database }
 import ./views { CityView }
 
@@ -12,6 +13,7 @@ pub fn add_routes(edit router: http.Router<Text>) {
   router.write("POST /cities", found)
   router.read("GET /cities", list)
   router.read("GET /cities/:city_id", show)
+  router.read("GET /cities/:city_id/map.svg", show_map)
   router.write("POST /cities/:city_id/invitation", invite)
   router.write("DELETE /cities/:city_id/invitation", end_invitation)
   router.write("POST /cities/:city_id/mayors", join)
@@ -40,6 +42,11 @@ fn list(caller: SignedIn<Text>, request: Request) -> CityList {
 
 fn show(caller: SignedIn<Text>, request: Request, city_id: Str) -> CityView {
   database.read(request, state => views.city_view(state.seat(caller.id, city_id)))
+}
+
+fn show_map(caller: SignedIn<Text>, request: Request, city_id: Str) -> Response {
+  svg = database.read(request, state => picture.draw(state.seat(caller.id, city_id).city))
+  http.bytes(200, "image/svg+xml", copy svg.text().bytes)
 }
 
 data Invitation is Json { code: Text }

@@ -12,7 +12,8 @@ import ./zones { Zone }
 const starting_treasury = 10_000
 
 pub type Name = Text
-  where not it.is_blank() and it.char_count() <= 60, "must have 1 to 60 characters"
+  where not it.is_blank() and it.char_count() <= 60, "must have 1 to 60 characters",
+    not it.chars.any(char => char.is_unsafe_to_print()), "can't have control characters"
 
 pub type TaxPercent = Int where 0 <= it <= 100
 

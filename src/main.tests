@@ -47,6 +47,7 @@ test "founding a city takes an account and two names" with scenarios {
     expect anonymous().post("/cities", body).status() == 401
     ann = sign_up("ann")
     expect ann.post("/cities", `{"name":" ","borough_name":"Docks"}`).status() == 400
+    expect ann.post("/cities", `{"name":"a\u0001","borough_name":"Docks"}`).status() == 400
     expect ann.post("/cities", body).int_at("your_borough") == 0
   })
 }
@@ -217,6 +218,21 @@ test "a mayor who raises the tax is told that people left over it, and only they
     expect sign_up("eve").get("{city}/reports").status() == 404
     expect bo.get(city).int_at("population") == 9
       and bo.get(city).int_at("boroughs.1.population") == 9
+  })
+}
+
+test "the city and its picture show how full each building is" with scenarios {
+  with_server(() => {
+    (ann, bo, city) = two_mayors()
+    build_both_boroughs(ann, bo, city)
+    _ = ann.put("{city}/newcomers", `{"per_night":5}`)
+    _ = ann.post("{city}/nights", "")
+    expect bo.get(city).json_at("buildings.1")
+      == `{"at":{"x":1,"y":0},"zone":"homes","occupants":5,"capacity":8}`
+
+    _ = join(sign_up("<cy>"), city, invite(ann, city))
+    svg = bo.get("{city}/map.svg").body
+    expect svg.contains(">5/8<") and svg.contains(">5/20<") and svg.contains("&lt;cy&gt; hill")
   })
 }
 

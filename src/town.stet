@@ -58,6 +58,8 @@ pub fn Town.populations(self) -> List<Int> {
   populations
 }
 
+pub fn Town.occupants(self, lot: Lot) -> Int { @tenants[lot] + @workers[lot] }
+
 pub fn Town.has_free_home(self, lot: Lot) -> Bool {
   lot < @zones.size and @tenants[lot] < @zones[lot].dwellings
 }

@@ -4,6 +4,7 @@ import json { Json }
 import ./city { City }
 import ./grid { BoroughId, Crossing, Point }
 import ./town { Town }
+import ./zones { Zone }
 import ./state { Seat }
 
 pub data CityView {
@@ -16,6 +17,7 @@ pub data CityView {
   population: Int,
   boroughs: List<BoroughView>,
   map: List<Text>,
+  buildings: List<BuildingView>,
   bridges: List<BridgeView>,
 }
 
@@ -65,6 +67,7 @@ pub fn city_view(seat: Seat) -> CityView {
     population: city.town.households.size,
     boroughs,
     map: map_rows(city.town),
+    buildings: buildings_of(city.town),
     bridges: city.proposed_bridges().map(crossing => bridge_view(city, crossing)),
   }
 }
@@ -79,6 +82,24 @@ fn map_rows(town: Town) -> List<Text> {
   }
 
   rows
+}
+
+// A lot with homes or jobs.
+pub data BuildingView { at: Point, zone: Zone, occupants: Int, capacity: Int }
+
+fn buildings_of(town: Town) -> List<BuildingView> {
+  var buildings = List<BuildingView>()
+  for lot, zone in town.zones {
+    if zone.capacity() == 0 { continue }
+    buildings.push(BuildingView {
+      at: grid.point_of(lot),
+      zone,
+      occupants: town.occupants(lot),
+      capacity: zone.capacity(),
+    })
+  }
+
+  buildings
 }
 
 pub data BridgeView { from: Point, to: Point, status: Text, agreed_by: List<BoroughId> }

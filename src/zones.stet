@@ -13,3 +13,6 @@ pub table Zone | symbol: Str | price: Int | upkeep: Int | dwellings: Int | jobs:
 }
 
 pub Zone is Json
+
+// No zone has both homes and jobs.
+pub fn Zone.capacity(self) -> Int { @dwellings + @jobs }
