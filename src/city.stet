@@ -36,7 +36,7 @@ pub type City {
   pub readonly boroughs: List<Borough>,
   pub readonly town: Town,
   pub readonly newcomers_per_night: Newcomers = 20,
-  pub readonly nights: Int = 0,  // how many have passed
+  pub readonly nights: Size = 0,  // how many have passed
   pub readonly next_midnight: Moment,
   pub readonly traffic: Traffic = Map(),  // last night's
   next_household_id: Int = 0,
@@ -168,12 +168,12 @@ fn City.policies(self) -> Policies {
 pub fn City.pass_night(edit self) -> List<Report> {
   claim @nights == old @nights + 1
 
-  tonight = night.run(edit @town, @policies(), @traffic, @next_household_id)
   @nights += 1
+  tonight = night.run(edit @town, @policies(), @traffic, @next_household_id, @nights)
   @traffic = tonight.traffic
   @next_household_id += @newcomers_per_night
 
-  morning = List.filled_by(@boroughs.size, id => reports.report_on(id, @town, tonight, @nights))
+  morning = List.filled_by(@boroughs.size, id => reports.report_on(id, @town, tonight))
   for id, report in morning { @boroughs[id].treasury += report.revenue.net }
   morning
 }

@@ -193,7 +193,7 @@ fn check_moves(was: City, now: City) {
   (zones, taxes) = (was.town.zones, was.boroughs.map(borough => Int(borough.tax_percent)))
   network = Network(zones, was.open_bridges())
   var matched = copy was.town
-  residents.match_jobs(edit matched, Outlook(zones, taxes, network, was.traffic))
+  residents.match_jobs(edit matched, Outlook(zones, taxes, network, was.traffic), now.nights)
 
   tonight = Outlook(zones, taxes, network, now.traffic)
   places = Map.of(now.town.households, it => (it.id, it.place))

@@ -208,7 +208,7 @@ test "a mayor who raises the tax is told that people left over it, and only they
     expect ann.post("{city}/nights", "").int_at("population") == 8
 
     _ = ann.put("{city}/newcomers", `{"per_night":0}`)
-    _ = ann.put("{city}/tax", `{"percent":30}`)
+    _ = ann.put("{city}/tax", `{"percent":90}`)
     expect ann.post("{city}/nights", "").json_at("departures")
       == `[{"reason":"high_tax","to_borough":1,"households":8}]`
 

@@ -12,6 +12,7 @@ pub data Policies { tax_percents: List<Int>, open_bridges: List<Crossing>, newco
 
 // What happened. `outlook` is the one by which households moved.
 pub data Night {
+  number: Size,
   commutes: List<Commute>,
   traffic: Traffic,
   outlook: Outlook,
@@ -24,12 +25,17 @@ pub fn run(
   policies: Policies,
   last_traffic: Traffic,
   next_household_id: Int,
+  number: Size,
 ) -> Night {
   claim town.borough_count == (old town).borough_count
 
   // Jobs are chosen before anyone sets out, so they go by last night's traffic.
   network = Network(town.zones, policies.open_bridges)
-  residents.match_jobs(edit town, Outlook(town.zones, policies.tax_percents, network, last_traffic))
+  residents.match_jobs(
+    edit town,
+    Outlook(town.zones, policies.tax_percents, network, last_traffic),
+    number,
+  )
 
   trips = town.households.filter_map(it => Commute { home: it.place.home, job: try it.place.job })
   traffic = commutes.route(network, trips)
@@ -37,9 +43,9 @@ pub fn run(
   // Residents get the first choice of the free homes.
   outlook = Outlook(town.zones, policies.tax_percents, network, traffic)
   market = Market(town, outlook)
-  var moves = residents.move_unhappy(edit town, outlook, market)
+  var moves = residents.move_unhappy(edit town, outlook, market, number)
   moves.append(residents.lose_the_fed_up(edit town, outlook))
   newcomers_homes =
     residents.welcome_newcomers(edit town, outlook, market, next_household_id, policies.newcomers)
-  Night { commutes: trips, traffic, outlook, moves, newcomers_homes }
+  Night { number, commutes: trips, traffic, outlook, moves, newcomers_homes }
 }

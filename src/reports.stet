@@ -38,11 +38,11 @@ pub Departures is Json { writes_null = true }
 pub data TrafficCount { at: Point, bridge_to: Point?, cars: Int, capacity: Int, delay_seconds: Int }
 
 // `town` is as the night has left it.
-pub fn report_on(borough: BoroughId, town: Town, night: Night, number: Int) -> Report {
+pub fn report_on(borough: BoroughId, town: Town, night: Night) -> Report {
   locals = town.households.filter(it => grid.borough_of(it.place.home) == borough)
   moves_here = night.moves.filter(move => move.to is some(to) and grid.borough_of(to) == borough)
   Report {
-    night: number,
+    night: night.number,
     borough,
     revenue: revenue_of(borough, town, night),
     population: town.populations()[borough],

@@ -10,10 +10,18 @@ import ./town { Household, Town, has_same_homes }
 const worthwhile_gain = 10
 
 // A household is unhappy unless its place beats living elsewhere by this many points.
-const contentment = 60
+const contentment = 40
 
-// Afterward everyone who has a job can reach it.
-pub fn match_jobs(edit town: Town, outlook: Outlook) {
+// A household looks for something better on one night in this many. If all of them looked at once,
+// they'd all flee the same jam, make another, and flee back the next night.
+const nights_between_searches = 5
+
+fn is_searching(household: Household, night: Size) -> Bool {
+  (household.id + night) % nights_between_searches == 0
+}
+
+// The jobless look for work every night. Afterward everyone who has a job can reach it.
+pub fn match_jobs(edit town: Town, outlook: Outlook, night: Size) {
   claim has_same_homes((old town).households, town.households)
 
   for at in 0..town.households.size {
@@ -29,6 +37,7 @@ pub fn match_jobs(edit town: Town, outlook: Outlook) {
     for at in 0..town.households.size {
       Household { taste, place, .. } = town.households[at]
       if (place.job is not none) != has_job { continue }
+      if has_job and not is_searching(town.households[at], night) { continue }
       job = market.best_job(town, taste, place)
       gain = outlook.score(taste, Place { ..place, job }) - outlook.score(taste, place)
       if gain >= worthwhile_gain { town.set_job(at, job) }
@@ -43,15 +52,18 @@ pub fn is_unhappy(household: Household, outlook: Outlook) -> Bool {
   outlook.score(household.taste, household.place) < household.taste.score(elsewhere) + contentment
 }
 
-// Moves each unhappy household to the best free home, if that's clearly better than its own and no
-// worse than elsewhere.
-pub fn move_unhappy(edit town: Town, outlook: Outlook, market: Market) -> List<Move> {
+// Moves unhappy households to the best free home, if that's clearly better than their own and no
+// worse than elsewhere. One that's about to leave the city always has a last look.
+pub fn move_unhappy(edit town: Town, outlook: Outlook, market: Market, night: Size) -> List<Move> {
   claim town.households.size == (old town).households.size
 
   var moves = List<Move>()
   for at in 0..town.households.size {
-    Household { taste, place, .. } = town.households[at]
-    if not is_unhappy(town.households[at], outlook) { continue }
+    household = town.households[at]
+    Household { taste, place, .. } = household
+    if not is_unhappy(household, outlook) { continue }
+    if not is_searching(household, night) and not is_fed_up(household, outlook) { continue }
+
     to = market.best_place(town, taste, place.job) else continue
     score = outlook.score(taste, to)
     is_worth_it =
@@ -70,8 +82,18 @@ pub fn move_unhappy(edit town: Town, outlook: Outlook, market: Market) -> List<M
 // leave, before it has driven everyone out.
 fn patience(household: Household) -> Int { 50 + 25 * (household.id % 10) }
 
-// Each night adds to a grievance what elsewhere would have scored more, or takes off what it would
-// have scored less. So a mayor can't wipe out a crushing tax with one mild night.
+// How many points more the household would score elsewhere.
+fn shortfall(household: Household, outlook: Outlook) -> Int {
+  household.taste.score(elsewhere) - outlook.score(household.taste, household.place)
+}
+
+fn is_fed_up(household: Household, outlook: Outlook) -> Bool {
+  tonight = shortfall(household, outlook)
+  tonight > 0 and household.grievance + tonight > patience(household)
+}
+
+// Each night adds its shortfall to a grievance, and a good night takes some off. So a mayor can't
+// wipe out a crushing tax with one mild night.
 pub fn lose_the_fed_up(edit town: Town, outlook: Outlook) -> List<Move> {
   claim town.households.size == (old town).households.size - result.size
 
@@ -79,14 +101,12 @@ pub fn lose_the_fed_up(edit town: Town, outlook: Outlook) -> List<Move> {
   for at in reverse 0..town.households.size {
     household = town.households[at]
     Household { taste, place, .. } = household
-    shortfall = taste.score(elsewhere) - outlook.score(taste, place)
-    grievance = max(household.grievance + shortfall, 0)
-    if shortfall > 0 and grievance > patience(household) {
+    if is_fed_up(household, outlook) {
       town.move_away(at, outlook)
       reason = taste.reason_to_leave(outlook.conditions(place), elsewhere)
       moves.push(Move { from: place.home, to: none, reason })
     } else {
-      town.set_grievance(at, grievance)
+      town.set_grievance(at, max(household.grievance + shortfall(household, outlook), 0))
     }
   }
 

@@ -46,19 +46,21 @@ test "a worker takes a better job, and someone jobless gets the one that they le
     town.admit(Household { id, taste: :thrifty, place: Place { home: at(4, 0), job: at(2, 0) } })
   }
 
-  match_jobs(edit town, outlook_at(town, 10))
+  match_jobs(edit town, outlook_at(town, 10), 1)
   expect town.households[0].place.job is none
 
   town.rezone(at(5, 1), :factory)
-  match_jobs(edit town, outlook_at(town, 10))
-  expect town.workers[at(5, 1)] == 8 and town.households[0].place.job == at(2, 0)
+  match_jobs(edit town, outlook_at(town, 10), 2)
+  expect town.workers[at(5, 1)] == 2 and town.households[0].place.job == at(2, 0)
+  for night in 3..7 { match_jobs(edit town, outlook_at(town, 10), night) }
+  expect town.workers[at(5, 1)] == 8
 }
 
 test "a job is lost when the way to it is cut" {
   var town = town_of(["H###S"])
   _ = welcome(edit town, 3, 10)
   town.rezone(at(2, 0), :empty)
-  match_jobs(edit town, outlook_at(town, 10))
+  match_jobs(edit town, outlook_at(town, 10), 1)
   expect town.households.size == 3 and town.workers[at(4, 0)] == 0
 }
 
@@ -80,13 +82,20 @@ test "only an unhappy household moves, and only to somewhere clearly better" {
   )
   var town = town_with_one_household()
   outlook = Outlook(town.zones, taxes, Network(town.zones, []), Traffic())
-  moves = move_unhappy(edit town, outlook, Market(town, outlook))
+  moves = move_unhappy(edit town, outlook, Market(town, outlook), 5)
   if does_move {
     expect moves == [Move { from: at(0, 0), to: at(8, 0), reason: :high_tax }]
     expect town.households[0].place == Place { home: at(8, 0), job: at(10, 0) }
   } else {
     expect moves == [] and town == town_with_one_household()
   }
+}
+
+test "an unhappy household waits for its turn to search, unless it's about to leave" {
+  (tax_percent, moves) = each((25, 0), (40, 1))
+  var town = town_with_one_household()
+  outlook = Outlook(town.zones, [tax_percent, 10], Network(town.zones, []), Traffic())
+  expect move_unhappy(edit town, outlook, Market(town, outlook), each(1..5)).size == moves
 }
 
 test "a household leaves the city once its grievance outgrows its patience" {
