@@ -90,16 +90,16 @@ test "each side taxes its half of a commuter's wage, and counts the cars on the 
   treasury = city.boroughs[1].treasury
   [ann, bo] = city.pass_night() else panic("there are two boroughs")
   expect ann.revenue
-    == reports.Revenue { tax_on_residents: 96, tax_on_workers: 0, grant: 200, upkeep: 60, net: 236 }
+    == reports.Revenue { tax_on_residents: 96, tax_on_workers: 0, grant: 200, upkeep: 30, net: 266 }
   expect bo.revenue == reports.Revenue {
     tax_on_residents: 0,
     tax_on_workers: 192,
     grant: 200,
-    upkeep: 100,
-    net: 292,
+    upkeep: 60,
+    net: 332,
   }
 
-  expect city.boroughs[1].treasury == treasury + 292
+  expect city.boroughs[1].treasury == treasury + 332
   expect ann.traffic.map(it => (it.at.x, it.bridge_to?.x, it.cars, it.delay_seconds))
     == [(7, some(8), 8, 8), (7, none, 8, 2)]
   expect bo.traffic.map(it => (it.at.x, it.bridge_to?.x)) == [(8, none), (7, some(8))]
@@ -122,7 +122,7 @@ test "a borough in debt can't build, but can clear land" {
   var city = two_boroughs()
   _ = city.rezone(0, grid.lots_of(0)[..10], :factory)
   _ = city.pass_night()
-  expect city.boroughs[0].treasury == -600
+  expect city.boroughs[0].treasury == -300
   expect city.rezone(0, [10], :street) fails :cannot_afford
   expect city.rezone(0, grid.lots_of(0), :empty) == 0
 }

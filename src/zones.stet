@@ -5,11 +5,11 @@ import json { Json }
 // once, and `upkeep` and `wage` every night.
 pub table Zone | symbol: Str | price: Int | upkeep: Int | dwellings: Int | jobs: Int | wage: Int {
   empty        | "."         | 0          | 0           | 0              | 0         | 0
-  street       | "#"         | 100        | 20          | 0              | 0         | 0
-  homes        | "H"         | 400        | 40          | 8              | 0         | 0
-  shops        | "S"         | 500        | 40          | 0              | 8         | 200
-  factory      | "F"         | 1000       | 80          | 0              | 20        | 240
-  park         | "P"         | 500        | 60          | 0              | 0         | 0
+  street       | "#"         | 100        | 10          | 0              | 0         | 0
+  homes        | "H"         | 400        | 20          | 8              | 0         | 0
+  shops        | "S"         | 500        | 20          | 0              | 8         | 200
+  factory      | "F"         | 1000       | 50          | 0              | 20        | 240
+  park         | "P"         | 500        | 30          | 0              | 0         | 0
 }
 
 pub Zone is Json
