@@ -1,5 +1,6 @@
-// Checks what a simulation can't show: the built server, with real sockets and files. It runs in an
-// empty folder, with the program's path in PROGRAM and its address in URL.
+// Plays the largest city through the built server, for what a simulation can't show: real sockets,
+// files and speed. It runs in an empty folder, with the program's path in PROGRAM and its address
+// in URL.
 import exec
 import json { Json }
 import settings
@@ -9,6 +10,33 @@ import web
 data Login is Json { name: Text, password: Text }
 data Joined is Json { token: Text }
 data Seated is Json { id: Text }
+data Invitation is Json { code: Text }
+data NewMayor is Json { code: Text, borough_name: Text }
+data Point { x: Int, y: Int }
+data Zoning is Json { zone: Text, from: Point }
+data Consent is Json { from: Point, to: Point, consent: Bool = true }
+data Borough { from: Point, to: Point, population: Int }
+data Building { occupants: Int, capacity: Int }
+data City is Json { population: Int, boroughs: List<Borough>, buildings: List<Building> }
+
+// Every building touches a street. A borough has 184 homes and 192 jobs.
+const plan: List<Text> = [
+  "HSHH#HFH",
+  "########",
+  "FHHF#HHF",
+  "FHHH#SHF",
+  "########",
+  "HSHH#HHS",
+  "FHHH#HHF",
+  "########",
+]
+
+table zone_of(symbol: u8) -> Str {
+  'H'  => "homes"
+  'S'  => "shops"
+  'F'  => "factory"
+  else => "street"
+}
 
 // Starts the server, and waits until it says that it's ready.
 fn start() -> exec.Child {
@@ -19,13 +47,114 @@ fn start() -> exec.Child {
   server
 }
 
-fn main() {
+fn sign_up(name: Str) -> web.Client {
   url = settings.url("URL") else panic("URL isn't set")
-  var api = web.Client { site: web.site(url) }, server = start()
-  login = Login { name: "ann", password: "a long password" }
-  token = api.post_json<Joined>("/join", json.encode(login)).token
+  var api = web.Client { site: web.site(url) }
+  token =
+    api.post_json<Joined>("/join", json.encode(Login { name, password: "a long password" })).token
   api.auth = web.bearer_from_secret(copy token, url)
-  _ = api.post_json<Seated>("/cities", `{"name":"Eastwick","borough_name":"Docks"}`)
+  api
+}
+
+fn put(api: web.Client, id: Str, setting: Str, body: json.Whole) {
+  _ = api.request("/cities/{id}/{setting}", web.Request { method: "PUT", body: :json(body) })
+}
+
+fn set_taxes(mayors: [web.Client], id: Str, percent: Int) {
+  for mayor in mayors {
+    put(mayor, id, "tax", json.object().put("percent", percent).finish())
+  }
+}
+
+// Returns how many of the plan's lots are built when the money runs out.
+fn build(mayor: web.Client, id: Str, corner: Point, built: Int) -> Int {
+  for lot in built..64 {
+    (x, y) = (lot % 8, lot / 8)
+    zoning = Zoning { zone: zone_of(plan[y][x]), from: Point { x: corner.x + x, y: corner.y + y } }
+    sent = mayor.send("/cities/{id}/zoning", web.Request {
+      method: "POST",
+      body: :json(json.encode(zoning)),
+    })
+
+    if sent.status() == some(409) { return lot }
+    if sent.status() != some(200) { panic("a lot wasn't zoned") }
+  }
+
+  64
+}
+
+fn Borough.has(self, point: Point) -> Bool {
+  @from.x <= point.x <= @to.x and @from.y <= point.y <= @to.y
+}
+
+fn agree_to_every_bridge(mayors: [web.Client], id: Str, boroughs: [Borough]) {
+  for side, borough in boroughs {
+    for lot in 0..64 {
+      from = Point { x: borough.from.x + lot % 8, y: borough.from.y + lot / 8 }
+      for (east, south) in [(1, 0), (-1, 0), (0, 1), (0, -1)] {
+        to = Point { x: from.x + east, y: from.y + south }
+        if borough.has(to) or not boroughs.any(other => other.has(to)) { continue }
+        put(mayors[side], id, "bridges", json.encode(Consent { from, to }))
+      }
+    }
+  }
+}
+
+fn pass_night(host: web.Client, id: Str) -> City {
+  began = Clock.monotonic()
+  _ = host.request("/cities/{id}/nights", web.Request { method: "POST" })
+  took = Clock.monotonic() - began
+
+  city = host.get_json<City>("/cities/{id}")
+  Console.print("{city.population} households, in {took}")
+  if city.boroughs.sum(it => it.population) != city.population {
+    panic("the boroughs don't add up")
+  }
+
+  if city.buildings.any(it => it.occupants > it.capacity) { panic("a building is overfull") }
+  city
+}
+
+fn main() {
+  var server = start()
+  mayors = ["ann", "bo", "cy", "di", "ed", "flo"].map(name => sign_up(name))
+  host = mayors[0]
+  id = host.post_json<Seated>("/cities", `{"name":"Eastwick","borough_name":"Docks"}`).id
+  code = host.post_json<Invitation>("/cities/{id}/invitation", `{}`).code
+  for friend in mayors[1..] {
+    _ = friend.post_json<Seated>("/cities/{id}/mayors", json.encode(NewMayor {
+      code,
+      borough_name: "Hill",
+    }))
+  }
+
+  boroughs = host.get_json<City>("/cities/{id}").boroughs
+  agree_to_every_bridge(mayors, id, boroughs)
+  put(host, id, "newcomers", `{"per_night":5000}`)
+  set_taxes(mayors, id, 15)
+  var built = List.filled(mayors.size, 0)
+  for _ in 0..25 {
+    for side, mayor in mayors {
+      built[side] = build(mayor, id, boroughs[side].from, built[side])
+    }
+
+    _ = pass_night(host, id)
+  }
+
+  set_taxes(mayors, id, 0)
+  full = pass_night(host, id)
+  if built.any(lots => lots < 64) or full.population != 6 * 184 { panic("the city didn't fill up") }
+  _ = host.get("/cities/{id}/map.svg")
+
+  // The city is really on the disk.
+  _ = exec.stop(server, :kill, 0s)
+  server = start()
+  if host.get_json<City>("/cities/{id}") != full { panic("the city is lost") }
+
+  // This is the most work for a night, since every household searches before it leaves.
+  set_taxes(mayors, id, 100)
+  _ = pass_night(host, id)  // The most patient last one night.
+  if pass_night(host, id).population != 0 { panic("someone put up with a tax of 100%") }
 
   // On Windows, :term is a kill.
   stopped = exec.stop(server, :term, 10s)
