@@ -166,6 +166,7 @@ fn City.policies(self) -> Policies {
 
 // Returns a report for each borough.
 pub fn City.pass_night(edit self) -> List<Report> {
+  claim result.size == @boroughs.size and result.sum(it => it.population) == @town.households.size
   claim @nights == old @nights + 1
 
   @nights += 1

@@ -56,6 +56,12 @@ pub fn is_unhappy(household: Household, outlook: Outlook) -> Bool {
 // worse than elsewhere. One that's about to leave the city always has a last look.
 pub fn move_unhappy(edit town: Town, outlook: Outlook, market: Market, night: Size) -> List<Move> {
   claim town.households.size == (old town).households.size
+  claim every at, was in (old town).households {
+    town.households[at] == was
+      or (town.households[at].id == was.id
+        and outlook.score(was.taste, town.households[at].place)
+          > outlook.score(was.taste, was.place))
+  }
 
   var moves = List<Move>()
   for at in 0..town.households.size {
