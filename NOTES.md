@@ -14,3 +14,19 @@
 5. Only I can zone my borough, set its tax or give its consent, and only the host sets how quickly newcomers arrive.
 6. Nobody outside my city can see it, and only I get my borough's reports.
 7. Every night happens exactly once, even if the server was down or crashed.
+
+## Other rules
+- Every mayor of a city sees every borough's tax, treasury, buildings and traffic. Only the reports are private.
+- A report is kept for 30 nights. Whoever takes over a borough can read its earlier ones.
+- Upkeep can put a borough in debt. It then can't build, but can still clear land. Nothing is refunded, and a lot that already has the wanted zone costs nothing.
+- Rezoning a workplace lays off its workers at once.
+- A worker looks for a better job, and an unhappy household for a better home, on one night in five. The jobless look for work every night, and a household that's about to leave the city has a last look.
+- Nobody changes home or job for fewer than 10 points, or moves to a home that's worse than elsewhere. Nobody takes a home without a job to go with it.
+- Each night adds to a household's grievance the points by which elsewhere wins, or takes off those by which it loses. It leaves on a bad night when that passes its patience, which is 50 to 275 points.
+- Households choose in order of arrival, and ties go to the borough with the lower number, and then to the north and the west. Nothing in a night is random.
+- A night's tax and traffic come from before its moves, so a newcomer first pays and drives the next night.
+- Midnights that the server missed are all run when it starts again. An extra night doesn't replace a midnight, and a host may call 60 a minute.
+- A borough whose mayor resigns, or deletes their account, carries on unchanged. The next to join takes it over, with its treasury or debt and its consents.
+- If the host leaves, the mayor of the lowest-numbered borough becomes host. A city is deleted when its last mayor leaves.
+- An invitation's code works for anyone who has it, until the host replaces or ends it, or any mayor leaves.
+- A member governs one borough in a city, and in at most 20 cities. A city's or a borough's name has 1 to 60 characters, and no control characters.

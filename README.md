@@ -1,3 +1,101 @@
 # Boroughs of One City
 
 A shared city game, served over HTTP. Each player zones one borough, and residents choose homes, jobs and congested roads across all of them.
+
+## Run it
+
+    stet build
+    tmp/main
+
+It listens on 127.0.0.1:8080 and keeps its data in data/. The settings `HOST`, `PORT` and `DATA` change those, and `HOSTS` lists the names that it answers to.
+
+This founds a city, builds a street with homes and shops, and calls the first night:
+
+```sh
+api=http://127.0.0.1:8080
+field() { python3 -c "import json, sys; print(json.load(sys.stdin)['$1'])"; }
+token=$(curl -s $api/join --json '{"name": "ann", "password": "a long password"}' | field token)
+ann() { curl -s -H "Authorization: Bearer $token" "$@"; }
+
+city=$api/cities/$(ann $api/cities --json '{"name": "Eastwick", "borough_name": "Docks"}' | field id)
+ann $city/zoning --json '{"zone": "street", "from": {"x": 0, "y": 1}, "to": {"x": 7, "y": 1}}'
+ann $city/zoning --json '{"zone": "homes", "from": {"x": 0, "y": 0}, "to": {"x": 3, "y": 0}}'
+ann $city/zoning --json '{"zone": "shops", "from": {"x": 4, "y": 2}, "to": {"x": 7, "y": 2}}'
+ann -X POST $city/nights
+ann $city/map.svg > map.svg
+```
+
+## The game
+
+A city has up to six boroughs of 8 by 8 lots. `x` runs east from 0 to 23, and `y` south from 0 to 15. Boroughs take their places in the order that mayors join:
+
+    0 1 4
+    2 3 5
+
+Each starts with 10,000 coins and a tax of 10%, and gets a grant of 200 a night.
+
+| Zone | On the map | Price | Upkeep a night | What it does |
+|-|-|-:|-:|-|
+| `street` | `#` | 100 | 10 | Takes a minute to drive, or two with 40 cars |
+| `homes` | `H` | 400 | 20 | Holds 8 households, each with one worker |
+| `shops` | `S` | 500 | 20 | Has 8 jobs that pay 200 |
+| `factory` | `F` | 1,000 | 50 | Has 20 jobs that pay 240, and smokes out homes within two steps |
+| `park` | `P` | 500 | 30 | Pleases homes within two steps. Up to three count |
+| `empty` | `.` | 0 | 0 | Nothing |
+
+A building needs a street beside it, in its own borough. Only a bridge crosses a border. It's free, and is open while both mayors consent and each end is a street. It takes two minutes, or four with 30 cars. On any road, the delay grows with the square of the traffic.
+
+Half of a wage is taxed by the worker's own borough, and half by their job's.
+
+Each night, at midnight UTC or when the host calls one:
+
+1. Workers who can't reach their job lose it. Some take better ones, and then the jobless take what's left.
+2. Commuters set out in eight passes. Each takes the quickest roads that the earlier ones have left it, and pays tax.
+3. Unhappy households move to better homes in any borough. Those who have been worse off than "elsewhere" for too long leave the city.
+4. Newcomers look around, as many as the host allows (20 at first). They stay if a free home and job beat elsewhere.
+
+A household's score for a place is its wage, plus or minus these points. Elsewhere pays 200, takes 30 in tax, and has a commute of 20 minutes. A household is unhappy unless it beats that by 40 points.
+
+| Taste | A coin of tax | A minute's commute | A park | A factory | Elsewhere scores |
+|-|-:|-:|-:|-:|-:|
+| thrifty | -3 | -2 | 6 | -10 | 70 |
+| hurried | -2 | -4 | 6 | -10 | 60 |
+| outdoorsy | -2 | -2 | 15 | -30 | 100 |
+
+A report gives a borough's revenue, its population, the cars on each road that was used, and how many households left for where and why. The reason is whatever the move improved most: `no_job`, `low_pay`, `high_tax`, `long_commute`, `traffic`, `few_parks` or `smoke`.
+
+## Routes
+
+Bodies are JSON, and a point is `{"x": 7, "y": 1}`. Apart from the first two rows, a request needs `Authorization: Bearer TOKEN`. A write that repeats an `Idempotency-Key` header isn't done twice. A refusal looks like `{"error": "cannot_afford", "message": "…"}`.
+
+| Route | Who | Body | What it does |
+|-|-|-|-|
+| `GET /healthz` | anyone | | Says that the server is up |
+| `POST /join`, `POST /login` | anyone | `name`, `password` | Returns a `token` |
+| `POST /logout`, `DELETE /me` | a member | `password`, to delete | Ends the session, or the account |
+| `POST /cities` | a member | `name`, `borough_name` | Founds a city, with the caller as host |
+| `GET /cities` | a member | | Lists the caller's cities |
+| `POST /cities/:id/mayors` | a member | `code`, `borough_name` | Joins a city |
+| `DELETE /cities/:id/mayors/me` | a mayor | | Resigns |
+| `GET /cities/:id` | a mayor | | Shows the boroughs, map, buildings and bridges |
+| `GET /cities/:id/map.svg` | a mayor | | Draws the city and its traffic |
+| `GET /cities/:id/reports?limit=1` | a mayor | | Returns up to 30 of their borough's reports, newest first |
+| `POST /cities/:id/zoning` | a mayor | `zone`, `from`, optional `to` | Zones a lot or a rectangle, all or nothing |
+| `PUT /cities/:id/tax` | a mayor | `percent`, 0 to 100 | Sets their tax rate |
+| `PUT /cities/:id/bridges` | a mayor | `from`, `to`, `consent` | Gives (`true`) or takes back (`false`) their consent |
+| `POST /cities/:id/invitation` | the host | | Returns a `code` for friends, and ends the last one |
+| `DELETE /cities/:id/invitation` | the host | | Ends the code |
+| `PUT /cities/:id/newcomers` | the host | `per_night`, 0 to 5,000 | Sets how quickly newcomers arrive |
+| `POST /cities/:id/nights` | the host | | Passes an extra night, and returns the host's report |
+
+## What's proved, and what's tested
+
+**Proved**
+- No lot ever has more households or workers than its zone holds.
+- A household changes home, or leaves the city, only for a place that it scores strictly higher. Rezoning, changing jobs and newcomers never move anyone. Working out the scores, from that night's taxes and traffic, is only tested.
+- The boroughs' populations add up to the city's, both in the city that mayors are shown and in each night's reports.
+- A bridge is counted as open only if both of its boroughs consent. That cars cross borders only by open bridges is only tested.
+
+**Checked on every change,** which isn't saved if it fails: only its mayor governs a borough, only the host sets the pace, a midnight doesn't come early, and no report is rewritten.
+
+**Only tested:** that routes are the quickest (against a slow model), the revenue, the traffic counts and the reasons for leaving, that cities and reports are hidden from others, and that a night happens once through crashes and disk faults. A script plays a full city of 1,104 households, whose night takes about 30 ms.
