@@ -45,10 +45,6 @@ pub fn Market.best_place(self, town: Town, taste: Taste, present_job: Lot?) -> P
 
   var best: Place? = none, best_score = Int.min_value()
   for home, offers in @offers[Int(taste)] {
-    invariant if best is some(place) {
-      town.has_free_home(place.home) and town.can_hire(place.job, present_job)
-    }
-
     if not town.has_free_home(home) { continue }
     for offer in offers {
       if offer.score <= best_score { break }

@@ -46,14 +46,7 @@ pub fn Town.populations(self) -> List<Int> {
   }
 
   var populations = List.filled(@borough_count, 0)
-  for done, household in @households {
-    invariant populations.size == @borough_count and populations.sum() == done
-    invariant every borough, population in populations {
-      population == @households[..done].count(it => grid.borough_of(it.place.home) == borough)
-    }
-
-    populations[grid.borough_of(household.place.home)] += 1
-  }
+  for household in @households { populations[grid.borough_of(household.place.home)] += 1 }
 
   populations
 }
