@@ -105,6 +105,29 @@ test "each side taxes its half of a commuter's wage, and counts the cars on the 
   expect bo.traffic.map(it => (it.at.x, it.bridge_to?.x)) == [(8, none), (7, some(8))]
 }
 
+test "a borough gets both halves of the tax on someone who lives and works in it" {
+  var city = two_boroughs()
+  for lot, zone in [Zone.homes, :street, :shops] { _ = city.rezone(0, [lot], zone) }
+  _ = city.pass_night()
+  expect city.pass_night().map(it => (it.revenue.tax_on_residents, it.revenue.tax_on_workers))
+    == [(80, 80), (0, 0)]
+}
+
+test "each zone has the price and the upkeep that README.md gives" {
+  (zone, price, upkeep) = each(
+    (Zone.street, 100, 10),
+    (Zone.homes, 400, 20),
+    (Zone.shops, 500, 20),
+    (Zone.factory, 1000, 50),
+    (Zone.park, 500, 30),
+    (Zone.empty, 0, 0),
+  )
+  var city = two_boroughs()
+  expect city.rezone(1, [at(15, 7)], zone) == price
+  expect city.pass_night().map(it => it.revenue.upkeep) == [0, upkeep]
+  expect city.boroughs.map(it => it.treasury) == [10_200, 10_200 - price - upkeep]
+}
+
 test "closing the only bridge stops the traffic at once, and drives the commuters away" {
   var city = commuter_city()
   city.set_consent(1, crossing_in_row(0), false)

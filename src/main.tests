@@ -69,6 +69,15 @@ test "only the host's latest code lets someone in" with scenarios {
   })
 }
 
+test "another mayor can't end the host's invitation" with scenarios {
+  with_server(() => {
+    (ann, bo, city) = two_mayors()
+    code = invite(ann, city)
+    expect bo.delete("{city}/invitation").text_at("error") == "not_host"
+    expect join(sign_up("cy"), city, code).status() == 201
+  })
+}
+
 test "when two friends race for the last borough, one gets it" with scenarios {
   with_server(() => {
     (ann, _, city) = two_mayors()

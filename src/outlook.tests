@@ -25,3 +25,8 @@ test "smoke reaches two steps, even over a border, and only three parks count" {
   expect outlook.conditions(Place { home: at(7, 0), job: none })
     == Conditions { parks: 3, factories: 2 }
 }
+
+test "every factory nearby adds to the smoke" {
+  outlook = outlook_of(["..F", ".FFF", "FFHFF", ".FFF", "..F"], [])
+  expect outlook.conditions(Place { home: at(2, 2), job: none }) == Conditions { factories: 12 }
+}

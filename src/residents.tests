@@ -24,6 +24,12 @@ test "high taxes put off the thrifty first" {
   expect town.households.all(it => it.taste != :thrifty)
 }
 
+test "a newcomer doesn't stay for a place that only ties with elsewhere" {
+  // At 34%, a hurried household scores 200 - 2 * 68 - 4 here, and 60 elsewhere too.
+  var town = town_of(["H#S"])
+  expect welcome(edit town, 3, 34) == 0 and welcome(edit town, 3, 33) == 1
+}
+
 test "each newcomer takes the place that suits its own taste" {
   var town = town_of([
     "H.....HP",
