@@ -1,9 +1,7 @@
 import random
-import ./outlook { Outlook }
 import ./grid { Point }
-import ./residents
-import ./roads { Network }
-import ./scores
+import ./model
+import ./outlook
 import ./sketches { at, crossing_in_row }
 
 // Ann governs borough 0, and Bo borough 1, to the east.
@@ -152,10 +150,13 @@ test "a borough in debt can't build, but can clear land" {
 
 // ## Whole games
 
-// Three boroughs, with streets along every third row and at both edges, and the rest at random.
-fn random_city(edit rng: random.Rng) -> City {
-  var city = two_boroughs()
-  _ = city.add_mayor(Mayor { id: "cy", name: "cy" }, "Marsh")
+// The boroughs have streets along every third row and at both edges, and the rest at random.
+fn random_city(edit rng: random.Rng, boroughs: Int) -> City {
+  var city = City("Eastwick", "Docks", Mayor { id: "0", name: "0" }, Moment.epoch())
+  for id in 1..boroughs {
+    _ = city.add_mayor(Mayor { id: "{id}", name: "{id}" }, "Hill")
+  }
+
   for lot in 0..city.town.zones.size {
     Point { x, y } = grid.point_of(lot)
     is_street = y % 3 == 1 or x % 8 == 0 or x % 8 == 7
@@ -166,20 +167,27 @@ fn random_city(edit rng: random.Rng) -> City {
   city
 }
 
-fn govern_at_random(edit city: City, edit rng: random.Rng) {
-  side = BoroughId(rng.below(3))
-  offset = rng.below(8)
-  crossing = if rng.chance(0.5) {
-    crossing_in_row(offset)
-  } else {
-    Crossing { low: at(offset, 7), high: at(offset, 8) }
+fn crossings_among(lots: Size) -> List<Crossing> {
+  var crossings = List<Crossing>()
+  for high in 0..lots {
+    for low in 0..high {
+      if grid.crossing_between(low, high) is some(crossing) { crossings.push(crossing) }
+    }
   }
 
+  crossings
+}
+
+const every_crossing = crossings_among(grid.max_lots)
+
+fn govern_at_random(edit city: City, edit rng: random.Rng) {
+  side = BoroughId(rng.below(city.boroughs.size))
+  crossings = every_crossing.filter(it => it.touches(side) and it.high < city.town.zones.size)
   match rng.below(8) {
     0 => city.set_tax(side, rng.below(40))
     1 => city.set_newcomers(rng.below(80))
     2 | 3 => _ = city.rezone(side, [grid.lots_of(side)[rng.below(64)]], Zone.all[rng.below(6)])
-    else => city.set_consent(side, crossing, rng.chance(0.8))
+    else => city.set_consent(side, rng.choice(crossings) else return, rng.chance(0.8))
   }
 }
 
@@ -209,43 +217,75 @@ fn check_night(was: City, now: City, morning: [Report]) {
   }
 
   check_moves(was, now)
+  check_against_model(was, now, morning)
 }
 
-// Whoever has a new home, or has gone, prefers that to their old one in tonight's traffic.
+// Whoever has a new home, or has gone, prefers that to their old one in tonight's traffic. The
+// scores and the jobs that they moved from are the model's.
 fn check_moves(was: City, now: City) {
-  (zones, taxes) = (was.town.zones, was.boroughs.map(borough => Int(borough.tax_percent)))
-  network = Network(zones, was.open_bridges())
-  var matched = copy was.town
-  residents.match_jobs(edit matched, Outlook(zones, taxes, network, was.traffic), now.nights)
-
-  tonight = Outlook(zones, taxes, network, now.traffic)
+  tonight = model.survey(was, now.traffic)
   places = Map.of(now.town.households, it => (it.id, it.place))
   expect places.size == now.town.households.size
-  for household in matched.households {
+  for household in model.with_jobs_matched(was) {
     old_score = tonight.score(household.taste, household.place)
     match places.get(household.id) {
       some(place) =>
         expect place == household.place or tonight.score(household.taste, place) > old_score
-      none => expect household.taste.score(scores.elsewhere) > old_score
+      none => expect model.score_elsewhere(household.taste) > old_score
     }
   }
+}
+
+fn check_against_model(was: City, now: City, morning: [Report]) {
+  expected = model.next_night(was, was.next_household_id)
+  expect now.traffic == expected.traffic
+  expect now.town.households == expected.households
+  for id, wanted in expected.reports {
+    report = morning[id]
+    expect Report { ..copy report, departures: [], traffic: [] }
+      == Report { ..copy wanted, departures: [], traffic: [] }
+    expect now.boroughs[id].treasury == was.boroughs[id].treasury + wanted.revenue.net
+
+    // The model doesn't order these, and any order will do for a tie.
+    expect report.departures.size == wanted.departures.size
+      and wanted.departures.all(group => report.departures.has(group))
+      and report.departures.map(group => -group.households).is_sorted()
+    expect report.traffic.size == wanted.traffic.size
+      and wanted.traffic.all(count => report.traffic.has(count))
+      and report.traffic.map(count => -count.cars).is_sorted()
+  }
+}
+
+// Lets the mayors act at random, and then passes a night and checks it.
+fn play_a_day(edit city: City, edit rng: random.Rng) -> List<Report> {
+  // Some are refused.
+  for _ in 0..8 {
+    govern_at_random(edit city, edit rng) catch _ {}
+  }
+
+  was = copy city
+  morning = city.pass_night()
+  check_night(was, city, morning)
+  morning
+}
+
+test "a city of any size plays as the model does" (seed: u32) {
+  set_time_limit(120s)
+  var rng = random.new(seed), city = random_city(edit rng, boroughs: 1 + rng.below(6))
+  for _ in 0..40 {
+    govern_at_random(edit city, edit rng) catch _ {}
+  }
+
+  for _ in 0..6 { _ = play_a_day(edit city, edit rng) }
 }
 
 test "every night of a random game keeps the rules, and its reports add up" {
   set_time_limit(120s)
   var moved = 0, gone = 0, crossed = 0
   for seed in 0..20 {
-    var rng = random.new(seed), city = random_city(edit rng)
+    var rng = random.new(seed), city = random_city(edit rng, boroughs: 3)
     for _ in 0..25 {
-      // Some are refused.
-      for _ in 0..8 {
-        govern_at_random(edit city, edit rng) catch _ {}
-      }
-
-      was = copy city
-      morning = city.pass_night()
-      check_night(was, city, morning)
-
+      morning = play_a_day(edit city, edit rng)
       moved += morning.sum(report => report.moved_in)
       gone += morning.flat_map(it => it.departures).count(it => it.to_borough is none)
       crossed += city.traffic.count((road, _) => road is :bridge(_))

@@ -1,0 +1,310 @@
+// A slow, plain model of a night, written from README.md and NOTES.md. It has its own numbers,
+// scores, job matching and reports, and searches every home and job each time. Keep it apart from
+// the program's code, or one slip would change both.
+//
+// It borrows only the geometry, the open bridges and the search for the quickest roads, since the
+// rules don't say which of two equally quick routes is taken. roads.tests has a model of that.
+import ./city { City }
+import ./grid { BoroughId, Lot }
+import ./outlook { Place }
+import ./reports { Departures, Report, Revenue, TrafficCount }
+import ./roads { Network, Road, Traffic, Trip }
+import ./scores { Reason, Taste }
+import ./town { Household }
+import ./zones { Zone }
+
+data Use { zone: Zone, upkeep: Int = 0, homes: Int = 0, jobs: Int = 0, wage: Int = 0 }
+
+fn use_of(zone: Zone) -> Use {
+  match zone {
+    :empty => Use { zone }
+    :street => Use { zone, upkeep: 10 }
+    :homes => Use { zone, upkeep: 20, homes: 8 }
+    :shops => Use { zone, upkeep: 20, jobs: 8, wage: 200 }
+    :factory => Use { zone, upkeep: 50, jobs: 20, wage: 240 }
+    :park => Use { zone, upkeep: 30 }
+  }
+}
+
+// ## Scores
+
+// A coin of tax, a minute's commute, a park and a factory.
+fn weights(taste: Taste) -> (Int, Int, Int, Int) {
+  match taste {
+    :thrifty => (-3, -2, 6, -10)
+    :hurried => (-2, -4, 6, -10)
+    :outdoorsy => (-2, -2, 15, -30)
+  }
+}
+
+// The points for each reason to leave, in the order that README.md lists them.
+type Points = [Int; 7]
+
+fn points_for(taste: Taste, wage: Int, tax: Int, trip: Trip, parks: Int, smoke: Int) -> Points {
+  (coin, minute, park, factory) = weights(taste)
+  [
+    if wage > 0 { 200 } else { 0 },
+    if wage > 0 { wage - 200 } else { 0 },
+    tax * coin,
+    trip.clear_seconds * minute / 60,
+    trip.delay_seconds * minute / 60,
+    min(parks, 3) * park,
+    smoke * factory,
+  ]
+}
+
+fn points_elsewhere(taste: Taste) -> Points {
+  points_for(taste, 200, 30, Trip { clear_seconds: 15 * 60, delay_seconds: 5 * 60 }, 0, 0)
+}
+
+pub table score_elsewhere(taste: Taste) -> Int {
+  :thrifty   => 70
+  :hurried   => 60
+  :outdoorsy => 100
+}
+
+fn most_improved(from: Points, to: Points) -> Reason {
+  var best = 0
+  for part in 1..7 {
+    if to[part] - from[part] > to[best] - from[best] { best = part }
+  }
+
+  [Reason.no_job, :low_pay, :high_tax, :long_commute, :traffic, :few_parks, :smoke][best]
+}
+
+data Home { lot: Lot, parks: Int, factories: Int, trips: Map<Lot, Trip> }
+
+// A city's land and taxes, and its commutes in some traffic.
+pub data Survey { uses: List<Use>, taxes: List<Int>, homes: Map<Lot, Home> }
+
+fn network_of(city: City) -> Network { Network(city.town.zones, city.open_bridges()) }
+
+pub fn survey(city: City, traffic: Traffic) -> Survey {
+  uses = city.town.zones.map(zone => use_of(zone))
+  lots = List.filled_by(uses.size, lot => Lot(lot))
+  network = network_of(city)
+  var homes = Map<Lot, Home>()
+  for home in lots.filter(lot => uses[lot].homes > 0) {
+    nearby = lots.filter(lot => grid.distance(lot, home) <= 2).map(lot => uses[lot])
+    routes = network.routes_from(home, network.legs(traffic))
+    jobs = lots.filter(lot => uses[lot].jobs > 0)
+    homes[home] = Home {
+      lot: home,
+      parks: nearby.count(use => use.zone == :park),
+      factories: nearby.count(use => use.zone == :factory),
+      trips: Map.of_pairs(jobs.filter_map(job => (job, try routes.trip_to(job)))),
+    }
+  }
+
+  Survey { uses, taxes: city.boroughs.map(borough => Int(borough.tax_percent)), homes }
+}
+
+fn Survey.half_tax(self, borough: BoroughId, job: Lot) -> Int {
+  @uses[job].wage * @taxes[borough] / 200
+}
+
+fn Survey.points(self, taste: Taste, place: Place) -> Points {
+  home = @homes[place.home]
+  if place.job is some(job) and home.trips.get(job) is some(trip) {
+    tax = @half_tax(grid.borough_of(home.lot), job) + @half_tax(grid.borough_of(job), job)
+    return points_for(taste, @uses[job].wage, tax, trip, home.parks, home.factories)
+  }
+
+  points_for(taste, 0, 0, Trip {}, home.parks, home.factories)
+}
+
+pub fn Survey.score(self, taste: Taste, place: Place) -> Int { @points(taste, place).sum() }
+
+fn Survey.shortfall(self, household: Household) -> Int {
+  score_elsewhere(household.taste) - @score(household.taste, household.place)
+}
+
+fn Survey.is_unhappy(self, household: Household) -> Bool { @shortfall(household) > -40 }
+
+fn Survey.is_leaving(self, household: Household) -> Bool {
+  tonight = @shortfall(household)
+  tonight > 0 and household.grievance + tonight > 50 + 25 * (household.id % 10)
+}
+
+// ## Choices
+
+// Returns the first of the best places that have room, for someone who now has `job`. With `home`,
+// they're staying there.
+fn Survey.best_place(self, people: [Household], taste: Taste, job: Lot?, home: Lot?) -> Place? {
+  var taken = List.filled(@uses.size, 0), best: (Place, Int)? = none
+  for person in people {
+    taken[person.place.home] += 1
+    if person.place.job is some(lot) { taken[lot] += 1 }
+  }
+
+  for lot, candidate in @homes {
+    is_available = if home is none { taken[lot] < @uses[lot].homes } else { lot == home }
+    if not is_available { continue }
+    for workplace, _ in candidate.trips {
+      if workplace != job and taken[workplace] == @uses[workplace].jobs { continue }
+      place = Place { home: lot, job: workplace }
+      score = @score(taste, place)
+      if score > (best?.1 else Int.min_value()) { best = (place, score) }
+    }
+  }
+
+  best?.0
+}
+
+fn has_turn(household: Household, night: Int) -> Bool { (household.id + night) % 5 == 0 }
+
+// Returns the city's households once they've chosen their jobs for its next night.
+pub fn with_jobs_matched(city: City) -> List<Household> {
+  seen = survey(city, city.traffic)
+  var people = copy city.town.households
+  for edit person in people {
+    if person.place.job is some(job) and not seen.homes[person.place.home].trips.has(job) {
+      person.place.job = none
+    }
+  }
+
+  everyone = List.filled_by(people.size, at => at)
+  workers = everyone.filter(
+    at => people[at].place.job is not none and has_turn(people[at], city.nights + 1)
+  )
+  for at in workers + everyone.filter(at => people[at].place.job is none) {
+    Household { taste, place, .. } = people[at]
+    best = seen.best_place(people, taste, place.job, place.home) else continue
+    if seen.score(taste, best) >= seen.score(taste, place) + 10 { people[at].place = best }
+  }
+
+  people
+}
+
+fn rush_hour(city: City, commuters: [Household]) -> Traffic {
+  network = network_of(city)
+  var traffic = Traffic()
+  for pass in 0..8 {
+    legs = network.legs(traffic)
+    for turn, commuter in commuters.sorted_by(it => it.place.home) {
+      if turn % 8 != pass { continue }
+      job = commuter.place.job else panic("a commuter has a job")
+      roads = network.routes_from(commuter.place.home, legs).roads_to(job) else panic("no way")
+      for road in roads { traffic.increment(road) }
+    }
+  }
+
+  traffic
+}
+
+// ## A whole night
+
+// In `reports`, departures and traffic counts are in no particular order.
+pub data Outcome { households: List<Household>, traffic: Traffic, reports: List<Report> }
+
+pub fn next_night(city: City, first_newcomer_id: Int) -> Outcome {
+  var people = with_jobs_matched(city)
+  commuters = people.filter(it => it.place.job is not none)
+  traffic = rush_hour(city, commuters)
+  seen = survey(city, traffic)
+  var told = List.filled_by(city.boroughs.size, id => blank_report(id, city.nights + 1))
+
+  for commuter in commuters {
+    job = commuter.place.job else continue
+    (lives_in, works_in) = (grid.borough_of(commuter.place.home), grid.borough_of(job))
+    told[lives_in].revenue.tax_on_residents += seen.half_tax(lives_in, job)
+    told[works_in].revenue.tax_on_workers += seen.half_tax(works_in, job)
+  }
+
+  for at in 0..people.size {
+    person = people[at]
+    Household { taste, place, .. } = person
+    if not seen.is_unhappy(person) { continue }
+    if not has_turn(person, city.nights + 1) and not seen.is_leaving(person) { continue }
+    best = seen.best_place(people, taste, place.job, none) else continue
+    needed = max(seen.score(taste, place) + 10, score_elsewhere(taste))
+    if best.home == place.home or seen.score(taste, best) < needed { continue }
+
+    people[at].place = best
+    reason = most_improved(seen.points(taste, place), seen.points(taste, best))
+    (from, to) = (grid.borough_of(place.home), grid.borough_of(best.home))
+    if from == to {
+      told[to].moved_within += 1
+    } else {
+      told[to].moved_in += 1
+      note_departure(edit told[from], reason, to)
+    }
+  }
+
+  for leaver in people.filter(it => seen.is_leaving(it)) {
+    Household { taste, place, .. } = leaver
+    reason = most_improved(seen.points(taste, place), points_elsewhere(taste))
+    note_departure(edit told[grid.borough_of(place.home)], reason, none)
+  }
+
+  people.retain(it => not seen.is_leaving(it))
+  for edit person in people {
+    person.grievance = max(person.grievance + seen.shortfall(person), 0)
+  }
+
+  for id in first_newcomer_id..first_newcomer_id + city.newcomers_per_night {
+    taste = [Taste.thrifty, :hurried, :outdoorsy][id % 3]
+    place = seen.best_place(people, taste, none, none) else continue
+    if seen.score(taste, place) <= score_elsewhere(taste) { continue }
+    people.push(Household { id, taste, place })
+    told[grid.borough_of(place.home)].newcomers += 1
+  }
+
+  finish_reports(edit told, seen, people, traffic)
+  Outcome { households: people, traffic, reports: told }
+}
+
+fn blank_report(borough: BoroughId, night: Int) -> Report {
+  Report {
+    night,
+    borough,
+    revenue: Revenue { tax_on_residents: 0, tax_on_workers: 0, grant: 200, upkeep: 0, net: 0 },
+    population: 0,
+    jobless: 0,
+    unhappy: 0,
+    newcomers: 0,
+    moved_in: 0,
+    moved_within: 0,
+    departures: [],
+    traffic: [],
+  }
+}
+
+fn note_departure(edit report: Report, reason: Reason, to_borough: BoroughId?) {
+  match report.departures.find_where(it => it.reason == reason and it.to_borough == to_borough) {
+    some(group) => report.departures[group].households += 1
+    none => report.departures.push(Departures { reason, to_borough, households: 1 })
+  }
+}
+
+fn finish_reports(edit told: List<Report>, seen: Survey, people: [Household], traffic: Traffic) {
+  for person in people {
+    edit report = told[grid.borough_of(person.place.home)]
+    report.population += 1
+    if person.place.job is none { report.jobless += 1 }
+    if seen.is_unhappy(person) { report.unhappy += 1 }
+  }
+
+  for road, cars in traffic {
+    (ends, seconds, capacity): (List<Lot>, Int, Int) = match road {
+      :street(lot) => ([lot], 60, 40)
+      :bridge(bridge) => ([bridge.low, bridge.high], 120, 30)
+    }
+
+    count = TrafficCount {
+      at: grid.point_of(ends[0]),
+      bridge_to: ends.get(1).map(lot => grid.point_of(lot)),
+      cars,
+      capacity,
+      delay_seconds: seconds * cars.pow(2) / capacity.pow(2),
+    }
+
+    for end in ends { told[grid.borough_of(end)].traffic.push(count) }
+  }
+
+  for lot, use in seen.uses { told[grid.borough_of(lot)].revenue.upkeep += use.upkeep }
+  for edit report in told {
+    Revenue { tax_on_residents, tax_on_workers, grant, upkeep, .. } = report.revenue
+    report.revenue.net = tax_on_residents + tax_on_workers + grant - upkeep
+  }
+}
