@@ -69,6 +69,10 @@ pub fn City.set_invitation(edit self, code: Str?) {
   @invitation = code.map(it => sha256.sha256(it))
 }
 
+pub fn City.is_inviting(self) -> Bool { @invitation is not none }
+
+pub fn City.has_invitation_of(self, other: City) -> Bool { @invitation == other.invitation }
+
 pub fn City.accepts_code(self, code: Str) -> Bool { @invitation == sha256.sha256(code) }
 
 // The new mayor takes over the first borough that has none, or else founds the next one.

@@ -1,12 +1,12 @@
 // The stored data, and the rules that it follows. Rows are kept in memory, and each change is
 // synced to a log on disk before its response is sent.
-part access
+part access, rules
 
 import error
 import server/saved_state { Tx }
 import server/store
 import ./city { Borough, City, Mayor, Name }
-import ./grid { BoroughId }
+import ./grid { BoroughId, lots_per_borough }
 import ./refusals { Refusal }
 import ./reports { Report }
 
@@ -76,12 +76,34 @@ pub State is saved_state.Stored {
 
     tx.guard_rule("only its mayors and its midnights can change a city", only_mayors)
 
+    only_last_mayor = cities.all_changes(before.cities, (_, was, now) => {
+      now is not none or has_no_other_mayor(was else return true, tx.user_id)
+    })
+
+    tx.guard_rule("only its last mayor can delete a city", only_last_mayor)
+
     only_own_borough =
-      all_edits(before, after, (was, now) => spares_other_boroughs(was, now, tx.user_id))
+      all_edits(before, after, (_, was, now) => spares_other_boroughs(was, now, tx.user_id))
     tx.guard_rule("only its mayor can govern a borough", only_own_borough)
 
-    only_host = all_edits(before, after, (was, now) => {
-      was.borough_of_mayor(tx.user_id) == was.host
+    only_invited = all_edits(before, after, (_, was, now) => joins_fairly(was, now, tx.user_id))
+    tx.guard_rule(
+      "a member only seats themselves, and only while there's an invitation",
+      only_invited,
+    )
+
+    host_stays = all_edits(before, after, (_, was, now) => keeps_or_hands_on_host(was, now))
+    tx.guard_rule("the host only changes by resigning", host_stays)
+
+    only_host_invites =
+      all_edits(before, after, (_, was, now) => guards_invitation(was, now, tx.user_id))
+    tx.guard_rule(
+      "only the host changes the invitation, and a resignation ends it",
+      only_host_invites,
+    )
+
+    only_host = all_edits(before, after, (_, was, now) => {
+      is_host(was, tx.user_id)
         or (now.newcomers_per_night == was.newcomers_per_night
           and (now.nights == was.nights or is_midnight(was, now, tx.now)))
     })
@@ -98,38 +120,4 @@ pub State is saved_state.Stored {
       message: "You're a mayor in too many cities.",
     )
   }
-}
-
-// Tests each city that was there both before and after the change, and was edited by it.
-fn all_edits(before: State, after: State, rule: fn(City, City) -> Bool) -> Bool {
-  after.cities.all_changes(
-    before.cities,
-    (_, was, now) => rule(was else return true, now else return true),
-  )
-}
-
-// Whether a change is one night that was due at `time`.
-fn is_midnight(old_city: City?, new_city: City?, time: Moment) -> Bool {
-  (some(was), some(now)) = (old_city, new_city) else return false
-  was.next_midnight <= time
-    and now.next_midnight == was.next_midnight + 24h
-    and now.nights == was.nights + 1
-}
-
-fn is_mayor(city: City?, member_id: Str) -> Bool {
-  city is some(found) and found.borough_of_mayor(member_id) is not none
-}
-
-fn spares_other_boroughs(was: City, now: City, member_id: Str) -> Bool {
-  for id, borough in was.boroughs {
-    is_taken_over = borough.mayor is none and now.borough_of_mayor(member_id) == id
-    if borough.mayor?.id == member_id or is_taken_over { continue }
-
-    // A night changes every treasury.
-    treasury = if now.nights == was.nights { borough.treasury } else { now.boroughs[id].treasury }
-    if now.boroughs[id] != Borough { ..copy borough, treasury } { return false }
-    if grid.lots_of(id).any(lot => now.town.zones[lot] != was.town.zones[lot]) { return false }
-  }
-
-  true
 }

@@ -4,27 +4,113 @@ import ./city { Mayor }
 
 fn mayor(name: Str) -> Mayor { Mayor { id: name, name } }
 
-// Returns whether the rules let this member make the edit, starting from a city that Ann hosts,
-// and in which Bo governs borough 1. It has had one night.
-fn is_allowed(member_id: Str, make_edit: fn(edit State), hours_later: Int = 0) -> Bool {
-  var before = State {}, city = City("Eastwick", "Docks", mayor("ann"), Moment.epoch())
-  _ = city.add_mayor(mayor("bo"), "Hill")
-  _ = before.pass_night("c", city)
+// Ann hosts the city, Bo and Cy govern boroughs 1 and 2, and the invitation is open. It has had one
+// night.
+fn three_mayors() -> State {
+  var state = State {}, city = City("Eastwick", "Docks", mayor("ann"), Moment.epoch())
+  for name in ["bo", "cy"] { _ = city.add_mayor(mayor(name), "Hill") }
+  city.set_invitation("open sesame")
+  _ = state.pass_night("c", city)
+  state
+}
+
+// Returns the first rule that this member's edit breaks.
+fn broken_rule(
+  before: State,
+  member_id: Str,
+  make_edit: fn(edit State),
+  hours_later: Int = 0,
+) -> Text? {
   var after = copy before, tx = saved_state.fake_tx(member_id, Moment.epoch() + 1h * hours_later)
   make_edit(edit after)
   saved_state.run_rules(before, after, edit tx)
-  tx.broken_rule is none
+  tx.broken_rule.map(rule => "{rule}")
+}
+
+fn is_allowed(member_id: Str, make_edit: fn(edit State), hours_later: Int = 0) -> Bool {
+  broken_rule(three_mayors(), member_id, make_edit, hours_later) is none
+}
+
+fn State.edit_city(edit self, change: fn(edit City) fails Refusal) {
+  _ = @cities.update("c", city => change(edit city)) catch _ { panic("the game allows it") }
 }
 
 fn may_change(member_id: Str, change: fn(edit City) fails Refusal) -> Bool {
-  is_allowed(member_id, state => {
-    _ = state.cities.update("c", city => change(edit city)) catch _ { panic("the game allows it") }
-  })
+  is_allowed(member_id, state => state.edit_city(change))
 }
 
 test "only its mayors can change a city" {
-  expect is_allowed("ann", state => state.cities.remove("c"))
-  expect not is_allowed("eve", state => state.cities.remove("c"))
+  expect may_change("bo", city => city.set_tax(1, 50))
+  expect broken_rule(three_mayors(), "eve", state => state.cities.remove("c"))
+    == "only its mayors and its midnights can change a city"
+}
+
+test "only its last mayor can delete a city" {
+  var state = three_mayors()
+  for id in [0, 2] {
+    expect broken_rule(state, each("bo", "cy"), it => it.cities.remove("c"))
+      == "only its last mayor can delete a city"
+    state.edit_city(city => city.resign(id))
+  }
+
+  expect broken_rule(state, "bo", it => it.cities.remove("c")) is none
+}
+
+test "a member only seats themselves, and only while there's an invitation" {
+  expect may_change("di", city => { _ = city.add_mayor(mayor("di"), "Marsh") })
+  expect not may_change("ann", city => { _ = city.add_mayor(mayor("di"), "Marsh") })
+
+  // Bo can't give his borough to Di.
+  expect not may_change("bo", city => {
+    city.resign(1)
+    _ = city.add_mayor(mayor("di"), "Marsh")
+    city.set_invitation("open sesame")
+  })
+
+  var closed = three_mayors()
+  closed.edit_city(city => if each(true, false) {
+    city.set_invitation(none)
+  } else {
+    city.resign(1)
+  })
+
+  expect broken_rule(closed, "di", it => it.edit_city(city => {
+    _ = city.add_mayor(mayor("di"), "Marsh")
+  })) == "a member only seats themselves, and only while there's an invitation"
+}
+
+test "the host only changes by resigning" {
+  expect may_change("ann", city => city.resign(0))
+
+  // This leaves everything as it was, but with Bo as the host.
+  expect broken_rule(three_mayors(), each("ann", "bo"), state => state.edit_city(city => {
+    city.resign(0)
+    _ = city.add_mayor(mayor("ann"), "Docks")
+    city.set_invitation("open sesame")
+  })) == "the host only changes by resigning"
+
+  // Ann can't pass over Bo for Cy.
+  expect broken_rule(three_mayors(), "ann", state => state.edit_city(city => {
+    city.resign(1)
+    city.resign(0)
+    for name in ["ann", "bo"] {
+      _ = city.add_mayor(mayor(name), if name == "ann" { "Docks" } else { "Hill" })
+    }
+
+    city.resign(0)
+  })) == "the host only changes by resigning"
+}
+
+test "only the host changes the invitation, and a resignation ends it" {
+  code = each(some("another"), none)
+  expect may_change("ann", city => city.set_invitation(code))
+  expect not may_change("bo", city => city.set_invitation(code))
+
+  expect may_change("bo", city => city.resign(1))
+  expect not may_change("bo", city => {
+    city.resign(1)
+    city.set_invitation(each("open sesame", "another"))
+  })
 }
 
 test "only its mayor can govern a borough" {

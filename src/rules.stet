@@ -1,0 +1,93 @@
+// What `State.rules` asks of a city, as it `was` before a change and as it is `now`. These don't
+// call the functions that make the changes, or one slip would be in both.
+part of state
+
+// Tests each city that was there both before and after the change, and was edited by it.
+fn all_edits(before: State, after: State, rule: fn(Text, City, City) -> Bool) -> Bool {
+  after.cities.all_changes(
+    before.cities,
+    (city_id, was, now) => rule(city_id, was else return true, now else return true),
+  )
+}
+
+// ## Mayors
+
+fn governs(member_id: Str, borough: Borough) -> Bool { borough.mayor?.id == member_id }
+
+fn is_mayor(city: City?, member_id: Str) -> Bool {
+  city is some(found) and found.boroughs.any(borough => governs(member_id, borough))
+}
+
+fn is_host(city: City, member_id: Str) -> Bool {
+  city.boroughs.get(city.host) is some(borough) and governs(member_id, borough)
+}
+
+// A borough that hasn't been founded has no mayor.
+fn has_mayor_at(city: City, id: Int) -> Bool { city.boroughs.get(id)?.mayor is not none }
+
+fn has_no_other_mayor(city: City, member_id: Str) -> Bool {
+  city.boroughs.all(borough => borough.mayor is none or governs(member_id, borough))
+}
+
+fn spares_other_boroughs(was: City, now: City, member_id: Str) -> Bool {
+  now.boroughs.size >= was.boroughs.size and every id, borough in was.boroughs {
+    governs(member_id, borough)
+      or (borough.mayor is none and governs(member_id, now.boroughs[id]))
+      or is_left_alone(was, now, id)
+  }
+}
+
+fn is_left_alone(was: City, now: City, id: BoroughId) -> Bool {
+  // A night changes every treasury.
+  treasury = if now.nights == was.nights {
+    was.boroughs[id].treasury
+  } else {
+    now.boroughs[id].treasury
+  }
+
+  now.boroughs[id] == Borough { ..copy was.boroughs[id], treasury }
+    and every lot in id * lots_per_borough..(id + 1) * lots_per_borough {
+      now.town.zones[lot] == was.town.zones[lot]
+    }
+}
+
+// A rule can't see the code that was sent, so `State.join` tests that.
+fn joins_fairly(was: City, now: City, member_id: Str) -> Bool {
+  every id, borough in now.boroughs {
+    borough.mayor is none
+      or borough.mayor == was.boroughs.get(id)?.mayor
+      or (governs(member_id, borough) and was.is_inviting() and not is_mayor(was, member_id))
+  }
+}
+
+// A host who resigns is followed by the first mayor.
+fn keeps_or_hands_on_host(was: City, now: City) -> Bool {
+  has_resigned = has_mayor_at(was, was.host) and not has_mayor_at(now, was.host)
+  if has_resigned {
+    has_mayor_at(now, now.host) and every id in 0..now.host { not has_mayor_at(now, id) }
+  } else {
+    now.host == was.host
+  }
+}
+
+fn guards_invitation(was: City, now: City, member_id: Str) -> Bool {
+  has_lost_a_mayor = any id in 0..was.boroughs.size {
+    has_mayor_at(was, id) and not has_mayor_at(now, id)
+  }
+
+  if has_lost_a_mayor {
+    not now.is_inviting()
+  } else {
+    is_host(was, member_id) or now.has_invitation_of(was)
+  }
+}
+
+// ## Nights
+
+// Whether a change is one night that was due at `time`.
+fn is_midnight(old_city: City?, new_city: City?, time: Moment) -> Bool {
+  (some(was), some(now)) = (old_city, new_city) else return false
+  was.next_midnight <= time
+    and now.next_midnight == was.next_midnight + 24h
+    and now.nights == was.nights + 1
+}
