@@ -38,7 +38,7 @@ fn spares_other_boroughs(was: City, now: City, member_id: Str) -> Bool {
 }
 
 fn is_left_alone(was: City, now: City, id: BoroughId) -> Bool {
-  // A night changes every treasury.
+  // `State.pays_as_reported` says what a night does to a treasury.
   treasury = if now.nights == was.nights {
     was.boroughs[id].treasury
   } else {
@@ -90,4 +90,46 @@ fn is_midnight(old_city: City?, new_city: City?, time: Moment) -> Bool {
   was.next_midnight <= time
     and now.next_midnight == was.next_midnight + 24h
     and now.nights == was.nights + 1
+}
+
+// An extra night doesn't replace a midnight.
+fn keeps_calendar(was: City, now: City, time: Moment) -> Bool {
+  is_midnight(was, now, time)
+    or (now.next_midnight == was.next_midnight and was.nights <= now.nights <= was.nights + 1)
+}
+
+fn moves_only_at_night(was: City, now: City) -> Bool {
+  (earlier, later) = (was.town.households, now.town.households)
+  now.nights != was.nights
+    or (earlier.size == later.size and every at in 0..earlier.size {
+      later[at].id == earlier[at].id and later[at].place.home == earlier[at].place.home
+    })
+}
+
+// A night leaves each borough a report, and pays it that report's net. Nothing else pays it.
+fn State.pays_as_reported(self, city_id: Str, was: City, now: City) -> Bool {
+  now.boroughs.size >= was.boroughs.size and every id, borough in was.boroughs {
+    if now.nights == was.nights {
+      now.boroughs[id].treasury <= borough.treasury
+    } else {
+      @reports.get((city_id, id, now.nights)) is some(report)
+        and now.boroughs[id].treasury == borough.treasury + report.revenue.net
+    }
+  }
+}
+
+// ## Reports
+
+fn is_tonights_report(before: State, after: State, key: (Text, Int, Int), report: Report) -> Bool {
+  (city_id, borough, night) = key
+  report.borough == borough
+    and report.night == night
+    and before.cities.get(city_id)?.nights != night
+    and after.cities.get(city_id)?.nights == night
+}
+
+fn State.has_expired(self, report_key: (Text, Int, Int)) -> Bool {
+  (city_id, _, night) = report_key
+  city = @cities.get(city_id) else return true
+  night <= city.nights - nights_of_reports
 }

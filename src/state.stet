@@ -110,6 +110,28 @@ pub State is saved_state.Stored {
 
     tx.guard_rule("only the host sets the pace of newcomers and nights", only_host)
 
+    one_at_a_time = all_edits(before, after, (_, was, now) => keeps_calendar(was, now, tx.now))
+    tx.guard_rule("nights pass one at a time, and no midnight is early or skipped", one_at_a_time)
+
+    nobody_moves = all_edits(before, after, (_, was, now) => moves_only_at_night(was, now))
+    tx.guard_rule("households only come, move and go at night", nobody_moves)
+
+    pays_as_reported =
+      all_edits(before, after, (city_id, was, now) => after.pays_as_reported(city_id, was, now))
+    tx.guard_rule("a treasury only gains what a night's report says", pays_as_reported)
+
+    only_tonight = reports.all_changes(before.reports, (key, was, now) => {
+      was is not none or is_tonights_report(before, after, key, now else return true)
+    })
+
+    tx.guard_rule("a report is only written by its own night, for its own borough", only_tonight)
+
+    are_kept = reports.all_changes(
+      before.reports,
+      (key, _, now) => now is not none or after.has_expired(key),
+    )
+    tx.guard_rule("a report is kept for 30 nights, unless its city is deleted", are_kept)
+
     are_final = reports.all_changes(before.reports, (_, was, now) => was is none or now is none)
     tx.guard_rule("a report is never rewritten", are_final)
 

@@ -1,6 +1,7 @@
 // These tests break each rule in `State.rules` on purpose. The routes never do, so nothing else
 // would notice if a rule were weakened or removed.
 import ./city { Mayor }
+import ./zones { Zone }
 
 fn mayor(name: Str) -> Mayor { Mayor { id: name, name } }
 
@@ -124,9 +125,13 @@ test "only its mayor can govern a borough" {
   expect not may_change("ann", city => city.set_consent(1, crossing, true))
 }
 
+fn pass_extra_night(edit state: State) {
+  _ = state.pass_night("c", state.cities.get("c") else panic("the city is there"))
+}
+
 test "only the host sets the pace of newcomers and nights" {
-  expect may_change("ann", city => { _ = city.pass_night() })
-  expect not may_change("bo", city => { _ = city.pass_night() })
+  expect is_allowed("ann", pass_extra_night)
+  expect not is_allowed("bo", pass_extra_night)
   expect may_change("ann", city => city.set_newcomers(0))
   expect not may_change("bo", city => city.set_newcomers(0))
 }
@@ -144,6 +149,95 @@ test "a midnight can't come early, come twice or govern a borough" {
     pass_midnight(edit state)
     _ = state.cities.update("c", city => city.set_tax(1, 50))
   }, hours_later: 24)
+}
+
+test "nights pass one at a time, and no midnight is early or skipped" {
+  rule = "nights pass one at a time, and no midnight is early or skipped"
+  expect broken_rule(three_mayors(), each("ann", "bo"), state => {
+    state.edit_city(city => city.schedule_next_midnight())
+  }, hours_later: 24) == rule
+
+  expect broken_rule(three_mayors(), "ann", pass_midnight, hours_later: 23) == rule
+  expect broken_rule(three_mayors(), "ann", state => for _ in 0..2 { pass_extra_night(edit state) })
+    == rule
+
+  // The host can't turn back time.
+  var later = three_mayors()
+  pass_extra_night(edit later)
+  earlier = three_mayors().cities.get("c") else panic("the city is there")
+  expect broken_rule(later, "ann", state => state.cities.put("c", earlier)) == rule
+}
+
+test "households only come, move and go at night" {
+  // Two versions of a city differ only in which of its homes the newcomers took.
+  cities = [0, 2].map(first_home => {
+    var city = City("Eastwick", "Docks", mayor("ann"), Moment.epoch())
+    city.set_newcomers(3)
+    for (lot, zone) in [(1, Zone.street), (9, Zone.shops), (first_home, Zone.homes)] {
+      _ = city.rezone(0, [lot], zone)
+    }
+
+    _ = city.pass_night()
+    _ = city.rezone(0, [0, 2], :homes)
+    city
+  })
+
+  var before = State {}
+  before.cities.put("c", cities[0])
+  expect broken_rule(before, "ann", state => state.cities.put("c", cities[1]))
+    == "households only come, move and go at night"
+}
+
+test "a treasury only gains what a night's report says" {
+  rule = "a treasury only gains what a night's report says"
+  borough = each(0..3)
+  expect broken_rule(three_mayors(), "ann", state => {
+    pass_extra_night(edit state)
+    _ = state.reports.update(("c", borough, 2), report => report.revenue.net += each(-1, 1))
+  }) == rule
+
+  expect broken_rule(three_mayors(), "", state => {
+    pass_midnight(edit state)
+    state.reports.remove(("c", borough, 2))
+  }, hours_later: 24) == rule
+
+  // Bo can't have his money back.
+  var built = three_mayors()
+  built.edit_city(city => { _ = city.rezone(1, [64], :park) })
+  unbuilt = three_mayors().cities.get("c") else panic("the city is there")
+  expect broken_rule(built, "bo", state => state.cities.put("c", unbuilt)) == rule
+}
+
+test "a report is only written by its own night, for its own borough" {
+  rule = "a report is only written by its own night, for its own borough"
+  first = three_mayors().reports.get(("c", 0, 1)) else panic("there was a night")
+  expect broken_rule(three_mayors(), "ann", state => {
+    state.reports.put((each("c", "d"), 0, 2), Report { ..copy first, night: 2 })
+  }) == rule
+
+  // Bo would be sent Ann's report, or the wrong night's.
+  expect broken_rule(three_mayors(), "ann", state => {
+    pass_extra_night(edit state)
+    _ = state.reports.update(("c", 1, 2), report => {
+      if each(true, false) { report.borough = 0 } else { report.night = 1 }
+    })
+  }) == rule
+
+  var unreported = three_mayors()
+  unreported.reports.remove(("c", 0, 1))
+  expect broken_rule(unreported, "ann", state => state.reports.put(("c", 0, 1), first)) == rule
+}
+
+test "a report is kept for 30 nights, unless its city is deleted" {
+  var state = three_mayors()
+  for _ in 1..30 { pass_extra_night(edit state) }
+  rule = "a report is kept for 30 nights, unless its city is deleted"
+  expect broken_rule(state, each("ann", "bo", "eve"), it => it.reports.remove(("c", 1, 1))) == rule
+  expect broken_rule(state, "ann", pass_extra_night) is none
+  expect broken_rule(state, "ann", it => {
+    pass_extra_night(edit it)
+    it.reports.remove(("c", 1, 2))
+  }) == rule
 }
 
 test "older reports are dropped" {
