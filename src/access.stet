@@ -74,9 +74,12 @@ pub fn State.join(edit self, tx: Tx, city_id: Str, code: Str, borough_name: Name
   borough
 }
 
-// The city is deleted when its last mayor resigns.
 pub fn State.resign(edit self, tx: Tx, city_id: Str) {
-  var seat = @seat(tx.user_id, city_id)
+  @vacate(city_id, @seat(tx.user_id, city_id))
+}
+
+// The city is deleted when its last mayor resigns.
+fn State.vacate(edit self, city_id: Str, take seat: Seat) {
   seat.city.resign(seat.borough)
   if seat.city.has_mayors() {
     @cities.put(city_id, seat.city)

@@ -58,6 +58,7 @@ pub fn City.new(name: Name, borough_name: Name, founder: Mayor, now: Moment) -> 
 
 pub fn City.borough_of_mayor(self, member_id: Str) -> BoroughId? {
   claim if result is some(id) { @boroughs[id].mayor?.id == member_id }
+  claim (result is none) == @boroughs.all(borough => borough.mayor?.id != member_id)
 
   BoroughId(try @boroughs.find_where(borough => borough.mayor?.id == member_id))
 }
@@ -172,6 +173,14 @@ fn City.policies(self) -> Policies {
 pub fn City.pass_night(edit self) -> List<Report> {
   claim result.size == @boroughs.size and result.sum(it => it.population) == @town.households.size
   claim @nights == old @nights + 1
+
+  // Each borough is paid what its own report says, and is otherwise left as it was.
+  claim @boroughs.size == (old @boroughs).size and @town.zones == (old @town).zones
+  claim every id, report in result { report.borough == id and report.night == @nights }
+  claim every id, was in old @boroughs {
+    @boroughs[id].treasury == was.treasury + result[id].revenue.net
+      and @boroughs[id] == Borough { ..was, treasury: @boroughs[id].treasury }
+  }
 
   @nights += 1
   tonight = night.run(edit @town, @policies(), @traffic, @next_household_id, @nights)

@@ -27,7 +27,8 @@ pub fn run(
   next_household_id: Int,
   number: Size,
 ) -> Night {
-  claim town.borough_count == (old town).borough_count
+  claim town.borough_count == (old town).borough_count and town.zones == (old town).zones
+  claim result.number == number
 
   // Jobs are chosen before anyone sets out, so they go by last night's traffic.
   network = Network(town.zones, policies.open_bridges)

@@ -39,6 +39,7 @@ pub data TrafficCount { at: Point, bridge_to: Point?, cars: Int, capacity: Int, 
 
 // `town` is as the night has left it.
 pub fn report_on(borough: BoroughId, town: Town, night: Night) -> Report {
+  claim result.borough == borough and result.night == night.number
   claim result.population == town.populations()[borough]
 
   locals = town.households.filter(it => grid.borough_of(it.place.home) == borough)

@@ -136,8 +136,9 @@ test "only the host sets the pace of newcomers and nights" {
   expect not may_change("bo", city => city.set_newcomers(0))
 }
 
+// This takes the midnight to be due, so that it's left to the rules to refuse an early one.
 fn pass_midnight(edit state: State) {
-  var tx = saved_state.fake_tx("", Moment.epoch())
+  var tx = saved_state.fake_tx("", Moment.epoch() + 24h * 100)
   state.pass_midnight(edit tx, "c")
 }
 
