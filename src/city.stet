@@ -137,6 +137,9 @@ pub fn City.set_consent(edit self, borough: BoroughId, crossing: Crossing, is_gi
 pub type BridgeStatus = needs_consent | needs_streets | open
 
 pub fn City.bridge_status(self, crossing: Crossing) -> BridgeStatus {
+  claim (result == :open)
+    == (@is_ready_at(crossing.low, crossing) and @is_ready_at(crossing.high, crossing))
+
   ends = [crossing.low, crossing.high]
   if not ends.all(lot => @boroughs[grid.borough_of(lot)].consents.has(crossing)) {
     return :needs_consent
@@ -147,13 +150,24 @@ pub fn City.bridge_status(self, crossing: Crossing) -> BridgeStatus {
 
 // Returns each crossing at which at least one side wants a bridge.
 pub fn City.proposed_bridges(self) -> List<Crossing> {
+  claim every borough in @boroughs {
+    every crossing in borough.consents { result.has(crossing) }
+  }
+
   Set.of(@boroughs.flat_map(borough => borough.consents)).keys()
 }
 
+// Whether this end of a bridge is a street, in a borough that consents to the bridge.
+pub spec fn City.is_ready_at(self, end: Lot, bridge: Crossing) -> Bool {
+  end < @town.zones.size
+    and @town.zones[end] == :street
+    and @boroughs[grid.borough_of(end)].consents.has(bridge)
+}
+
 pub fn City.open_bridges(self) -> List<Crossing> {
-  claim every bridge in result {
-    @boroughs[grid.borough_of(bridge.low)].consents.has(bridge)
-      and @boroughs[grid.borough_of(bridge.high)].consents.has(bridge)
+  claim every crossing: Crossing {
+    result.has(crossing)
+      == (@is_ready_at(crossing.low, crossing) and @is_ready_at(crossing.high, crossing))
   }
 
   @proposed_bridges().filter(crossing => @bridge_status(crossing) == :open)
@@ -173,6 +187,13 @@ fn City.policies(self) -> Policies {
 pub fn City.pass_night(edit self) -> List<Report> {
   claim result.size == @boroughs.size and result.sum(it => it.population) == @town.households.size
   claim @nights == old @nights + 1
+
+  // No car is on a bridge unless both of its boroughs had agreed to it.
+  claim every road, _ in @traffic {
+    if road is :bridge(bridge) {
+      (old self).is_ready_at(bridge.low, bridge) and (old self).is_ready_at(bridge.high, bridge)
+    }
+  }
 
   // Each borough is paid what its own report says, and is otherwise left as it was.
   claim @boroughs.size == (old @boroughs).size and @town.zones == (old @town).zones

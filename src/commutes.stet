@@ -1,7 +1,7 @@
 // The rush hour. Commuters set out in several passes, and each pass takes the quickest roads that
 // the earlier ones have left it.
 import ./grid { Lot }
-import ./roads { Network, Traffic }
+import ./roads { Network, Road, Traffic, is_way }
 
 const passes = 8
 
@@ -9,6 +9,8 @@ pub data Commute { home: Lot, job: Lot }
 
 // Every commute has to have a way to its job.
 pub fn route(network: Network, commutes: [Commute]) -> Traffic {
+  claim every road, _ in result { network.roads.has(road) }
+
   // Dealing these out in order spreads each lot's commuters over the passes.
   by_home = commutes.sorted_by(commute => commute.home)
   var traffic = Traffic()
@@ -23,10 +25,17 @@ pub fn route(network: Network, commutes: [Commute]) -> Traffic {
       routes = network.routes_from(home, legs)
       for job in jobs {
         roads = routes.roads_to(job) else panic("nobody keeps a job that they can't reach")
-        for road in roads { traffic.increment(road) }
+        drive(edit traffic, Commute { home, job }, roads)
       }
     }
   }
 
   traffic
+}
+
+// Counts one car on each road. Each caller has to prove that they join the job to the home.
+fn drive(edit traffic: Traffic, _commute: Commute, way: [Road]) {
+  proved require is_way(way, _commute.job, _commute.home)
+
+  for road in way { traffic.increment(road) }
 }

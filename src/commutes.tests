@@ -1,4 +1,3 @@
-import ./roads { Road }
 import ./sketches { at, crossing_in_row, sketch }
 
 // Returns the cars on the near bridge and on the far one.

@@ -71,8 +71,14 @@ pub fn distance(a: Lot, b: Lot) -> Int {
   (from.x - to.x).abs() + (from.y - to.y).abs()
 }
 
+pub spec fn are_neighbors_in_borough(a: Lot, b: Lot) -> Bool {
+  borough_of(a) == borough_of(b) and distance(a, b) == 1
+}
+
 // Returns the lots that share a side with this one, leaving out any across a border.
 pub fn neighbors_in_borough(lot: Lot) -> List<Lot> {
+  claim every neighbor in result { are_neighbors_in_borough(lot, neighbor) }
+
   (column, row) = (lot % borough_width, lot % lots_per_borough / borough_width)
   var neighbors = List<Lot>()
   if row > 0 { neighbors.push(lot - borough_width) }

@@ -29,6 +29,9 @@ pub fn run(
 ) -> Night {
   claim town.borough_count == (old town).borough_count and town.zones == (old town).zones
   claim result.number == number
+  claim every road, _ in result.traffic {
+    if road is :bridge(bridge) { policies.open_bridges.has(bridge) }
+  }
 
   // Jobs are chosen before anyone sets out, so they go by last night's traffic.
   network = Network(town.zones, policies.open_bridges)
