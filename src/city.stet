@@ -4,8 +4,10 @@ import server/store
 import ./refusals { Refusal }
 import ./grid { BoroughId, Crossing, Lot }
 import ./night { Policies }
+import ./outlook { Outlook }
 import ./reports { Report }
-import ./roads { Traffic }
+import ./residents
+import ./roads { Network, Traffic }
 import ./town { Town }
 import ./zones { Zone }
 
@@ -183,10 +185,26 @@ fn City.policies(self) -> Policies {
   }
 }
 
+// What the city's places are like in this traffic. Only claims use it, so keep it apart from
+// `policies`, which it checks.
+pub fn City.outlook_in(self, traffic: Traffic) -> Outlook {
+  tax_percents = @boroughs.map(borough => Int(borough.tax_percent))
+  Outlook(@town.zones, tax_percents, Network(@town.zones, @open_bridges()), traffic)
+}
+
 // Returns a report for each borough.
 pub fn City.pass_night(edit self) -> List<Report> {
   claim result.size == @boroughs.size and result.sum(it => it.population) == @town.households.size
   claim @nights == old @nights + 1
+
+  // Once jobs are matched, a household only moves to a place that it scores higher, going by this
+  // city's own land, taxes and bridges, and by tonight's traffic.
+  claim residents.all_chose_freely(
+    residents.with_jobs_matched(old @town, (old self).outlook_in(old @traffic), @nights).households,
+    @town.households,
+    (old self).outlook_in(@traffic),
+    old @next_household_id,
+  )
 
   // No car is on a bridge unless both of its boroughs had agreed to it.
   claim every road, _ in @traffic {
@@ -203,8 +221,9 @@ pub fn City.pass_night(edit self) -> List<Report> {
       and @boroughs[id] == Borough { ..was, treasury: @boroughs[id].treasury }
   }
 
+  policies = @policies()
   @nights += 1
-  tonight = night.run(edit @town, @policies(), @traffic, @next_household_id, @nights)
+  tonight = night.run(edit @town, policies, @traffic, @next_household_id, @nights)
   @traffic = tonight.traffic
   @next_household_id += @newcomers_per_night
 

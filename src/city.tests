@@ -1,7 +1,6 @@
 import random
 import ./grid { Point }
 import ./model
-import ./outlook
 import ./sketches { at, crossing_in_row }
 
 // Ann governs borough 0, and Bo borough 1, to the east.

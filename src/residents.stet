@@ -24,6 +24,12 @@ fn is_searching(household: Household, night: Size) -> Bool {
 pub fn match_jobs(edit town: Town, outlook: Outlook, night: Size) {
   claim has_same_homes((old town).households, town.households)
 
+  // Nobody is left with a job that's worse than the one they had.
+  claim every at, was in (old town).households {
+    town.households[at].taste == was.taste
+      and outlook.score(was.taste, town.households[at].place) >= outlook.score(was.taste, was.place)
+  }
+
   for at in 0..town.households.size {
     place = town.households[at].place
     if place.job is some(job) and not outlook.can_commute(place.home, job) {
@@ -45,6 +51,47 @@ pub fn match_jobs(edit town: Town, outlook: Outlook, night: Size) {
   }
 }
 
+// The town that `match_jobs` leaves, for claims to speak of.
+pub fn with_jobs_matched(town: Town, outlook: Outlook, night: Size) -> Town {
+  var matched = copy town
+  match_jobs(edit matched, outlook, night)
+  matched
+}
+
+// Whether it's the same household, in the same place or in one that it scores higher.
+pub spec fn stayed_or_gained(was: Household, now: Household, outlook: Outlook) -> Bool {
+  now.id == was.id
+    and now.taste == was.taste
+    and (now.place == was.place
+      or outlook.score(was.taste, now.place) > outlook.score(was.taste, was.place))
+}
+
+// The rule on moves. Each household has stayed, moved to a place that it scores higher, or left for
+// an elsewhere that it scores higher. Anyone else is a newcomer, who prefers the city to elsewhere.
+pub spec fn all_chose_freely(
+  before: [Household],
+  after: [Household],
+  outlook: Outlook,
+  first_new_id: Int,
+) -> Bool {
+  nobody_is_driven_out = every was in before {
+    was.taste.score(elsewhere) > outlook.score(was.taste, was.place)
+      or any now in after { stayed_or_gained(was, now, outlook) }
+  }
+
+  nobody_is_worse_off = every now in after {
+    is_willing_newcomer(now, outlook, first_new_id)
+      or any was in before { stayed_or_gained(was, now, outlook) }
+  }
+
+  nobody_is_driven_out and nobody_is_worse_off
+}
+
+pub spec fn is_willing_newcomer(household: Household, outlook: Outlook, first_id: Int) -> Bool {
+  household.id >= first_id
+    and outlook.score(household.taste, household.place) > household.taste.score(elsewhere)
+}
+
 // `to` is none for a household that has left the city.
 pub data Move { from: Lot, to: Lot?, reason: Reason }
 
@@ -59,6 +106,7 @@ pub fn move_unhappy(edit town: Town, outlook: Outlook, market: Market, night: Si
   claim every at, was in (old town).households {
     town.households[at] == was
       or (town.households[at].id == was.id
+        and town.households[at].taste == was.taste
         and outlook.score(was.taste, town.households[at].place)
           > outlook.score(was.taste, was.place))
   }
@@ -98,13 +146,34 @@ fn is_fed_up(household: Household, outlook: Outlook) -> Bool {
   tonight > 0 and household.grievance + tonight > patience(household)
 }
 
+pub spec fn is_unmoved(was: Household, now: Household) -> Bool {
+  now.id == was.id and now.taste == was.taste and now.place == was.place
+}
+
 // Each night adds its shortfall to a grievance, and a good night takes some off. So a mayor can't
 // wipe out a crushing tax with one mild night.
 pub fn lose_the_fed_up(edit town: Town, outlook: Outlook) -> List<Move> {
   claim town.households.size == (old town).households.size - result.size
+  claim every was in (old town).households {
+    was.taste.score(elsewhere) > outlook.score(was.taste, was.place)
+      or any now in town.households { is_unmoved(was, now) }
+  }
+
+  claim every now in town.households {
+    any was in (old town).households { is_unmoved(was, now) }
+  }
 
   var moves = List<Move>()
   for at in reverse 0..town.households.size {
+    invariant every was in (old town).households {
+      was.taste.score(elsewhere) > outlook.score(was.taste, was.place)
+        or any now in town.households { is_unmoved(was, now) }
+    }
+
+    invariant every now in town.households {
+      any was in (old town).households { is_unmoved(was, now) }
+    }
+
     household = town.households[at]
     Household { taste, place, .. } = household
     if is_fed_up(household, outlook) {
@@ -130,6 +199,9 @@ pub fn welcome_newcomers(
 ) -> List<Lot> {
   claim result.size <= count and town.households.size == (old town).households.size + result.size
   claim town.households[..(old town).households.size] == (old town).households
+  claim every at in (old town).households.size..town.households.size {
+    is_willing_newcomer(town.households[at], outlook, first_id)
+  }
 
   // The choice only narrows, so once a household has gone back, so would the others like it.
   var homes = List<Lot>(), disappointed = List<Taste>()

@@ -49,6 +49,15 @@ pub fn Taste.score(self, conditions: Conditions) -> Int {
   Reason.all.sum(part => @points(conditions, part))
 }
 
+// Whatever its taste, no household prefers a place that's no better in any way.
+pub proof fn worse_never_scores_higher(taste: Taste, worse: Conditions, better: Conditions) {
+  require worse.wage <= better.wage and worse.tax >= better.tax
+  require worse.commute.clear_seconds >= better.commute.clear_seconds
+  require worse.commute.delay_seconds >= better.commute.delay_seconds
+  require worse.parks <= better.parks and worse.factories >= better.factories
+  claim taste.score(worse) <= taste.score(better)
+}
+
 // Returns the part of the score that a move improves the most.
 pub fn Taste.reason_to_leave(self, from: Conditions, to: Conditions) -> Reason {
   Reason.all.max_by(part => @points(to, part) - @points(from, part)) else panic("there are reasons")

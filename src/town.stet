@@ -115,6 +115,7 @@ pub fn Town.admit(edit self, household: Household) {
 pub fn Town.set_job(edit self, at: Size, job: Lot?) {
   proved require at < @households.size and @can_hire(job, @households[at].place.job)
   claim has_same_homes(old @households, @households)
+  claim @households[at].place.job == job
 
   transfer_worker(edit @workers, @households[at].place.job, job)
   @households[at].place.job = job
