@@ -7,6 +7,7 @@ pub data Seat { city: City, borough: BoroughId }
 
 pub fn State.seat(self, member_id: Str, city_id: Str) -> Seat {
   claim if succeeds { result.city.boroughs[result.borough].mayor?.id == member_id }
+  claim succeeds == is_mayor(@cities.row(city_id), member_id)
 
   city = error.found(@cities.get(city_id))
   borough = error.found(city.borough_of_mayor(member_id))
@@ -45,6 +46,11 @@ pub fn State.as_host(edit self, tx: Tx, city_id: Str, change: fn(edit City)) {
 
 // Passes an extra night for the host, and returns their own borough's report.
 pub fn State.call_night(edit self, tx: Tx, city_id: Str) -> Report {
+  claim if succeeds {
+    (old self).cities.row(city_id) is some(city)
+      and governs(tx.user_id, city.boroughs[result.borough])
+  }
+
   city = @hosted_city(tx.user_id, city_id)
   host = city.host
   @pass_night(city_id, city)[host]
@@ -52,8 +58,13 @@ pub fn State.call_night(edit self, tx: Tx, city_id: Str) -> Report {
 
 // Returns the reports on the caller's own borough, newest first.
 pub fn State.latest_reports(self, member_id: Str, city_id: Str, limit: Size) -> List<Report> {
-  borough = @seat(member_id, city_id).borough
-  @reports.all().under((city_id, borough)).reversed().limit(limit).values()
+  seat = @seat(member_id, city_id)
+
+  // These are fetched one by one, since the proof in privacy.stet can't follow a walk. A borough
+  // has no report on a night from before it was founded.
+  nights = List.filled_by(min(limit, seat.city.nights), age => seat.city.nights - age)
+  found = nights.map(night => @reports.get((city_id, seat.borough, night)))
+  found.filter_map(report => report)
 }
 
 pub fn State.add_city(edit self, edit tx: Tx, take city: City) -> Text {

@@ -5,7 +5,7 @@ import server/http { Created, Reply, Request, Response, SignedIn }
 import server/verbs { Verbs }
 import ./city { City, Name }
 import ./grid { BoroughId }
-import ./picture
+import ./replies
 import ./state { caller_as_mayor, database }
 import ./views { CityView }
 
@@ -41,11 +41,11 @@ fn list(caller: SignedIn<Text>, request: Request) -> CityList {
 }
 
 fn show(caller: SignedIn<Text>, request: Request, city_id: Str) -> CityView {
-  database.read(request, state => views.city_view(state.seat(caller.id, city_id)))
+  database.read(request, state => replies.city_view(state, caller.id, city_id))
 }
 
 fn show_map(caller: SignedIn<Text>, request: Request, city_id: Str) -> Response {
-  svg = database.read(request, state => picture.draw(state.seat(caller.id, city_id).city))
+  svg = database.read(request, state => replies.map_picture(state, caller.id, city_id))
   http.bytes(200, "image/svg+xml", copy svg.text().bytes)
 }
 

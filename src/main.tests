@@ -4,6 +4,7 @@ import tasks
 import server/access_test { Customer }
 import server/request_search
 import server/scenarios { Reply, TestClient, anonymous, as_user, day, kill, start, wait }
+import server/two_worlds
 
 fn with_server(scenario: fn()) { scenarios.run(main, scenario) }
 
@@ -304,6 +305,96 @@ test "a host can call 60 nights a minute, and the last 30 reports are kept" with
     for _ in 0..60 { expect ann.post("{city}/nights", "").status() == 201 }
     expect ann.post("{city}/nights", "").status() == 429
     expect ann.get("{city}/reports?limit=30").int_at("reports.29.night") == 31
+  })
+}
+
+test "a borough's reports begin when it's founded, and pass to whoever takes it over"
+    with scenarios {
+  with_server(() => {
+    ann = sign_up("ann")
+    city = found_city(ann)
+    expect ann.get("{city}/reports").json_at("reports") == "[]"
+    _ = ann.post("{city}/nights", "")
+    (bo, cy) = (sign_up("bo"), sign_up("cy"))
+    _ = join(bo, city, invite(ann, city))
+    for _ in 0..3 { _ = ann.post("{city}/nights", "") }
+    expect reported(bo, city, 30) == [(1, 4), (1, 3), (1, 2)]
+    expect reported(ann, city, 2) == [(0, 4), (0, 3)]
+
+    _ = bo.delete("{city}/mayors/me")
+    _ = join(cy, city, invite(ann, city))
+    expect reported(cy, city, 30) == [(1, 4), (1, 3), (1, 2)]
+    expect bo.get("{city}/reports").status() == 404
+  })
+}
+
+// Returns the borough and the night of each report that the mayor is sent.
+fn reported(mayor: TestClient, city: Str, limit: Int) -> List<(Int, Int)> {
+  told = mayor.get("{city}/reports?limit={limit}")
+  List.filled_by(
+    told.int_at("reports.size"),
+    i => (told.int_at("reports.{i}.borough"), told.int_at("reports.{i}.night")),
+  )
+}
+
+// ## What's hidden
+
+// Plays ten nights in which the mayor's residents lose the way to work, and all leave. With no tax,
+// and one street at all times, only the reports show afterward when that happened.
+fn cut_off_residents(
+  host: TestClient,
+  mayor: TestClient,
+  city: Str,
+  x: Int,
+  on_night: Int,
+) -> Reply {
+  for night in 0..10 {
+    if night == on_night {
+      _ = zone(mayor, city, "empty", (x + 1, 0), (x + 1, 0))
+      _ = zone(mayor, city, "street", (x + 5, 5), (x + 5, 5))
+    }
+
+    expect host.post("{city}/nights", "").status() == 201
+  }
+
+  mayor.get("{city}/reports?limit=30")
+}
+
+test "no route tells a mayor what's in their neighbor's reports" with scenarios {
+  set_time_limit(5m)
+  side = each(0, 1)
+  two_worlds.run(with_server, worlds => {
+    (ann, bo, city) = two_mayors()
+    (owner, neighbor) = if side == 0 { (ann, bo) } else { (bo, ann) }
+    x = 8 * side
+    for i, use in ["homes", "street", "shops"] {
+      _ = zone(owner, city, use, (x + i, 0), (x + i, 0))
+    }
+
+    _ = owner.put("{city}/tax", `{"percent":0}`)
+    _ = worlds.secretly_either(
+      owner,
+      outsiders: [neighbor],
+      () => cut_off_residents(ann, owner, city, x, on_night: 1),
+      () => cut_off_residents(ann, owner, city, x, on_night: 3),
+    )
+    _ = consent(neighbor, city, 1, true)  // two_worlds can't make up a crossing.
+    worlds.also_get(["{city}/reports?limit=30"])
+  })
+}
+
+test "no route tells an outsider that a city exists" with scenarios {
+  set_time_limit(5m)
+  two_worlds.run(with_server, worlds => {
+    (ann, eve) = (sign_up("ann"), sign_up("eve"))
+    _ = found_city(eve)
+    founded = worlds.secretly(owner: ann, outsiders: [eve, anonymous()], () => {
+      ann.post("/cities", `{"name":"Eastwick","borough_name":"Docks"}`)
+    })
+
+    for outsider in [eve, anonymous()] {
+      _ = consent(outsider, "/cities/{founded.text_at("id")}", 1, true)
+    }
   })
 }
 

@@ -1,11 +1,10 @@
 // Runs each city's nights, and gives mayors their reports.
 import error
-import json { Json }
 import server/http { Created, Reply, Request, Response, SignedIn }
 import server/jobs
 import server/rate
 import server/verbs { Verbs }
-import ./reports { Report }
+import ./replies { ReportList }
 import ./state { State, database, nights_of_reports }
 
 pub fn add_routes(edit router: http.Router<Text>) {
@@ -27,7 +26,6 @@ fn call_night(caller: SignedIn<Text>, request: Request, city_id: Str) -> Respons
 
 type NightCount = Int where 1 <= it <= nights_of_reports
 data Wanted is http.Query { limit: NightCount = 1 }
-data ReportList is Json { borough_name: Text, reports: List<Report> }
 
 fn list_reports(
   caller: SignedIn<Text>,
@@ -35,11 +33,5 @@ fn list_reports(
   city_id: Str,
   wanted: Wanted,
 ) -> ReportList {
-  database.read(request, state => {
-    seat = state.seat(caller.id, city_id)
-    ReportList {
-      borough_name: seat.city.boroughs[seat.borough].name,
-      reports: state.latest_reports(caller.id, city_id, wanted.limit),
-    }
-  })
+  database.read(request, state => replies.report_list(state, caller.id, city_id, wanted.limit))
 }

@@ -1,6 +1,6 @@
 // The stored data, and the rules that it follows. Rows are kept in memory, and each change is
 // synced to a log on disk before its response is sent.
-part access, rules
+part access, privacy, rules
 
 import error
 import server/saved_state { Tx }
@@ -8,7 +8,9 @@ import server/store
 import ./city { Borough, City, Mayor, Name }
 import ./grid { BoroughId, lots_per_borough }
 import ./refusals { Refusal }
+import ./replies { ReportList }
 import ./reports { Report }
+import ./views { CityView }
 
 const max_cities_per_member = 20
 
