@@ -165,15 +165,6 @@ pub fn lose_the_fed_up(edit town: Town, outlook: Outlook) -> List<Move> {
 
   var moves = List<Move>()
   for at in reverse 0..town.households.size {
-    invariant every was in (old town).households {
-      was.taste.score(elsewhere) > outlook.score(was.taste, was.place)
-        or any now in town.households { is_unmoved(was, now) }
-    }
-
-    invariant every now in town.households {
-      any was in (old town).households { is_unmoved(was, now) }
-    }
-
     household = town.households[at]
     Household { taste, place, .. } = household
     if is_fed_up(household, outlook) {

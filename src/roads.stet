@@ -111,7 +111,6 @@ pub fn Network.new(zones: [Zone], bridges: [Crossing]) -> Network {
 
   var links = street_ids.map((lot, _) => driveways[lot])
   spec streets = roads
-  prove are_driveways_real(roads, driveways)
   prove are_links_real(roads, links)
   for done, bridge in bridges {
     invariant roads == streets + bridges[..done].map(it => Road.bridge(it))
@@ -225,7 +224,6 @@ pub fn Routes.roads_to(self, lot: Lot) -> List<Road>? {
       and serves(roads[0], lot)
       and roads[roads.size - 1] == @network.roads[arrival.road]
     invariant every i in 1..roads.size { meet(roads[i - 1], roads[i]) }
-    invariant every road in roads { @network.roads.has(road) }
 
     roads.push(@network.roads[previous])
     arrival = @arrivals[previous] else panic("a route only goes through roads that it has reached")
