@@ -3,18 +3,18 @@
 //
 // What must never happen, and what stops it. NOTES.md has these rules in a player's words.
 // - A home or a job is overfull. The claims on `Town` rule that out, in town.stet.
-// - A household moves to somewhere that it doesn't prefer. Each caller of `Town.move` and
-//   `Town.move_away` has to prove that it does, and nothing else changes a home.
+// - A household moves to somewhere that it doesn't prefer. `City.pass_night` claims that none does,
+//   and `State.rules` that nothing else changes a home.
 // - The populations don't add up. They're counted from one list of households, and
 //   `views.city_view` and `City.pass_night` claim that they do.
-// - A car crosses a border without consent. The road network only gets `City.open_bridges`, which
-//   claims that both sides agree.
-// - Someone governs a borough that isn't theirs, or sets the pace without being host. `State.rules`
-//   refuses that, whichever route tries.
-// - Someone outside a city sees it. The tables are private to state.stet and its part access.stet,
-//   which only gives a city to one of its mayors, and a report to its borough's.
+// - A car crosses a border without consent. `commutes.drive` only takes an unbroken way, and
+//   `City.pass_night` claims that both sides agreed to each bridge that has any traffic.
+// - Someone governs a borough that isn't theirs, or does what's for the host. Every route is proved
+//   to keep `State.rules`, which refuses that.
+// - Someone outside a city sees it, or a mayor sees another's reports. The tables are private to
+//   state.stet and its parts, and privacy.stet proves that replies.stet gives neither away.
 // - A night is lost or repeated. `State.pass_midnight` saves it and schedules the next in one
-//   change.
+//   change, and `State.rules` lets nothing else move a midnight.
 
 import cores
 import settings
