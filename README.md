@@ -96,10 +96,11 @@ Bodies are JSON, and a point is `{"x": 7, "y": 1}`. Apart from the first two row
 - **The boroughs' populations add up** to the city's, both in the city that mayors are shown and in each night's reports.
 - **Cars cross a border only by an open bridge.** A bridge is open exactly when both boroughs consent and each end is a street, and no other gets any traffic. Every route that's found is unbroken from the home to the job, and only its bridges cross a border. That each worker is counted once on each road of their route is only tested.
 - **No route or job breaks these rules about a saved city,** which are also checked on every change:
+  - It starts with one borough, whose mayor is its founder and host, and with no invitation, households or nights.
   - Only its mayors and its midnights change it, and only its last mayor deletes it.
   - Only a borough's mayor changes its zones, tax or consents.
   - Only the host sets the pace of newcomers, calls an extra night or changes the invitation. Any resignation ends the invitation, and the host only changes by resigning.
-  - A member only seats themselves, and only while there's an invitation. That their code has to match is only tested.
+  - Once it's founded, a member only seats themselves, and only while there's an invitation. That their code has to match is only tested.
   - Nights pass one at a time, and no midnight is repeated or skipped. That a midnight is due is checked each time that one is run. That a midnight does get run, even after a crash, and that a retried extra night isn't run twice, are only tested.
   - A night gives each borough a report, and changes its treasury by exactly that report's net. Once a borough is founded, nothing else adds to its treasury.
   - A report is only written by its own night, is never rewritten, and is kept for 30 nights unless its city is deleted.

@@ -29,6 +29,14 @@ fn has_no_other_mayor(city: City, member_id: Str) -> Bool {
   city.boroughs.all(borough => borough.mayor is none or governs(member_id, borough))
 }
 
+fn is_newly_founded(city: City, member_id: Str) -> Bool {
+  city.boroughs.size == 1
+    and is_host(city, member_id)
+    and not city.is_inviting()
+    and city.nights == 0
+    and city.town.households.is_empty()
+}
+
 fn spares_other_boroughs(was: City, now: City, member_id: Str) -> Bool {
   now.boroughs.size >= was.boroughs.size and every id, borough in was.boroughs {
     governs(member_id, borough)
@@ -124,7 +132,8 @@ fn is_tonights_report(before: State, after: State, key: (Text, Int, Int), report
   (city_id, borough, night) = key
   report.borough == borough
     and report.night == night
-    and before.cities.get(city_id)?.nights != night
+    and before.cities.get(city_id) is some(was)
+    and was.nights < night
     and after.cities.get(city_id)?.nights == night
 }
 

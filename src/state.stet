@@ -100,6 +100,14 @@ pub State is saved_state.Stored {
       tx.keeps_rule("only its mayors and its midnights can change a city", only_mayors)
     proved require kept_only_mayors
 
+    starts_afresh = cities.all_changes(before.cities, (_, was, now) => {
+      was is not none or is_newly_founded(now else return true, tx.user_id)
+    })
+
+    kept_starts_afresh =
+      tx.keeps_rule("a new city has just its founder, and no past", starts_afresh)
+    proved require kept_starts_afresh
+
     only_last_mayor = cities.all_changes(before.cities, (_, was, now) => {
       now is not none or has_no_other_mayor(was else return true, tx.user_id)
     })

@@ -46,6 +46,21 @@ test "only its mayors can change a city" {
     == "only its mayors and its midnights can change a city"
 }
 
+test "a new city has just its founder, and no past" {
+  var city = City("Westwick", "Hill", mayor("di"), Moment.epoch())
+  expect is_allowed("di", state => state.cities.put("d", city))
+  expect not is_allowed("ann", state => state.cities.put("d", city))
+
+  match each(0..3) {
+    0 => _ = city.add_mayor(mayor("bo"), "Marsh")
+    1 => _ = city.pass_night()
+    else => city.set_invitation("open sesame")
+  }
+
+  expect broken_rule(three_mayors(), "di", state => state.cities.put("d", city))
+    == "a new city has just its founder, and no past"
+}
+
 test "only its last mayor can delete a city" {
   var state = three_mayors()
   for id in [0, 2] {
@@ -222,6 +237,12 @@ test "a report is only written by its own night, for its own borough" {
     _ = state.reports.update(("c", 1, 2), report => {
       if each(true, false) { report.borough = 0 } else { report.night = 1 }
     })
+  }) == rule
+
+  // Founding a city isn't a night.
+  expect broken_rule(three_mayors(), "ann", state => {
+    state.cities.put("d", City("Westwick", "Hill", mayor("ann"), Moment.epoch()))
+    state.reports.put(("d", 0, 0), Report { ..copy first, night: 0 })
   }) == rule
 
   var unreported = three_mayors()
