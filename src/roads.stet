@@ -111,10 +111,10 @@ pub fn Network.new(zones: [Zone], bridges: [Crossing]) -> Network {
 
   var links = street_ids.map((lot, _) => driveways[lot])
   spec streets = roads
-  prove are_links_real(roads, links)
+  prove are_links_real(roads, links)  // So far, links only join one borough's streets.
   for done, bridge in bridges {
     invariant roads == streets + bridges[..done].map(it => Road.bridge(it))
-    invariant are_links_real(roads, links)
+    invariant are_links_real(roads, links)  // A bridge is only linked to its own two ends.
 
     ends: List<RoadId> = [street_ids[bridge.low], street_ids[bridge.high]]
     for end in ends { links[end].push(roads.size) }
