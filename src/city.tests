@@ -230,6 +230,7 @@ fn check_night(was: City, now: City, morning: [Report]) {
   }
 
   check_moves(was, now)
+  check_missed_homes(was, now)
   check_against_model(was, now, morning)
 }
 
@@ -245,6 +246,35 @@ fn check_moves(was: City, now: City) {
       some(place) =>
         expect place == household.place or tonight.score(household.taste, place) > old_score
       none => expect model.score_elsewhere(household.taste) > old_score
+    }
+  }
+}
+
+// Whoever went looking, and then stayed put or left the city, had no home worth moving to. This
+// only counts lots that had room all night, so it doesn't depend on who chose first.
+fn check_missed_homes(was: City, now: City) {
+  (tonight, residents) = (model.survey(was, now.traffic), model.with_jobs_matched(was))
+  places = Map.of(now.town.households, it => (it.id, it.place))
+  var visitors = List.filled(now.town.zones.size, Set<Int>())
+  for household in residents + now.town.households.filter(it => it.id < was.next_household_id) {
+    visitors[household.place.home].add(household.id)
+    if household.place.job is some(job) { visitors[job].add(household.id) }
+  }
+
+  has_room =
+    List.filled_by(visitors.size, lot => visitors[lot].size < now.town.zones[lot].capacity())
+  for household in residents {
+    town.Household { id, taste, place, .. } = household
+    (score, elsewhere) = (tonight.score(taste, place), model.score_elsewhere(taste))
+    had_turn = score < elsewhere + 40 and (id + now.nights) % 5 == 0
+    found_nothing = not places.has(id) or (had_turn and places[id] == place)
+    if not found_nothing { continue }
+    for home, seen in tonight.homes {
+      if home == place.home or not has_room[home] { continue }
+      for job, _ in seen.trips {
+        if job != place.job and not has_room[job] { continue }
+        expect tonight.score(taste, outlook.Place { home, job }) < max(score + 10, elsewhere)
+      }
     }
   }
 }

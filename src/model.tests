@@ -72,7 +72,7 @@ fn most_improved(from: Points, to: Points) -> Reason {
   [Reason.no_job, :low_pay, :high_tax, :long_commute, :traffic, :few_parks, :smoke][best]
 }
 
-data Home { lot: Lot, parks: Int, factories: Int, trips: Map<Lot, Trip> }
+pub data Home { lot: Lot, parks: Int, factories: Int, trips: Map<Lot, Trip> }
 
 // A city's land and taxes, and its commutes in some traffic.
 pub data Survey { uses: List<Use>, taxes: List<Int>, homes: Map<Lot, Home> }
