@@ -37,18 +37,21 @@ pub fn Market.best_job(self, town: Town, taste: Taste, place: Place) -> Lot? {
   @offers[Int(taste)][place.home].first_where(offer => town.can_hire(offer.job, place.job))?.job
 }
 
-// Returns the best free home that has a job to go with it, which may be `present_job`.
-pub fn Market.best_place(self, town: Town, taste: Taste, present_job: Lot?) -> Place? {
+// Returns the best free home to move to that has a job to go with it, which may be the present job.
+// A newcomer has no `present` place.
+pub fn Market.best_place(self, town: Town, taste: Taste, present: Place?) -> Place? {
   claim if result is some(place) {
-    town.has_free_home(place.home) and town.can_hire(place.job, present_job)
+    place.home != present?.home
+      and town.has_free_home(place.home)
+      and town.can_hire(place.job, present?.job)
   }
 
   var best: Place? = none, best_score = Int.min_value()
   for home, offers in @offers[Int(taste)] {
-    if not town.has_free_home(home) { continue }
+    if home == present?.home or not town.has_free_home(home) { continue }
     for offer in offers {
       if offer.score <= best_score { break }
-      if town.can_hire(offer.job, present_job) {
+      if town.can_hire(offer.job, present?.job) {
         best = Place { home, job: offer.job }
         best_score = offer.score
         break

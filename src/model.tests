@@ -128,9 +128,15 @@ fn Survey.is_leaving(self, household: Household) -> Bool {
 
 // ## Choices
 
-// Returns the first of the best places that have room, for someone who now has `job`. With `home`,
-// they're staying there.
-fn Survey.best_place(self, people: [Household], taste: Taste, job: Lot?, home: Lot?) -> Place? {
+// Returns the first of the best places that have room, for someone who's now at `present`, and
+// is either staying in that home or leaving it.
+fn Survey.best_place(
+  self,
+  people: [Household],
+  taste: Taste,
+  present: Place?,
+  is_staying: Bool,
+) -> Place? {
   var taken = List.filled(@uses.size, 0), best: (Place, Int)? = none
   for person in people {
     taken[person.place.home] += 1
@@ -138,10 +144,16 @@ fn Survey.best_place(self, people: [Household], taste: Taste, job: Lot?, home: L
   }
 
   for lot, candidate in @homes {
-    is_available = if home is none { taken[lot] < @uses[lot].homes } else { lot == home }
+    is_theirs = lot == present?.home
+    is_available = if is_staying {
+      is_theirs
+    } else {
+      not is_theirs and taken[lot] < @uses[lot].homes
+    }
+
     if not is_available { continue }
     for workplace, _ in candidate.trips {
-      if workplace != job and taken[workplace] == @uses[workplace].jobs { continue }
+      if workplace != present?.job and taken[workplace] == @uses[workplace].jobs { continue }
       place = Place { home: lot, job: workplace }
       score = @score(taste, place)
       if score > (best?.1 else Int.min_value()) { best = (place, score) }
@@ -169,7 +181,7 @@ pub fn with_jobs_matched(city: City) -> List<Household> {
   )
   for at in workers + everyone.filter(at => people[at].place.job is none) {
     Household { taste, place, .. } = people[at]
-    best = seen.best_place(people, taste, place.job, place.home) else continue
+    best = seen.best_place(people, taste, place, is_staying: true) else continue
     if seen.score(taste, best) >= seen.score(taste, place) + 10 { people[at].place = best }
   }
 
@@ -216,9 +228,9 @@ pub fn next_night(city: City, first_newcomer_id: Int) -> Outcome {
     Household { taste, place, .. } = person
     if not seen.is_unhappy(person) { continue }
     if not has_turn(person, city.nights + 1) and not seen.is_leaving(person) { continue }
-    best = seen.best_place(people, taste, place.job, none) else continue
+    best = seen.best_place(people, taste, place, is_staying: false) else continue
     needed = max(seen.score(taste, place) + 10, score_elsewhere(taste))
-    if best.home == place.home or seen.score(taste, best) < needed { continue }
+    if seen.score(taste, best) < needed { continue }
 
     people[at].place = best
     reason = most_improved(seen.points(taste, place), seen.points(taste, best))
@@ -244,7 +256,7 @@ pub fn next_night(city: City, first_newcomer_id: Int) -> Outcome {
 
   for id in first_newcomer_id..first_newcomer_id + city.newcomers_per_night {
     taste = [Taste.thrifty, :hurried, :outdoorsy][id % 3]
-    place = seen.best_place(people, taste, none, none) else continue
+    place = seen.best_place(people, taste, none, is_staying: false) else continue
     if seen.score(taste, place) <= score_elsewhere(taste) { continue }
     people.push(Household { id, taste, place })
     told[grid.borough_of(place.home)].newcomers += 1

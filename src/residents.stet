@@ -118,11 +118,11 @@ pub fn move_unhappy(edit town: Town, outlook: Outlook, market: Market, night: Si
     if not is_unhappy(household, outlook) { continue }
     if not is_searching(household, night) and not is_fed_up(household, outlook) { continue }
 
-    to = market.best_place(town, taste, place.job) else continue
+    to = market.best_place(town, taste, place) else continue
     score = outlook.score(taste, to)
     is_worth_it =
       score >= outlook.score(taste, place) + worthwhile_gain and score >= taste.score(elsewhere)
-    if to.home == place.home or not is_worth_it { continue }
+    if not is_worth_it { continue }
 
     town.move(at, to, outlook)
     reason = taste.reason_to_leave(outlook.conditions(place), outlook.conditions(to))
