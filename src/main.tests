@@ -246,6 +246,16 @@ test "the city and its picture show how full each building is" with scenarios {
   })
 }
 
+test "no name can make the picture unreadable as XML" with scenarios {
+  with_server(() => {
+    ann = sign_up("ann")
+    founded = ann.post("/cities", `{"name":"East\uffff","borough_name":"Docks\ufffe"}`)
+    svg = ann.get("/cities/{founded.text_at("id")}/map.svg").body
+    expect not svg.chars.any(char => char is '\u{fffe}' | '\u{ffff}')
+    expect svg.contains(">East\u{fffd}, night 0<") and svg.contains(">Docks\u{fffd}: 0 households")
+  })
+}
+
 test "a night passes at each midnight, and those that the server missed catch up" with scenarios {
   with_server(() => {
     (ann, _, city) = two_mayors()
