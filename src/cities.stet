@@ -46,7 +46,7 @@ fn show(caller: SignedIn<Text>, request: Request, city_id: Str) -> CityView {
 
 fn show_map(caller: SignedIn<Text>, request: Request, city_id: Str) -> Response {
   svg = database.read(request, state => replies.map_picture(state, caller.id, city_id))
-  http.bytes(200, "image/svg+xml", copy svg.text().bytes)
+  http.bytes(200, "image/svg+xml", svg.xml().into_bytes())
 }
 
 data Invitation is Json { code: Text }
