@@ -318,6 +318,18 @@ test "a host can call 60 nights a minute, and the last 30 reports are kept" with
   })
 }
 
+test "retrying one night doesn't use up the host's 60" with scenarios {
+  with_server(() => {
+    (ann, _, city) = two_mayors()
+    retrying = ann.with_header("idempotency-key", "k")
+    for _ in 0..60 {
+      expect retrying.post("{city}/nights", "").int_at("night") == 1
+    }
+
+    expect ann.post("{city}/nights", "").status() == 201
+  })
+}
+
 test "a borough's reports begin when it's founded, and pass to whoever takes it over"
     with scenarios {
   with_server(() => {
