@@ -1,5 +1,6 @@
 // These tests run the real server on a simulated network, disk and clock.
 import json
+import random
 import tasks
 import server/access_test { Customer }
 import server/request_search
@@ -327,6 +328,50 @@ test "retrying one night doesn't use up the host's 60" with scenarios {
     }
 
     expect ann.post("{city}/nights", "").status() == 201
+  })
+}
+
+test "whatever else a host sends, they get 60 nights, and a retry gets its night" with scenarios {
+  var rng = random.new(each(0..3))
+  with_server(() => {
+    (ann, bo, anns_city) = two_mayors()
+    city = found_city(bo)
+    var passed = 0, refused = 0
+    while refused < 5 {
+      first_try = bo.with_header("idempotency-key", "{passed + 1}").post("{city}/nights", "")
+      if passed < 60 {
+        passed += 1
+        expect first_try.int_at("night") == passed
+      } else {
+        refused += 1
+        expect first_try.text_at("error") == "too_many_nights"
+      }
+
+      night = 1 + rng.below(passed)
+      retrying = bo.with_header("idempotency-key", "{night}")
+      match rng.below(4) {
+        0 => expect retrying.post("{city}/nights", "").int_at("night") == night
+        1 => expect retrying.post("{anns_city}/nights", "").text_at("error") == "key_reused"
+        2 => expect bo.post("{anns_city}/nights", "").status()
+          == if passed < 60 { 403 } else { 429 }
+        else => expect bo.post("/cities/none/nights", "").status()
+          == if passed < 60 { 404 } else { 429 }
+      }
+    }
+
+    expect bo.with_header("idempotency-key", "60").post("{city}/nights", "").int_at("night") == 60
+    expect ann.post("{anns_city}/nights", "").status() == 201
+    wait(1m)
+    expect bo.post("{city}/nights", "").int_at("night") == 61
+  })
+}
+
+test "nights that are called at once can't pass the limit" with scenarios {
+  with_server(() => {
+    (ann, _, city) = two_mayors()
+    for _ in 0..57 { _ = ann.post("{city}/nights", "") }
+    statuses = tasks.map_index(6, _ => ann.post("{city}/nights", "").status())
+    expect statuses.sorted() == [201, 201, 201, 429, 429, 429]
   })
 }
 
