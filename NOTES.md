@@ -25,7 +25,8 @@
 - Each night adds to a household's grievance the points by which elsewhere wins, or takes off those by which it loses. It leaves on a bad night when that passes its patience, which is 50 to 275 points.
 - Households choose in order of arrival, and ties go to the borough with the lower number, and then to the north and the west. Nothing in a night is random.
 - A night's tax and traffic come from before its moves, so a newcomer first pays and drives the next night.
-- Midnights that the server missed are all run when it starts again. An extra night doesn't replace a midnight, and a host may call 60 a minute.
+- Midnights that the server missed are all run when it starts again. An extra night doesn't replace a midnight.
+- A host may call 60 extra nights at once, and gets one back each second. Retries and refused calls don't count.
 - A borough whose mayor resigns, or deletes their account, carries on unchanged. The next to join takes it over, with its treasury or debt and its consents.
 - If the host leaves, the mayor of the lowest-numbered borough becomes host. A city is deleted when its last mayor leaves.
 - An invitation's code works for anyone who has it, until the host replaces or ends it, or any mayor leaves.

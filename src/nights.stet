@@ -14,14 +14,36 @@ pub fn add_routes(edit router: http.Router<Text>) {
 }
 
 // Every other write waits while a night runs, so one host mustn't call them without a pause.
-const extra_nights = rate.Rate { name: "extra nights", n: 60, per: 1m }
+const extra_nights = rate.Rate { name: "extra nights", n: 60, per: 1m, burst: 60 }
 
+// The allowance is charged first, so that calls which come together can't all get in. A call that
+// runs no night gets it back.
 fn call_night(caller: SignedIn<Text>, request: Request, city_id: Str) -> Response {
-  if not rate.spend(extra_nights, caller.id, 1) {
-    fail error.new(429, "You can call 60 nights a minute.", code: "too_many_nights")
+  receipt =
+    rate.try_charge(extra_nights, caller.id, 1) else return refuse_new_night(caller, request)
+  response = database.write(request, caller, (state, tx) => {
+    Created(state.call_night(tx, city_id)).respond()
+  }) catch failure {
+    // Other failures, such as a full disk, come after the night's work was done.
+    was_refused = failure.status is 403 | 404 | 409
+    if was_refused { rate.refund(extra_nights, take receipt) } else { rate.commit(take receipt) }
+    fail failure
   }
 
-  database.write(request, caller, (state, tx) => Created(state.call_night(tx, city_id)).respond())
+  if response.is_repeat {
+    rate.refund(extra_nights, take receipt)
+  } else {
+    rate.commit(take receipt)
+  }
+
+  response
+}
+
+// This refuses inside a write, so that a retry of an earlier night still gets that night's reply.
+fn refuse_new_night(caller: SignedIn<Text>, request: Request) -> Response {
+  database.write(request, caller, (_, _) => {
+    fail error.new(429, "You can call 60 nights a minute.", code: "too_many_nights")
+  })
 }
 
 type NightCount = Int where 1 <= it <= nights_of_reports
