@@ -450,6 +450,22 @@ test "no route tells a mayor what's in their neighbor's reports" with scenarios 
   })
 }
 
+test "a mayor who has resigned can't get a report or a treasury by repeating a write"
+    with scenarios {
+  (route, body) = each(("nights", ""), ("zoning", `{"zone":"park","from":{"x":0,"y":0}}`))
+  with_server(() => {
+    (ann, bo, city) = two_mayors()
+    repeating = ann.with_header("idempotency-key", "k")
+    expect repeating.post("{city}/{route}", body).status() < 300
+    resigning = ann.with_header("idempotency-key", "bye")
+    for _ in 0..2 { expect resigning.delete("{city}/mayors/me").status() == 204 }
+
+    before = bo.get(city).body
+    expect repeating.post("{city}/{route}", body).text_at("error") == "already_done"
+    expect bo.get(city).body == before
+  })
+}
+
 test "no route tells an outsider that a city exists" with scenarios {
   set_time_limit(5m)
   two_worlds.run(with_server, worlds => {
