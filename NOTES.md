@@ -28,6 +28,7 @@
 - Midnights that the server missed are all run when it starts again. An extra night doesn't replace a midnight.
 - A host may call 60 extra nights at once, and gets one back each second. Retries and refused calls don't count.
 - A borough whose mayor resigns, or deletes their account, carries on unchanged. The next to join takes it over, with its treasury or debt and its consents.
+- Once a member resigns, a repeat of any earlier write of theirs, in any city, gets 409 `already_done` in place of its first reply.
 - If the host leaves, the mayor of the lowest-numbered borough becomes host. A city is deleted when its last mayor leaves.
 - An invitation's code works for anyone who has it, until the host replaces or ends it, or any mayor leaves.
 - A member governs one borough in a city, and in at most 20 cities. A city's or a borough's name has 1 to 60 characters, and no control characters.

@@ -85,8 +85,11 @@ pub fn State.join(edit self, tx: Tx, city_id: Str, code: Str, borough_name: Name
   borough
 }
 
-pub fn State.resign(edit self, tx: Tx, city_id: Str) {
+pub fn State.resign(edit self, edit tx: Tx, city_id: Str) {
   @vacate(city_id, @seat(tx.user_id, city_id))
+
+  // Otherwise, repeating an earlier write would still show them its report or treasury.
+  tx.withhold_stored_responses(tx.user_id)
 }
 
 // The city is deleted when its last mayor resigns.

@@ -78,7 +78,7 @@ fn join(caller: SignedIn<Text>, request: Request, city_id: Str, new: NewMayor) -
 
 fn resign(caller: SignedIn<Text>, request: Request, city_id: Str) -> Response {
   database.write(request, caller, (state, tx) => {
-    state.resign(tx, city_id)
+    state.resign(edit tx, city_id)
     http.empty(204)
   })
 }
