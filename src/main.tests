@@ -109,6 +109,20 @@ test "a host who leaves hands the city on, and the next to join takes their boro
   })
 }
 
+test "nobody can take over a city as its last mayor's account is deleted" with scenarios {
+  with_server(() => {
+    (ann, eve) = (sign_up("ann"), sign_up("eve"))
+    city = found_city(ann)
+    code = invite(ann, city)
+    status = simulate(only: [], () => {
+      expect ann.delete("/me").status() == 204
+      join(eve, city, code).status()
+    })
+
+    expect status == 404
+  })
+}
+
 test "an old session needs the password to delete the account" with scenarios {
   with_server(() => {
     ann = sign_up("ann")
