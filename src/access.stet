@@ -75,6 +75,15 @@ pub fn State.add_city(edit self, edit tx: Tx, take city: City) -> Text {
 
 // A wrong code looks the same as a city that doesn't exist.
 pub fn State.join(edit self, tx: Tx, city_id: Str, code: Str, borough_name: Name) -> BoroughId {
+  // Nobody gets in without the city's code, or once one of its mayors has left the game.
+  claim if succeeds {
+    (old self).cities.row(city_id) is some(city)
+      and city.accepts_code(code)
+      and every borough in city.boroughs {
+        if borough.mayor is some(mayor) { tx.members.get(mayor.id) is not none }
+      }
+  }
+
   var city = error.found(@cities.get(city_id))
   if not city.accepts_code(code) { fail error.not_found() }
   borough = city.add_mayor(caller_as_mayor(tx), borough_name) catch refusal {

@@ -123,6 +123,24 @@ test "nobody can take over a city as its last mayor's account is deleted" with s
   })
 }
 
+test "however a mayor leaves, the code stops working at once, and a new one works" with scenarios {
+  (side, deletes_account) = (each(0, 1), each(true, false))
+  with_server(() => {
+    (ann, bo, city) = two_mayors()
+    (leaver, stayer) = if side == 0 { (ann, bo) } else { (bo, ann) }
+    (cy, code) = (sign_up("cy"), invite(ann, city))
+    way_out: Text = if deletes_account { "/me" } else { "{city}/mayors/me" }
+    status = simulate(only: [], () => {
+      expect leaver.delete(way_out).status() == 204
+      join(cy, city, code).status()
+    })
+
+    expect status == 404
+    wait(1m)
+    expect join(cy, city, invite(stayer, city)).int_at("your_borough") == side
+  })
+}
+
 test "an old session needs the password to delete the account" with scenarios {
   with_server(() => {
     ann = sign_up("ann")
