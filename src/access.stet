@@ -85,13 +85,18 @@ pub fn State.join(edit self, tx: Tx, city_id: Str, code: Str, borough_name: Name
   }
 
   var city = error.found(@cities.get(city_id))
-  if not city.accepts_code(code) { fail error.not_found() }
+  if not city.accepts_code(code) or has_removed_mayor(city, tx) { fail error.not_found() }
   borough = city.add_mayor(caller_as_mayor(tx), borough_name) catch refusal {
     fail refusal.to_error()
   }
 
   @cities.put(city_id, city)
   borough
+}
+
+// A removed member stays a mayor until a job runs `State.remove_member`.
+fn has_removed_mayor(city: City, tx: Tx) -> Bool {
+  city.boroughs.any(borough => borough.mayor is some(mayor) and tx.members.get(mayor.id) is none)
 }
 
 pub fn State.resign(edit self, edit tx: Tx, city_id: Str) {
