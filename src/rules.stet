@@ -14,6 +14,10 @@ fn all_edits(before: State, after: State, rule: fn(Text, City, City) -> Bool) ->
 
 fn governs(member_id: Str, borough: Borough) -> Bool { borough.mayor?.id == member_id }
 
+fn governs_only(member_id: Str, city: City, id: Int) -> Bool {
+  every other, borough in city.boroughs { governs(member_id, borough) == (other == id) }
+}
+
 fn is_mayor(city: City?, member_id: Str) -> Bool {
   city is some(found) and found.boroughs.any(borough => governs(member_id, borough))
 }
@@ -29,11 +33,12 @@ fn has_no_other_mayor(city: City, member_id: Str) -> Bool {
   city.boroughs.all(borough => borough.mayor is none or governs(member_id, borough))
 }
 
-fn is_newly_founded(city: City, member_id: Str) -> Bool {
+fn is_newly_founded(city: City, member_id: Str, time: Moment) -> Bool {
   city.boroughs.size == 1
     and is_host(city, member_id)
     and not city.is_inviting()
     and city.nights == 0
+    and time < city.next_midnight <= time + 24h
     and city.town.households.is_empty()
 }
 
@@ -59,12 +64,11 @@ fn is_left_alone(was: City, now: City, id: BoroughId) -> Bool {
     }
 }
 
-// A rule can't see the code that was sent, so `State.join` tests that.
+// A rule can't see the code that was sent, so `State.join` has a claim about that.
 fn joins_fairly(was: City, now: City, member_id: Str) -> Bool {
   every id, borough in now.boroughs {
-    borough.mayor is none
-      or borough.mayor == was.boroughs.get(id)?.mayor
-      or (governs(member_id, borough) and was.is_inviting() and not is_mayor(was, member_id))
+    (id < was.boroughs.size and (borough.mayor is none or borough.mayor == was.boroughs[id].mayor))
+      or (governs_only(member_id, now, id) and was.is_inviting() and not is_mayor(was, member_id))
   }
 }
 

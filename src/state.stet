@@ -101,7 +101,7 @@ pub State is saved_state.Stored {
     proved require kept_only_mayors
 
     starts_afresh = cities.all_changes(before.cities, (_, was, now) => {
-      was is not none or is_newly_founded(now else return true, tx.user_id)
+      was is not none or is_newly_founded(now else return true, tx.user_id, tx.now)
     })
 
     kept_starts_afresh =

@@ -61,6 +61,13 @@ test "a new city has just its founder, and no past" {
     == "a new city has just its founder, and no past"
 }
 
+test "a new city's first midnight comes within a day" {
+  city = City("Westwick", "Hill", mayor("di"), Moment.epoch() + 24h)
+  hours_later = each(23, 24, 47, 48)
+  expect is_allowed("di", state => state.cities.put("d", city), hours_later)
+    == (24 <= hours_later < 48)
+}
+
 test "only its last mayor can delete a city" {
   var state = three_mayors()
   for id in [0, 2] {
@@ -92,6 +99,15 @@ test "a member only seats themselves, and only while there's an invitation" {
 
   expect broken_rule(closed, "di", it => it.edit_city(city => {
     _ = city.add_mayor(mayor("di"), "Marsh")
+  })) == "a member only seats themselves, and only while there's an invitation"
+}
+
+test "a mayor can't make up a neighbor to consent to their bridge" {
+  expect broken_rule(three_mayors(), "bo", state => state.edit_city(city => {
+    made_up = city.add_mayor(mayor("di"), "Marsh")
+    city.set_consent(made_up, grid.Crossing { low: 120, high: 192 }, true)
+    city.resign(made_up)
+    city.set_invitation("open sesame")
   })) == "a member only seats themselves, and only while there's an invitation"
 }
 
