@@ -197,6 +197,9 @@ pub fn City.pass_night(edit self) -> List<Report> {
   claim result.size == @boroughs.size and result.sum(it => it.population) == @town.households.size
   claim @nights == old @nights + 1
 
+  // The city grows no faster than its host allows.
+  claim @town.households.size <= (old @town).households.size + @newcomers_per_night
+
   // Once jobs are matched, a household only moves to a place that it scores higher, going by this
   // city's own land, taxes and bridges, and by tonight's traffic.
   claim residents.all_chose_freely(

@@ -307,6 +307,26 @@ test "a night passes at each midnight, and those that the server missed catch up
   })
 }
 
+test "a full disk only delays a midnight, and a clock that's set back doesn't repeat it"
+    with scenarios {
+  with_server(() => {
+    (ann, _, city) = two_mayors()
+    wait(15h - 1m)
+    scenarios.set_disk_fault(:full)
+    wait(5m)
+    expect ann.get(city).int_at("nights") == 0
+    scenarios.set_disk_fault(:ok)
+    wait(5m)
+    expect ann.get(city).int_at("nights") == 1
+
+    scenarios.move_clock(-1h)
+    wait(2h)
+    expect ann.get(city).int_at("nights") == 1
+    wait(day)
+    expect ann.get(city).int_at("nights") == 2
+  })
+}
+
 test "whatever fails, a midnight and a retried extra night each happen once" with scenarios {
   set_time_limit(5m)
   with_server(() => {

@@ -39,6 +39,9 @@ pub BoroughView is Json { writes_null = true }
 pub fn city_view(seat: Seat) -> CityView {
   claim result.boroughs.sum(borough => borough.population) == result.population
   claim result.population == seat.city.town.households.size
+  claim every id, borough in result.boroughs {
+    borough.id == id and borough.population == seat.city.town.populations()[id]
+  }
 
   city = seat.city
   populations = city.town.populations()
