@@ -5,6 +5,9 @@
 - **Is leaving the city a move?** It's taken as one. Every household also scores "elsewhere", a fixed ordinary town, and leaves only if that beats its present place.
 - **When is night?** Midnight UTC. The host may also call an extra night, so that friends can play at one sitting.
 - **Can consent to a bridge be taken back?** Yes, by either side, and that closes the bridge.
+- **How private is a report?** Every mayor sees every borough's treasury, buildings and traffic, so they can work out a neighbor's revenue and traffic counts, and often the jobless. Hiding those would take showing each mayor less of the city.
+- **May the host remove a mayor?** No. Someone who joins by a leaked code, or stops playing, keeps their borough. A way to dismiss them would also let the host take a friend's.
+- **Will strangers use the server?** It's taken to be for friends. Anyone may sign up, and only extra nights and cities are limited for each account. Every write waits while any city's night runs, so many accounts together can slow everyone. A public server would need closed sign-up, or a limit on all extra nights and on each account's writes.
 
 ## Rules that must always hold
 1. No job or home is ever given to more people than it holds.

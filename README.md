@@ -92,25 +92,28 @@ Bodies are JSON, and a point is `{"x": 7, "y": 1}`. Apart from the first two row
 
 **Proved,** for calls that return, and taking the store's word for what it saves:
 - **No lot is overfull.** None ever has more households or workers than its zone holds.
-- **A household moves only to a place that it scores strictly higher,** and leaves only if it scores elsewhere higher. That's for a whole night: it compares the new place with its home and the job that it has after step 1, by the city's own land, taxes and open bridges, and that night's traffic. Step 1 lowers nobody's score in the last night's traffic, a newcomer only stays for a place that beats elsewhere, and nobody changes home between nights. Working out a score is only tested, except that less pay, more tax, a longer trip, fewer parks or more smoke never raises one.
-- **The boroughs' populations add up** to the city's, both in the city that mayors are shown and in each night's reports.
+- **A household moves only to a place that it scores strictly higher,** and leaves only if it scores elsewhere higher. That's for a whole night: it compares the new place with its home and the job that it has after step 1, by the city's own land, taxes and open bridges, and that night's traffic. Step 1 lowers nobody's score in the last night's traffic, a newcomer only stays for a place that beats elsewhere, and nobody changes home between nights. Working out a score is only tested, except that less pay, more tax, a longer trip, fewer parks or more smoke never raises one. That a household does move when there's a better home is only tested.
+- **A city grows no faster than its host allows.**
+- **The boroughs' populations add up** to the city's, both in the city that mayors are shown and in each night's reports. Each is the number of households that live in that borough.
 - **Cars cross a border only by an open bridge.** A bridge is open exactly when both boroughs consent and each end is a street, and no other gets any traffic. Every route that's found is unbroken from the home to the job, and only its bridges cross a border. That each worker is counted once on each road of their route is only tested.
 - **No route or job breaks these rules about a saved city,** which are also checked on every change:
-  - It starts with one borough, whose mayor is its founder and host, and with no invitation, households or nights.
+  - It starts with one borough, whose mayor is its founder and host, and with no invitation, households or nights. Its first midnight is due within a day. That it's at 00:00 UTC is only tested.
   - Only its mayors and its midnights change it, and only its last mayor deletes it.
   - Only a borough's mayor changes its zones, tax or consents.
   - Only the host sets the pace of newcomers, calls an extra night or changes the invitation. Any resignation ends the invitation, and the host only changes by resigning.
-  - Once it's founded, a member only seats themselves, and only while there's an invitation. That their code has to match is only tested.
+  - Once it's founded, a member only seats themselves, in one borough, and only while there's an invitation. Nothing else adds a borough.
   - Nights pass one at a time, and no midnight is repeated or skipped. That a midnight is due is checked each time that one is run. That a midnight does get run, even after a crash, and that a retried extra night isn't run twice, are only tested.
   - A night gives each borough a report, and changes its treasury by exactly that report's net. Once a borough is founded, nothing else adds to its treasury.
   - A report is only written by its own night, is never rewritten, and is kept for 30 nights unless its city is deleted.
+- **A request to join only succeeds** if the city accepts its code, and none of its mayors is a deleted account. That a city accepts just the host's latest code is only tested.
 - **Cities and reports stay hidden.** What a member gets from `GET /cities/:id`, its map and its reports, even a refusal, doesn't depend on a city in which they aren't a mayor, or on the stored reports of a borough that isn't theirs. An extra night returns the caller's own borough's report. The proof trusts each handler to pass the real caller, and says nothing of timing. `GET /cities` and the writes' other replies are only tested, and so is what a report counts. Mayors can still work out some of a neighbor's report, from the treasuries, buildings and traffic that they all see.
 
 **Checked on every change,** but not proved: a member is a mayor in at most 20 cities.
 
 **Only tested**
 - Random games of one to six boroughs are compared, night by night, with a plain model (src/model.tests) that has its own numbers. That covers scores, job matching, the eight passes, who moves where, and every field of a report. The model borrows the map's geometry, the open bridges and the search for the quickest roads, and that search is compared with a slow one.
-- Prices, accounts, and that a fair request is accepted.
-- That no route shows a city to an outsider, or a report to a neighbor. Scenes are played twice with different secrets, and the replies compared.
+- In those games, that no household's search misses a home worth moving to.
+- Prices, accounts, the limit on extra nights, and that a fair request is accepted.
+- That no route shows a city to an outsider, or a report to a neighbor. Scenes are played twice with different secrets, and the replies compared. Nor does repeating an old write show anything to a mayor who has resigned.
 - Races between mayors, and a night's crashes and disk faults.
 - A script plays a full city of 1,104 households, whose night takes about 30 ms.
