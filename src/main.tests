@@ -383,6 +383,18 @@ test "retrying one night doesn't use up the host's 60" with scenarios {
   })
 }
 
+test "calls that are refused for a blank key don't use up the host's 60" with scenarios {
+  with_server(() => {
+    (ann, _, city) = two_mayors()
+    blank_key = ann.with_header("idempotency-key", " ")
+    for _ in 0..60 {
+      expect blank_key.post("{city}/nights", "").text_at("error") == "odd_key"
+    }
+
+    expect ann.post("{city}/nights", "").status() == 201
+  })
+}
+
 test "whatever else a host sends, they get 60 nights, and a retry gets its night" with scenarios {
   var rng = random.new(each(0..3))
   with_server(() => {
