@@ -430,6 +430,22 @@ test "whatever else a host sends, they get 60 nights, and a retry gets its night
   })
 }
 
+test "a call takes one of the host's 60 exactly when it passes a night" with scenarios {
+  // An empty key sends no header.
+  (key, target, body) = (each("", " ", "k"), each(0..3), each("", "\{"))
+  with_server(() => {
+    (ann, bo, anns_city) = two_mayors()
+    city = found_city(bo)
+    path = [city, anns_city, "/cities/none"][target]
+    for _ in 0..2 {
+      _ = bo.with_header("idempotency-key", key).post("{path}/nights", body)
+    }
+
+    for _ in 0..61 { _ = bo.post("{city}/nights", "") }
+    expect bo.get(city).int_at("nights") == 60 and ann.get(anns_city).int_at("nights") == 0
+  })
+}
+
 test "nights that are called at once can't pass the limit" with scenarios {
   with_server(() => {
     (ann, _, city) = two_mayors()
