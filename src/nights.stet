@@ -24,8 +24,9 @@ fn call_night(caller: SignedIn<Text>, request: Request, city_id: Str) -> Respons
   response = database.write(request, caller, (state, tx) => {
     Created(state.call_night(tx, city_id)).respond()
   }) catch failure {
-    // Other failures, such as a full disk, come after the night's work was done.
-    was_refused = failure.status is 403 | 404 | 409
+    // Running out of memory (413) or CPU time (422) isn't a refusal, and nor is a full disk. Those
+    // may have held up other writes as long as a night does.
+    was_refused = failure.status < 500 and failure.status is not 413 | 422
     if was_refused { rate.refund(extra_nights, take receipt) } else { rate.commit(take receipt) }
     fail failure
   }
