@@ -1,0 +1,33 @@
+import ./city { Mayor, Name }
+
+fn city_of(name: Name, borough_name: Name, boroughs: Int) -> City {
+  var city = City(name, borough_name, Mayor { id: "0", name: "0" }, Moment.epoch())
+  for id in 1..boroughs {
+    _ = city.add_mayor(Mayor { id: "{id}", name: "{id}" }, borough_name)
+  }
+
+  city
+}
+
+fn attribute(tag: Str, name: Str) -> Int? { (try tag.cut_text(" {name}=\"").1).cut('"').0.to_int() }
+
+data Heading { y: Int, left: Int, right: Int }
+
+// Finds the title and the captions, which are the only texts that a city without bridges gives a
+// size. One with no stated length is taken to be in a narrow font.
+fn headings_in(svg: Str) -> List<Heading> {
+  svg.split('<').filter_map(element => {
+    (tag, rest) = (try element.strip_prefix("text")).cut('>')
+    (size, words) = (try attribute(tag, "font-size"), try rest)
+    length = attribute(tag, "textLength") else words.char_count() * size * 2 / 5
+    (x, y) = (try attribute(tag, "x"), try attribute(tag, "y"))
+    Heading { y, left: x - length / 2, right: x + length / 2 }
+  })
+}
+
+test "a long name doesn't run into the next borough's caption" {
+  name: Name = "The Royal Borough of Kensington, Chelsea and Hammersmith"
+  [_, west, east] = headings_in(draw(city_of("Eastwick", name, 2)).xml())
+    else panic("there's a title and two captions")
+  expect west.left >= 0 and west.right < east.left
+}
