@@ -31,3 +31,21 @@ test "a long name doesn't run into the next borough's caption" {
     else panic("there's a title and two captions")
   expect west.left >= 0 and west.right < east.left
 }
+
+test "whatever the names, each heading has a place of its own" (
+  name: Name,
+  borough_name: Name,
+  last_borough: BoroughId,
+) {
+  svg = draw(city_of(name, borough_name, last_borough + 1)).xml()
+  width = svg.cut_text(`viewBox="0 0 `).1?.cut(' ').0.to_int() else panic("it has a width")
+  headings = headings_in(svg)
+  expect headings.size == last_borough + 2
+  for at, heading in headings {
+    expect 0 <= heading.left < heading.right <= width
+    expect headings[..at].all(it => it.y != heading.y or it.right < heading.left)
+  }
+
+  // Without a stated length, a wider font than the one that's assumed here could overrun.
+  expect svg.count(" textLength=") == headings.size
+}
