@@ -1,5 +1,6 @@
 // Draws a city as an SVG picture.
 import markup
+import unicode
 import ./city { City }
 import ./grid { BoroughId, Crossing, Lot, borough_width }
 import ./roads { Road }
@@ -43,10 +44,11 @@ pub fn draw(city: City) -> Html {
   lots = List.filled_by(city.town.zones.size, lot => draw_lot(city, lot))
   bridges = city.open_bridges().map(bridge => draw_bridge(city, bridge))
   captions = List.filled_by(city.boroughs.size, id => draw_caption(city, id))
+  title = draw_heading("{city.name}, night {city.nights}", width / 2, 30, 18, width - river_width)
   """
     <svg xmlns="http://www.w3.org/2000/svg" viewBox="0 0 {width} {height}" font-family="sans-serif" font-size="12" text-anchor="middle">
     <rect width="{width}" height="{height}" fill="#cfe6ee"/>
-    <text x="{width / 2}" y="30" font-size="18" font-weight="bold">{city.name}, night {city.nights}</text>
+    <g font-weight="bold">{title}</g>
     {lots}{bridges}{captions}
     </svg>
     """
@@ -92,7 +94,15 @@ fn draw_caption(city: City, id: BoroughId) -> Html {
   (x, top) = corner_of(first_lot)
   y = if grid.point_of(first_lot).y == 0 { top - 8 } else { top + borough_size + 18 }
   borough = city.boroughs[id]
+  words = "{borough.name}: {city.town.populations()[id]} households, {borough.tax_percent}% tax"
+  draw_heading(words, x + borough_size / 2, y, 13, borough_size)
+}
+
+// Squeezes words that are too long for their `room`. The viewer chooses the font, so every heading
+// states its length, at a little over half of the font's size for each letter.
+fn draw_heading(words: Str, x: Int, y: Int, font_size: Int, room: Int) -> Html {
+  length = min(unicode.display_width(words) * font_size * 11 / 20, room)
   """
-    <text x="{x + borough_size / 2}" y="{y}" font-size="13">{borough.name}: {city.town.populations()[id]} households, {borough.tax_percent}% tax</text>
+    <text x="{x}" y="{y}" font-size="{font_size}" textLength="{length}" lengthAdjust="spacingAndGlyphs">{words}</text>
     """
 }

@@ -11,7 +11,7 @@ fn city_of(name: Name, borough_name: Name, boroughs: Int) -> City {
 
 fn attribute(tag: Str, name: Str) -> Int? { (try tag.cut_text(" {name}=\"").1).cut('"').0.to_int() }
 
-data Heading { y: Int, left: Int, right: Int }
+data Heading { y: Int, left: Int, right: Int, states_length: Bool }
 
 // Finds the title and the captions, which are the only texts that a city without bridges gives a
 // size. One with no stated length is taken to be in a narrow font.
@@ -19,9 +19,10 @@ fn headings_in(svg: Str) -> List<Heading> {
   svg.split('<').filter_map(element => {
     (tag, rest) = (try element.strip_prefix("text")).cut('>')
     (size, words) = (try attribute(tag, "font-size"), try rest)
-    length = attribute(tag, "textLength") else words.char_count() * size * 2 / 5
+    stated = attribute(tag, "textLength")
+    length = stated else words.char_count() * size * 2 / 5
     (x, y) = (try attribute(tag, "x"), try attribute(tag, "y"))
-    Heading { y, left: x - length / 2, right: x + length / 2 }
+    Heading { y, left: x - length / 2, right: x + length / 2, states_length: stated is not none }
   })
 }
 
@@ -47,5 +48,5 @@ test "whatever the names, each heading has a place of its own" (
   }
 
   // Without a stated length, a wider font than the one that's assumed here could overrun.
-  expect svg.count(" textLength=") == headings.size
+  expect headings.all(it => it.states_length)
 }
