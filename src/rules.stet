@@ -141,8 +141,9 @@ fn is_tonights_report(before: State, after: State, key: (Text, Int, Int), report
     and after.cities.get(city_id)?.nights == night
 }
 
+// This doesn't use `nights_of_reports`, so that lowering that breaks the rule.
 fn State.has_expired(self, report_key: (Text, Int, Int)) -> Bool {
   (city_id, _, night) = report_key
   city = @cities.get(city_id) else return true
-  night <= city.nights - nights_of_reports
+  night <= city.nights - 30
 }
