@@ -115,5 +115,6 @@ Bodies are JSON, and a point is `{"x": 7, "y": 1}`. Apart from the first two row
 - In those games, that no household's search misses a home worth moving to.
 - Prices, accounts, the limit on extra nights, and that a fair request is accepted.
 - That no route shows a city to an outsider, or a report to a neighbor. Scenes are played twice with different secrets, and the replies compared. Nor does repeating an old write show anything to a mayor who has resigned.
+- That the map's title and captions fit, whatever the names. That's read from the SVG, and not seen in a browser.
 - Races between mayors, and a night's crashes and disk faults.
 - A script plays a full city of 1,104 households, whose night takes about 30 ms.
