@@ -484,6 +484,131 @@ fn reported(mayor: TestClient, city: Str, limit: Int) -> List<(Int, Int)> {
   )
 }
 
+// ## A household's last look
+
+// Sixteen households live in Ann's borough and work at Bo's factory, and no more will come.
+fn commuter_city() -> (TestClient, TestClient, Text) {
+  (ann, bo, city) = two_mayors()
+  expect zone(ann, city, "street", (0, 1), (7, 1)).status() == 200
+  expect zone(ann, city, "homes", (6, 0), (7, 0)).status() == 200
+  expect zone(bo, city, "street", (8, 1), (10, 1)).status() == 200
+  expect zone(bo, city, "factory", (10, 2), (10, 2)).status() == 200
+  for mayor in [ann, bo] { expect consent(mayor, city, 1, true).status() == 200 }
+  expect ann.post("{city}/nights", "").int_at("newcomers") == 16
+  expect ann.put("{city}/newcomers", `{"per_night":0}`).status() == 204
+  (ann, bo, city)
+}
+
+fn set_tax(mayor: TestClient, city: Str, percent: Int) {
+  expect mayor.put("{city}/tax", json.object().put("percent", percent).finish()).status() == 204
+}
+
+// Returns the occupants of the building at each of these points.
+fn occupants(mayor: TestClient, city: Str, points: [(Int, Int)]) -> List<Int> {
+  seen = mayor.get(city)
+  by_point = Map.of_pairs(List.filled_by(seen.int_at("buildings.size"), i => {
+    (seen.json_at("buildings.{i}.at"), seen.int_at("buildings.{i}.occupants"))
+  }))
+
+  points.map(((x, y)) => by_point[point(x, y)])
+}
+
+fn counts(report: Reply, fields: [Str]) -> List<Int> { fields.map(field => report.int_at(field)) }
+
+fn cars_on_bridge(report: Reply) -> Int {
+  roads = List.filled_by(report.int_at("traffic.size"), i => "traffic.{i}")
+  bridge = roads.first_where(road => report.json_at(road).contains("bridge_to")) else return 0
+  report.int_at("{bridge}.cars")
+}
+
+fn gone_over_tax(households: Int) -> Text {
+  "[\{\"reason\":\"high_tax\",\"to_borough\":null,\"households\":{households}}]"
+}
+
+test "free jobs keep the households that a neighbor's tax would drive out" with scenarios {
+  with_server(() => {
+    (ann, bo, city) = commuter_city()
+    _ = zone(ann, city, "shops", (4, 2), (5, 2))
+    set_tax(bo, city, 100)
+    second = ann.post("{city}/nights", "")
+    expect counts(second, ["population", "unhappy", "moved_within", "moved_in"]) == [16, 5, 0, 0]
+    expect second.json_at("departures") == "[]"
+    expect occupants(ann, city, [(4, 2), (5, 2), (10, 2)]) == [3, 8, 5]
+
+    // They first pay and drive for their new jobs on the next night.
+    taxes = ["revenue.tax_on_residents", "revenue.tax_on_workers"]
+    expect counts(second, taxes) == [186, 30] and cars_on_bridge(second) == 13
+    expect bo.get("{city}/reports").int_at("reports.0.revenue.tax_on_workers") == 1560
+
+    third = ann.post("{city}/nights", "")
+    expect counts(third, ["population", "unhappy", "moved_within"]) == [16, 0, 0]
+    expect counts(third, taxes) == [168, 120] and cars_on_bridge(third) == 4
+    expect occupants(ann, city, [(10, 2)]) == [0]
+  })
+}
+
+test "when there are too few free jobs, the earlier arrivals get them" with scenarios {
+  with_server(() => {
+    (ann, bo, city) = commuter_city()
+    _ = zone(ann, city, "shops", (5, 2), (5, 2))
+    set_tax(bo, city, 100)
+    report = ann.post("{city}/nights", "")
+    expect counts(report, ["population", "moved_within"]) == [13, 0]
+    expect report.json_at("departures") == gone_over_tax(3)
+    expect occupants(ann, city, [(5, 2), (10, 2), (7, 0), (6, 0)]) == [8, 5, 8, 5]
+  })
+}
+
+test "a free job that's worse than elsewhere keeps nobody" with scenarios {
+  with_server(() => {
+    (ann, bo, city) = commuter_city()
+    _ = zone(ann, city, "shops", (4, 2), (5, 2))
+    set_tax(ann, city, 40)
+    set_tax(bo, city, 100)
+    report = ann.post("{city}/nights", "")
+    expect report.int_at("population") == 4 and report.json_at("departures") == gone_over_tax(12)
+    expect occupants(ann, city, [(4, 2), (5, 2), (10, 2)]) == [0, 3, 1]
+  })
+}
+
+test "a household that isn't about to leave waits for its night to change jobs" with scenarios {
+  with_server(() => {
+    (ann, bo, city) = commuter_city()
+    _ = zone(ann, city, "shops", (4, 2), (5, 2))
+    set_tax(bo, city, 40)
+    report = ann.post("{city}/nights", "")
+    expect counts(report, ["population", "unhappy"]) == [16, 13]
+    expect report.json_at("departures") == "[]"
+    expect occupants(ann, city, [(5, 2), (10, 2)]) == [3, 13]
+  })
+}
+
+test "a better home wins over staying with another job" with scenarios {
+  with_server(() => {
+    (ann, bo, city) = commuter_city()
+    _ = zone(ann, city, "shops", (4, 2), (5, 2))
+    _ = zone(ann, city, "homes", (5, 0), (5, 0))
+    set_tax(bo, city, 100)
+    report = ann.post("{city}/nights", "")
+    expect counts(report, ["population", "moved_within"]) == [16, 8]
+    expect report.json_at("departures") == "[]"
+    expect occupants(ann, city, [(5, 0), (6, 0), (7, 0)]) == [8, 4, 4]
+  })
+}
+
+test "nobody moves house just to change jobs in their last look" with scenarios {
+  with_server(() => {
+    (ann, bo, city) = commuter_city()
+    _ = zone(ann, city, "shops", (5, 2), (7, 2))
+    _ = zone(ann, city, "homes", (5, 0), (5, 0))
+    set_tax(bo, city, 100)
+    report = ann.post("{city}/nights", "")
+    expect counts(report, ["population", "moved_within"]) == [16, 0]
+    expect report.json_at("departures") == "[]"
+    expect occupants(ann, city, [(5, 0), (5, 2), (6, 2), (7, 2), (10, 2)]) == [0, 0, 6, 5, 5]
+  })
+}
+
 // ## What's hidden
 
 // Plays ten nights in which the mayor's residents lose the way to work, and all leave. With no tax,
