@@ -231,6 +231,7 @@ fn check_night(was: City, now: City, morning: [Report]) {
 
   check_moves(was, now)
   check_missed_homes(was, now)
+  check_missed_jobs(was, now)
   check_against_model(was, now, morning)
 }
 
@@ -276,6 +277,30 @@ fn check_missed_homes(was: City, now: City) {
         expect tonight.score(taste, outlook.Place { home, job }) < max(score + 10, elsewhere)
       }
     }
+  }
+}
+
+// Whoever was about to leave did at least as well as with any job worth taking that was free at
+// their turn, and only moved house to do better still. This goes by what the others really chose.
+fn check_missed_jobs(was: City, now: City) {
+  (tonight, residents) = (model.survey(was, now.traffic), model.with_jobs_matched(was))
+  places = Map.of(now.town.households, it => (it.id, it.place))
+  var jobs = residents.map(it => it.place.job)
+  for turn, household in residents {
+    town.Household { id, taste, place, .. } = household
+    if tonight.is_leaving(household) {
+      needed = max(tonight.score(taste, place) + 10, model.score_elsewhere(taste))
+      for job, _ in tonight.homes[place.home].trips {
+        staying = tonight.score(taste, outlook.Place { ..place, job })
+        if staying < needed or jobs.count(it => it == job) == now.town.zones[job].jobs { continue }
+        expect places.has(id)
+        chosen = tonight.score(taste, places[id])
+        expect if places[id].home == place.home { chosen >= staying } else { chosen > staying }
+      }
+    }
+
+    // Those who leave keep their jobs until everyone has had a turn.
+    jobs[turn] = (places.get(id) else place).job
   }
 }
 
@@ -336,4 +361,28 @@ test "every night of a random game keeps the rules, and its reports add up" {
   }
 
   expect min(moved, min(gone, crossed)) > 100  // The games were busy enough to test something.
+}
+
+// This sends many households on their last look at once, to compete for the same few jobs.
+test "a city plays as the model does when one borough's tax jumps" (seed: u32) {
+  set_time_limit(120s)
+  var rng = random.new(seed), city = random_city(edit rng, boroughs: 2 + rng.below(2))
+  for crossing in every_crossing.filter(it => it.high < city.town.zones.size) {
+    for end in [crossing.low, crossing.high] {
+      city.set_consent(grid.borough_of(end), crossing, true)
+    }
+  }
+
+  // Borough 0 has no jobs of its own until its people have settled.
+  workplaces = grid.lots_of(0).filter(lot => city.town.zones[lot].jobs > 0)
+  for lot in workplaces { city.town.rezone(lot, :empty) }
+  city.set_newcomers(rng.below(300))
+  _ = city.pass_night()
+
+  for lot in workplaces {
+    city.town.rezone(lot, [Zone.empty, :shops, :factory][rng.below(3)])
+  }
+
+  city.set_tax(1, 40 + rng.below(61))
+  for _ in 0..3 { _ = play_a_day(edit city, edit rng) }
 }

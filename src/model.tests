@@ -121,7 +121,7 @@ fn Survey.shortfall(self, household: Household) -> Int {
 
 fn Survey.is_unhappy(self, household: Household) -> Bool { @shortfall(household) > -40 }
 
-fn Survey.is_leaving(self, household: Household) -> Bool {
+pub fn Survey.is_leaving(self, household: Household) -> Bool {
   tonight = @shortfall(household)
   tonight > 0 and household.grievance + tonight > 50 + 25 * (household.id % 10)
 }
@@ -228,11 +228,16 @@ pub fn next_night(city: City, first_newcomer_id: Int) -> Outcome {
     Household { taste, place, .. } = person
     if not seen.is_unhappy(person) { continue }
     if not has_turn(person, city.nights + 1) and not seen.is_leaving(person) { continue }
-    best = seen.best_place(people, taste, place, is_staying: false) else continue
+
+    // A last look also weighs staying with another job, which comes first so that it wins a tie.
+    ways: List<Bool> = if seen.is_leaving(person) { [true, false] } else { [false] }
+    choices = ways.filter_map(is_staying => seen.best_place(people, taste, place, is_staying))
+    best = choices.sorted_by(choice => -seen.score(taste, choice)).first() else continue
     needed = max(seen.score(taste, place) + 10, score_elsewhere(taste))
     if seen.score(taste, best) < needed { continue }
 
     people[at].place = best
+    if best.home == place.home { continue }
     reason = most_improved(seen.points(taste, place), seen.points(taste, best))
     (from, to) = (grid.borough_of(place.home), grid.borough_of(best.home))
     if from == to {
