@@ -209,6 +209,14 @@ pub fn City.pass_night(edit self) -> List<Report> {
     old @next_household_id,
   )
 
+  // Nobody leaves the city, or moves house in a last look, if a job that was free would have done.
+  claim {
+    matched = residents.with_jobs_matched(old @town, (old self).outlook_in(old @traffic), @nights)
+    seen = (old self).outlook_in(@traffic)
+    turned = residents.with_unhappy_moved(matched, seen, @nights)
+    residents.missed_no_job(matched, turned.households, @town.households, seen)
+  }
+
   // No car is on a bridge unless both of its boroughs had agreed to it.
   claim every road, _ in @traffic {
     if road is :bridge(bridge) {

@@ -92,6 +92,54 @@ pub spec fn is_willing_newcomer(household: Household, outlook: Outlook, first_id
     and outlook.score(household.taste, household.place) > household.taste.score(elsewhere)
 }
 
+// The rule on last looks. A household that had a job offer at its turn is still in the city, and
+// hasn't moved house for nothing. `turned` is the households after their turns, before any leave.
+pub spec fn missed_no_job(
+  before: Town,
+  turned: [Household],
+  after: [Household],
+  outlook: Outlook,
+) -> Bool {
+  turned.size == before.households.size and every turn, was in before.households {
+    every job: Lot {
+      if had_job_offer(before, turned, turn, job, outlook) {
+        any now in after {
+          now.id == was.id and did_as_well(was, now.place, job, outlook)
+        }
+      }
+    }
+  }
+}
+
+// Whether the job was free at the household's turn, within reach of its home, and worth taking.
+// This doesn't use `worthwhile_gain`, so that raising that breaks the rule.
+pub spec fn had_job_offer(
+  before: Town,
+  turned: [Household],
+  turn: Int,
+  job: Lot,
+  outlook: Outlook,
+) -> Bool {
+  was = before.households[turn]
+  workers = (turned[..turn] + before.households[turn..]).count(it => it.place.job == job)
+  score = outlook.score(was.taste, Place { ..was.place, job })
+  job < before.zones.size
+    and workers < before.zones[job].jobs
+    and outlook.can_commute(was.place.home, job)
+    and score >= outlook.score(was.taste, was.place) + 10
+    and score >= was.taste.score(elsewhere)
+}
+
+// A household that was about to leave has to do as well as it would at home with this job, and
+// better if it moves house. Others don't weigh the job.
+pub spec fn did_as_well(was: Household, chosen: Place, job: Lot, outlook: Outlook) -> Bool {
+  staying = outlook.score(was.taste, Place { ..was.place, job })
+  score = outlook.score(was.taste, chosen)
+  not is_fed_up(was, outlook)
+    or score > staying
+    or (score == staying and chosen.home == was.place.home)
+}
+
 // `to` is none for a household that has left the city.
 pub data Move { from: Lot, to: Lot?, reason: Reason }
 
@@ -130,6 +178,13 @@ pub fn move_unhappy(edit town: Town, outlook: Outlook, market: Market, night: Si
   }
 
   moves
+}
+
+// The town that `move_unhappy` leaves, for claims to speak of.
+pub fn with_unhappy_moved(town: Town, outlook: Outlook, night: Size) -> Town {
+  var moved = copy town
+  _ = move_unhappy(edit moved, outlook, Market(town, outlook), night)
+  moved
 }
 
 // The grievance that a household puts up with. It varies, so that a jam clears when the first few
