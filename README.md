@@ -51,7 +51,7 @@ Each night, at midnight UTC or when the host calls one:
 
 1. Workers who can't reach their job lose it. Some take better ones, and then the jobless take what's left.
 2. Commuters set out in eight passes. Each takes the quickest roads that the earlier ones have left it, and pays tax.
-3. Unhappy households move to better homes in any borough. Those who have been worse off than "elsewhere" for too long leave the city.
+3. Unhappy households move to better homes in any borough. Those who have been worse off than "elsewhere" for too long have a last look, at other homes and at other jobs from their own. If nothing will do, they leave the city.
 4. Newcomers look around, as many as the host allows (20 at first). They stay if a free home and job beat elsewhere.
 
 A household's score for a place is its wage, plus or minus these points. Elsewhere pays 200, takes 30 in tax, and has a commute of 20 minutes. A household is unhappy unless it beats that by 40 points.
@@ -92,7 +92,8 @@ Bodies are JSON, and a point is `{"x": 7, "y": 1}`. Apart from the first two row
 
 **Proved,** for calls that return, and taking the store's word for what it saves:
 - **No lot is overfull.** None ever has more households or workers than its zone holds.
-- **A household moves only to a place that it scores strictly higher,** and leaves only if it scores elsewhere higher. That's for a whole night: it compares the new place with its home and the job that it has after step 1, by the city's own land, taxes and open bridges, and that night's traffic. Step 1 lowers nobody's score in the last night's traffic, a newcomer only stays for a place that beats elsewhere, and nobody changes home between nights. Working out a score is only tested, except that less pay, more tax, a longer trip, fewer parks or more smoke never raises one. That a household does move when there's a better home is only tested.
+- **A household moves only to a place that it scores strictly higher,** even if it just changes jobs in its last look, and leaves only if it scores elsewhere higher. That's for a whole night: it compares the new place with its home and the job that it has after step 1, by the city's own land, taxes and open bridges, and that night's traffic. Step 1 lowers nobody's score in the last night's traffic, a newcomer only stays for a place that beats elsewhere, and nobody changes home between nights. Working out a score is only tested, except that less pay, more tax, a longer trip, fewer parks or more smoke never raises one. That a household does move when there's a better home is only tested.
+- **A free job keeps a household.** None leaves the city if, at its turn, a free job within reach of its home would have gained it 10 points and been no worse than elsewhere. One that was about to leave does at least as well as with any such job, and only moves house to do better. Who's about to leave, which jobs are within reach, and which of two equal jobs is taken are only tested.
 - **A city grows no faster than its host allows.**
 - **The boroughs' populations add up** to the city's, both in the city that mayors are shown and in each night's reports. Each is the number of households that live in that borough.
 - **Cars cross a border only by an open bridge.** A bridge is open exactly when both boroughs consent and each end is a street, and no other gets any traffic. Every route that's found is unbroken from the home to the job, and only its bridges cross a border. That each worker is counted once on each road of their route is only tested.
@@ -112,7 +113,7 @@ Bodies are JSON, and a point is `{"x": 7, "y": 1}`. Apart from the first two row
 
 **Only tested**
 - Random games of one to six boroughs are compared, night by night, with a plain model (src/model.tests) that has its own numbers. That covers scores, job matching, the eight passes, who moves where, and every field of a report. The model borrows the map's geometry, the open bridges and the search for the quickest roads, and that search is compared with a slow one.
-- In those games, that no household's search misses a home worth moving to.
+- In those games, that no household's search misses a home worth moving to, and no last look a job worth taking.
 - Prices, accounts, the limit on extra nights, and that a fair request is accepted.
 - That no route shows a city to an outsider, or a report to a neighbor. Scenes are played twice with different secrets, and the replies compared. Nor does repeating an old write show anything to a mayor who has resigned.
 - That the map's title and captions fit, whatever the names. That's read from the SVG, and not seen in a browser.

@@ -138,18 +138,18 @@ test "closing the only bridge stops the traffic at once, and drives the commuter
   expect city.town.households == []
 }
 
-test "a household that's about to leave takes a better home, even if its own lot has room" {
+test "a household that's about to leave stays with another job, if no home is as good" {
   var city = two_boroughs()
   for lot, zone in sketches.sketch(["HH..F", "#####", "S"]) { city.town.rezone(lot, zone) }
   city.set_tax(0, 22)
   city.set_newcomers(0)
 
-  // It scores 64 here, and 70 elsewhere. With a factory job it would score 76 here, but it's not
-  // its night to change jobs. Next door it would score 74.
+  // It scores 64 here, and 70 elsewhere. With a factory job it would score 76 here, and 74 next
+  // door. It's not its night to look for either.
   place = outlook.Place { home: at(1, 0), job: at(0, 2) }
   city.town.admit(town.Household { id: 0, taste: :thrifty, place, grievance: 50 })
   expect city.pass_night()[0].departures == []
-  expect city.town.households[0].place == outlook.Place { home: at(0, 0), job: at(4, 0) }
+  expect city.town.households[0].place == outlook.Place { home: at(1, 0), job: at(4, 0) }
 }
 
 test "a borough in debt can't build, but can clear land" {

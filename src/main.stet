@@ -5,6 +5,8 @@
 // - A home or a job is overfull. The claims on `Town` rule that out, in town.stet.
 // - A household moves to somewhere that it doesn't prefer. `City.pass_night` claims that none does,
 //   and `State.rules` that nothing else changes a home.
+// - A household leaves the city, or moves house in its last look, when a free job would have done.
+//   `City.pass_night` claims that none does.
 // - The populations don't add up. They're counted from one list of households, and
 //   `views.city_view` and `City.pass_night` claim that they do.
 // - A car crosses a border without consent. `commutes.drive` only takes an unbroken way, and

@@ -140,6 +140,16 @@ pub spec fn did_as_well(was: Household, chosen: Place, job: Lot, outlook: Outloo
     or (score == staying and chosen.home == was.place.home)
 }
 
+// Whether any job offer that the household had at its turn has been enough to keep it.
+pub spec fn used_its_turn(before: Town, turned: [Household], turn: Int, outlook: Outlook) -> Bool {
+  every job: Lot {
+    if had_job_offer(before, turned, turn, job, outlook) {
+      not is_fed_up(turned[turn], outlook)
+        and did_as_well(before.households[turn], turned[turn].place, job, outlook)
+    }
+  }
+}
+
 // `to` is none for a household that has left the city.
 pub data Move { from: Lot, to: Lot?, reason: Reason }
 
@@ -148,9 +158,15 @@ pub fn is_unhappy(household: Household, outlook: Outlook) -> Bool {
 }
 
 // Moves unhappy households to the best free home, if that's clearly better than their own and no
-// worse than elsewhere. One that's about to leave the city always has a last look.
+// worse than elsewhere. One that's about to leave the city always has a last look, in which it may
+// change just its job instead. That isn't a move, so it's left out of the result.
 pub fn move_unhappy(edit town: Town, outlook: Outlook, market: Market, night: Size) -> List<Move> {
+  proved require market.is_complete(town.zones, outlook)
   claim town.households.size == (old town).households.size
+  claim every at in 0..town.households.size {
+    used_its_turn(old town, town.households, at, outlook)
+  }
+
   claim every at, was in (old town).households {
     town.households[at] == was
       or (town.households[at].id == was.id
@@ -161,23 +177,62 @@ pub fn move_unhappy(edit town: Town, outlook: Outlook, market: Market, night: Si
 
   var moves = List<Move>()
   for at in 0..town.households.size {
+    invariant town.households.size == (old town).households.size
+    invariant every later in at..town.households.size {
+      town.households[later] == (old town).households[later]
+    }
+
+    invariant every done in 0..at { used_its_turn(old town, town.households, done, outlook) }
+
+    prove town.households == town.households[..at] + (old town).households[at..]
     household = town.households[at]
     Household { taste, place, .. } = household
     if not is_unhappy(household, outlook) { continue }
     if not is_searching(household, night) and not is_fed_up(household, outlook) { continue }
 
-    to = market.best_place(town, taste, place) else continue
+    to = best_choice(household, town, outlook, market) else continue
     score = outlook.score(taste, to)
     is_worth_it =
       score >= outlook.score(taste, place) + worthwhile_gain and score >= taste.score(elsewhere)
     if not is_worth_it { continue }
 
-    town.move(at, to, outlook)
-    reason = taste.reason_to_leave(outlook.conditions(place), outlook.conditions(to))
-    moves.push(Move { from: place.home, to: to.home, reason })
+    spec earlier = town.households
+    if to.home == place.home {
+      town.set_job(at, to.job)
+    } else {
+      town.move(at, to, outlook)
+      reason = taste.reason_to_leave(outlook.conditions(place), outlook.conditions(to))
+      moves.push(Move { from: place.home, to: to.home, reason })
+    }
+
+    prove town.households == earlier.with_item_at(at, Household { ..household, place: to })
+    prove every done in 0..=at { town.households[..done] == earlier[..done] }
   }
 
   moves
+}
+
+// Returns the best place that a household weighs at its turn. One that's about to leave also weighs
+// staying in its home with another job, and that wins a tie.
+fn best_choice(household: Household, town: Town, outlook: Outlook, market: Market) -> Place? {
+  proved require market.is_complete(town.zones, outlook)
+  proved require household.place.home < town.zones.size
+    and town.zones[household.place.home].dwellings > 0
+  claim every job: Lot {
+    if is_fed_up(household, outlook)
+        and town.has_free_job(job)
+        and outlook.can_commute(household.place.home, job) {
+      result is some(to) and did_as_well(household, to, job, outlook)
+    }
+  }
+
+  Household { taste, place, .. } = household
+  moving = market.best_place(town, taste, place)
+  if not is_fed_up(household, outlook) { return moving }
+
+  staying = Place { ..place, job: market.best_job(town, taste, place) }
+  if moving is some(to) and outlook.score(taste, to) > outlook.score(taste, staying) { return to }
+  staying
 }
 
 // The town that `move_unhappy` leaves, for claims to speak of.
@@ -214,12 +269,21 @@ pub fn lose_the_fed_up(edit town: Town, outlook: Outlook) -> List<Move> {
       or any now in town.households { is_unmoved(was, now) }
   }
 
+  claim every was in (old town).households {
+    is_fed_up(was, outlook) or any now in town.households { is_unmoved(was, now) }
+  }
+
   claim every now in town.households {
     any was in (old town).households { is_unmoved(was, now) }
   }
 
   var moves = List<Move>()
   for at in reverse 0..town.households.size {
+    invariant at <= town.households.size and town.households[..at] == (old town).households[..at]
+    invariant every was in (old town).households[at..] {
+      is_fed_up(was, outlook) or any now in town.households[at..] { is_unmoved(was, now) }
+    }
+
     household = town.households[at]
     Household { taste, place, .. } = household
     if is_fed_up(household, outlook) {

@@ -104,6 +104,16 @@ test "an unhappy household waits for its turn to search, unless it's about to le
   expect move_unhappy(edit town, outlook, Market(town, outlook), each(1..5)).size == moves
 }
 
+test "an unhappy household takes a better home, even if its own lot has room" {
+  // It scores 64 here, and isn't about to leave. So it doesn't weigh the 76 that it would score
+  // here with a factory job, and takes the 74 next door.
+  var town = town_of(["HH..F", "#####", "S"])
+  town.admit(Household { id: 0, taste: :thrifty, place: Place { home: at(1, 0), job: at(0, 2) } })
+  outlook = outlook_at(town, 22)
+  expect move_unhappy(edit town, outlook, Market(town, outlook), 5).size == 1
+  expect town.households[0].place == Place { home: at(0, 0), job: at(4, 0) }
+}
+
 test "a household leaves the city once its grievance outgrows its patience" {
   var town = town_with_one_household()
   harsh = outlook_at(town, 25)  // 22 points worse than elsewhere
