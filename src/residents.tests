@@ -1,5 +1,5 @@
 import ./roads { Network, Traffic }
-import ./sketches { at, town_of }
+import ./sketches { at, crossing_in_row, town_of }
 
 // The roads are clear, and both boroughs have this tax rate.
 fn outlook_at(town: Town, tax_percent: Int) -> Outlook {
@@ -128,4 +128,73 @@ test "good nights wear a grievance away" {
   for night in 0..20 {
     expect lose_the_fed_up(edit town, outlook_at(town, if night % 3 == 2 { 10 } else { 25 })) == []
   }
+}
+
+// ## Last looks
+
+// This household leaves on any night that elsewhere, which it scores at 70, beats its place.
+fn at_wits_end(id: Int, home: Lot, job: Lot?) -> Household {
+  Household { id, taste: :thrifty, place: Place { home, job }, grievance: 275 }
+}
+
+// The roads are clear, and a bridge in the top row joins the two boroughs.
+fn bridged_outlook(town: Town, tax_percents: [Int]) -> Outlook {
+  Outlook(town.zones, tax_percents, Network(town.zones, [crossing_in_row(0)]), Traffic())
+}
+
+// Runs step 3 of a night, and returns its moves, including those out of the city.
+fn take_turns(edit town: Town, outlook: Outlook, night: Size) -> List<Move> {
+  moves = move_unhappy(edit town, outlook, Market(town, outlook), night)
+  moves + lose_the_fed_up(edit town, outlook)
+}
+
+test "a last look takes a job in any borough, on the same terms as a move" {
+  // The job to the west is 4 minutes away, and the one over the bridge is 5.
+  (taxes, stays) = each(
+    ([21, 17], true),   // from 66 to 76
+    ([21, 18], false),  // from 66 to 73, which is under 10 points
+    ([30, 10], true),   // from 12 to 70
+    ([30, 11], false),  // from 12 to 67, which is worse than elsewhere
+  )
+  var town = town_of(["S####H###S"])
+  town.admit(at_wits_end(0, at(5, 0), at(0, 0)))
+  moves = take_turns(edit town, bridged_outlook(town, taxes), each(1..=5))
+  if stays {
+    expect moves == [] and town.households[0].place == Place { home: at(5, 0), job: at(9, 0) }
+  } else {
+    expect moves == [Move { from: at(5, 0), to: none, reason: :high_tax }]
+  }
+}
+
+test "a last look breaks a tie between jobs as step 1 does, and the grievance goes by the new job" {
+  (rows, first) = each(([".S", "H#S", ".S"], at(1, 0)), (["S#H#S", "", ""], at(0, 0)))
+  var town = town_of(rows)
+  town.admit(at_wits_end(0, Lot(town.zones.find(:homes) else panic("there's a home")), none))
+  outlook = outlook_at(town, 10)
+  expect with_jobs_matched(town, outlook, 1).households[0].place.job == first
+
+  // It scores 138 there, so 68 points come off.
+  expect take_turns(edit town, outlook, 1) == []
+  expect town.households[0].place.job == first and town.households[0].grievance == 207
+}
+
+test "a job that's given up in a last look is free for later households, and for newcomers" {
+  // The shops are full of workers from the eastern homes, who score 66 with them and 84 with the
+  // factory. From the western homes the shops score 72, and the factory is out of reach.
+  var town = town_of([
+    "H#S####H",
+    ".......#",
+    ".......#",
+    "......F#",
+  ])
+  town.admit(at_wits_end(0, at(0, 0), none))
+  for id in 1..=8 { town.admit(at_wits_end(id, at(7, 0), at(2, 0))) }
+  town.admit(at_wits_end(9, at(0, 0), none))
+
+  // The first household's turn came too soon.
+  outlook = outlook_at(town, 21)
+  expect take_turns(edit town, outlook, 1) == [Move { from: at(0, 0), to: none, reason: :no_job }]
+  expect town.households.map(it => it.place.job)
+    == List<Lot?>.filled(8, at(6, 3)) + [some(at(2, 0))]
+  expect welcome(edit town, 30, 21) == 7 and town.workers[at(2, 0)] == 8
 }
