@@ -92,8 +92,8 @@ Bodies are JSON, and a point is `{"x": 7, "y": 1}`. Apart from the first two row
 
 **Proved,** for calls that return, and taking the store's word for what it saves:
 - **No lot is overfull.** None ever has more households or workers than its zone holds.
-- **A household moves only to a place that it scores strictly higher,** even if it just changes jobs in its last look, and leaves only if it scores elsewhere higher. That's for a whole night: it compares the new place with its home and the job that it has after step 1, by the city's own land, taxes and open bridges, and that night's traffic. Step 1 lowers nobody's score in the last night's traffic, a newcomer only stays for a place that beats elsewhere, and nobody changes home between nights. Working out a score is only tested, except that less pay, more tax, a longer trip, fewer parks or more smoke never raises one. That a household does move when there's a better home is only tested.
-- **A free job keeps a household.** None leaves the city if, at its turn, a free job within reach of its home would have gained it 10 points and been no worse than elsewhere. One that was about to leave does at least as well as with any such job, and only moves house to do better. Who's about to leave, which jobs are within reach, and which of two equal jobs is taken are only tested.
+- **A household moves only to a place that it scores strictly higher,** even if it just changes jobs in its last look, and leaves only if it scores elsewhere higher. That's for a whole night: it compares the new place with its home and the job that it has after step 1, by the city's own land, taxes and open bridges, and that night's traffic. In the last night's traffic, step 1 lowers nobody's score and gives nobody a new job that doesn't raise it. A newcomer only stays for a place that beats elsewhere, and nobody changes home between nights. Working out a score is only tested, except that less pay, more tax, a longer trip, fewer parks or more smoke never raises one. That a household does move when there's a better home is only tested.
+- **A free job keeps a household.** None leaves the city if, at its turn, a free job within reach of its home would have gained it 10 points and been no worse than elsewhere. One that was about to leave does at least as well as with any such job, and only moves house to do better. Any change of home or job in step 3 gains at least 10 points, and is no worse than elsewhere. Who's about to leave, which jobs are within reach, and which of two equal jobs is taken are only tested.
 - **A city grows no faster than its host allows.**
 - **The boroughs' populations add up** to the city's, both in the city that mayors are shown and in each night's reports. Each is the number of households that live in that borough.
 - **Cars cross a border only by an open bridge.** A bridge is open exactly when both boroughs consent and each end is a street, and no other gets any traffic. Every route that's found is unbroken from the home to the job, and only its bridges cross a border. That each worker is counted once on each road of their route is only tested.

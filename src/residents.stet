@@ -30,6 +30,14 @@ pub fn match_jobs(edit town: Town, outlook: Outlook, night: Size) {
       and outlook.score(was.taste, town.households[at].place) >= outlook.score(was.taste, was.place)
   }
 
+  // And nobody takes another job unless it's better.
+  claim every at, was in (old town).households {
+    now = town.households[at].place
+    now.job is none
+      or now.job == was.place.job
+      or outlook.score(was.taste, now) > outlook.score(was.taste, was.place)
+  }
+
   for at in 0..town.households.size {
     place = town.households[at].place
     if place.job is some(job) and not outlook.can_commute(place.home, job) {
@@ -172,7 +180,7 @@ pub fn move_unhappy(edit town: Town, outlook: Outlook, market: Market, night: Si
       or (town.households[at].id == was.id
         and town.households[at].taste == was.taste
         and outlook.score(was.taste, town.households[at].place)
-          > outlook.score(was.taste, was.place))
+          >= max(outlook.score(was.taste, was.place) + 10, was.taste.score(elsewhere)))
   }
 
   var moves = List<Move>()
