@@ -62,6 +62,13 @@ A household's score for a place is its wage, plus or minus these points. Elsewhe
 | hurried | -2 | -4 | 6 | -10 | 60 |
 | outdoorsy | -2 | -2 | 15 | -30 | 100 |
 
+Scores are whole numbers, and each part is rounded by itself before they're added, so places that differ a little can tie:
+
+- Each borough's half of the tax is rounded down to a whole coin. At 24%, each half of a factory's wage pays 28.
+- The delay on each road is rounded down to a whole second.
+- A commute counts in two parts: its time on empty roads, which is always whole minutes, and the sum of its delays. The points lost to that sum are rounded toward zero, so 59 seconds cost a thrifty household 1 point.
+- Wages, parks and factories need no rounding.
+
 A report gives a borough's revenue, its population, the cars on each road that was used, and how many households left for where and why. The reason is whatever the move improved most: `no_job`, `low_pay`, `high_tax`, `long_commute`, `traffic`, `few_parks` or `smoke`.
 
 ## Routes

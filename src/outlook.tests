@@ -14,6 +14,21 @@ test "a commuter pays half of each borough's rate, and has no job without the br
   expect outlook_of(rows, []).conditions(place) == Conditions { parks: 1 }
 }
 
+test "each part of a score is rounded by itself, as README.md says" {
+  zones = sketch(["H###F"])
+  traffic: Traffic = Map.of_pairs([1, 2, 3].map(lot => (roads.Road.street(lot), 23)))
+  outlook = Outlook(zones, [24, 0], Network(zones, []), traffic)
+  place = Place { home: at(0, 0), job: at(4, 0) }
+
+  // Each half of the tax is 28.8 coins, and each street's delay is 19.8 seconds.
+  expect outlook.conditions(place)
+    == Conditions { wage: 240, tax: 56, commute: Trip { clear_seconds: 180, delay_seconds: 57 } }
+
+  // The delays are worth 1.9 points to the thrifty, and 3.8 to the hurried.
+  expect outlook.score(:thrifty, place) == 240 - 3 * 56 - 6 - 1
+  expect outlook.score(:hurried, place) == 240 - 2 * 56 - 12 - 3
+}
+
 test "smoke reaches two steps, even over a border, and only three parks count" {
   outlook = outlook_of(
     [
