@@ -1,14 +1,7 @@
 # Notes
 
 ## Open questions
-- **May a mayor demolish homes that people live in?** That would force a household to move somewhere it doesn't prefer, so it's refused. A mayor who wants the land has to wait until it's empty.
-- **Is leaving the city a move?** It's taken as one. Every household also scores "elsewhere", a fixed ordinary town, and leaves only if that beats its present place.
-- **When is night?** Midnight UTC. The host may also call an extra night, so that friends can play at one sitting. Calling over 30 drops reports that an absent friend hasn't read. Keeping them by age would prevent that, and take more storage.
 - **What's a full borough's money for?** Nothing. It can net over 5,000 coins a night, so its mayor can then afford a tax near zero. A dearer upkeep, or something more to buy, would keep the tax rate a hard choice.
-- **Can consent to a bridge be taken back?** Yes, by either side, and that closes the bridge.
-- **How private is a report?** Every mayor sees every borough's treasury, buildings and traffic, so they can work out a neighbor's revenue and traffic counts, and often the jobless. Hiding those would take showing each mayor less of the city.
-- **May the host remove a mayor?** No. Someone who joins by a leaked code, or stops playing, keeps their borough. A way to dismiss them would also let the host take a friend's.
-- **Will strangers use the server?** It's taken to be for friends. Anyone may sign up, and only extra nights and cities are limited for each account. Every write waits while any city's night runs, so many accounts together can slow everyone. A public server would need closed sign-up, or a limit on all extra nights and on each account's writes.
 
 ## Rules that must always hold
 1. No job or home is ever given to more people than it holds.
@@ -21,22 +14,26 @@
 8. No household leaves the city if, at its turn, a free job within reach of its home would have gained it 10 points and been no worse than elsewhere.
 
 ## Other rules
-- Every mayor of a city sees every borough's tax, treasury, buildings and traffic. Only the reports are private.
-- A report is kept for 30 nights. Whoever takes over a borough can read its earlier ones.
+- Every mayor of a city sees every borough's tax, treasury, buildings and traffic. Only the reports are private, and a mayor may work out part of a neighbor's from what they all see.
+- A report is kept for 30 nights, read or not, and extra nights count. Whoever takes over a borough can read its earlier ones.
 - Upkeep can put a borough in debt. It then can't build, but can still clear land. Nothing is refunded, and a lot that already has the wanted zone costs nothing.
-- Rezoning a workplace lays off its workers at once.
+- Homes that people live in can't be demolished or rezoned. Rezoning a workplace lays off its workers at once.
+- Either side can take back its consent to a bridge, which closes it.
 - A worker looks for a better job, and an unhappy household for a better home, on one night in five. The jobless look for work every night, and a household that's about to leave the city has a last look.
 - A last look weighs other homes, and staying at home with any free job within reach, in any borough, by tonight's traffic. That holds even if the household's lot is full, or it has already looked for a job that night. It takes the best on the same terms as a move, and staying wins a tie.
 - Changing only the job isn't a move, so it's in none of a report's `moved_within`, `moved_in` and `departures`. That night's `jobless`, `unhappy` and grievance go by the new job.
 - Nobody changes home or job for fewer than 10 points, or moves to a home that's worse than elsewhere. Nobody takes a home without a job to go with it.
+- Leaving the city is a move, so a household only leaves if it scores elsewhere higher than its present place.
 - Each night adds to a household's grievance the points by which elsewhere wins, or takes off those by which it loses. It leaves on a bad night when that passes its patience, which is 50 to 275 points.
 - Households choose in order of arrival, and ties go to the borough with the lower number, and then to the north and the west. Nothing in a night is random.
 - In step 3 each household has one turn, and sees what's free then. A home or a job that it gives up for another is free at once. Those who leave the city go after the last turn, so only newcomers can have their places that night.
 - A night's tax and traffic come from before its moves, so a newcomer first pays and drives the next night, and so does a household for a job that it takes in step 3.
-- Midnights that the server missed are all run when it starts again. An extra night doesn't replace a midnight.
+- Night is midnight UTC, and the host may call extra nights. Midnights that the server missed are all run when it starts again. An extra night doesn't replace a midnight.
 - A host may call 60 extra nights at once, and gets one back each second. Retries and refused calls don't count, but a night that the server fails to save does.
 - A borough whose mayor resigns, or deletes their account, carries on unchanged. The next to join takes it over, with its treasury or debt and its consents.
 - Once a member resigns, a repeat of any earlier write of theirs, in any city, gets 409 `already_done` in place of its first reply.
+- The host can't remove a mayor, even one who joined by a leaked code or has stopped playing.
 - If the host leaves, the mayor of the lowest-numbered borough becomes host. A city is deleted when its last mayor leaves.
 - An invitation's code works for anyone who has it, until the host replaces or ends it, or any mayor leaves.
+- The server is for friends, and anyone who can reach it may sign up.
 - A member governs one borough in a city, and in at most 20 cities. A city's or a borough's name has 1 to 60 characters, and no control characters. The map squeezes a long one to fit.

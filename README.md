@@ -9,6 +9,8 @@ A shared city game, served over HTTP. Each player zones one borough, and residen
 
 It listens on 127.0.0.1:8080 and keeps its data in data/. The settings `HOST`, `PORT` and `DATA` change those, and `HOSTS` lists the names that it answers to.
 
+**The server is for friends, so don't offer it to strangers.** Anyone who can reach it may sign up, and only cities and extra nights are limited for each account. Every write waits while any city's night runs, so many accounts together can slow it for everyone.
+
 This founds a city, builds a street with homes and shops, and calls the first night:
 
 ```sh
