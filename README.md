@@ -53,7 +53,7 @@ Each night, at midnight UTC or when the host calls one:
 
 1. Workers who can't reach their job lose it. Some take better ones, and then the jobless take what's left.
 2. Commuters set out in eight passes. Each takes the quickest roads that the earlier ones have left it, and pays tax.
-3. Unhappy households move to better homes in any borough. Those who have been worse off than "elsewhere" for too long have a last look, at other homes and at other jobs from their own. If nothing will do, they leave the city.
+3. Unhappy households move to better homes in any borough. Those who have been worse off than "elsewhere" for too long have a last look, for another home or just another job. If nothing will do, they leave the city.
 4. Newcomers look around, as many as the host allows (20 at first). They stay if a free home and job beat elsewhere.
 
 A household's score for a place is its wage, plus or minus these points. Elsewhere pays 200, takes 30 in tax, and has a commute of 20 minutes. A household is unhappy unless it beats that by 40 points.
@@ -102,7 +102,7 @@ Bodies are JSON, and a point is `{"x": 7, "y": 1}`. Apart from the first two row
 **Proved,** for calls that return, and taking the store's word for what it saves:
 - **No lot is overfull.** None ever has more households or workers than its zone holds.
 - **A household moves only to a place that it scores strictly higher,** even if it just changes jobs in its last look, and leaves only if it scores elsewhere higher. That's for a whole night: it compares the new place with its home and the job that it has after step 1, by the city's own land, taxes and open bridges, and that night's traffic. In the last night's traffic, step 1 lowers nobody's score and gives nobody a new job that doesn't raise it. A newcomer only stays for a place that beats elsewhere, and nobody changes home between nights. Working out a score is only tested, except that less pay, more tax, a longer trip, fewer parks or more smoke never raises one. That a household does move when there's a better home is only tested.
-- **A free job keeps a household.** None leaves the city if, at its turn, a free job within reach of its home would have gained it 10 points and been no worse than elsewhere. One that was about to leave does at least as well as with any such job, and only moves house to do better. Any change of home or job in step 3 gains at least 10 points, and is no worse than elsewhere. Who's about to leave, which jobs are within reach, and which of two equal jobs is taken are only tested.
+- **A free job keeps a household.** None leaves the city if, at its turn, a free job within reach of its home would have gained it 10 points and been no worse than elsewhere. One that was about to leave does at least as well as with any such job, and only moves house to do better. In step 3, any new home or job in the city gains at least 10 points, and is no worse than elsewhere. Who's about to leave, which jobs are within reach, and which of two equal jobs is taken are only tested.
 - **A city grows no faster than its host allows.**
 - **The boroughs' populations add up** to the city's, both in the city that mayors are shown and in each night's reports. Each is the number of households that live in that borough.
 - **Cars cross a border only by an open bridge.** A bridge is open exactly when both boroughs consent and each end is a street, and no other gets any traffic. Every route that's found is unbroken from the home to the job, and only its bridges cross a border. That each worker is counted once on each road of their route is only tested.
