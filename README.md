@@ -43,9 +43,10 @@ Each starts with 10,000 coins and a tax of 10%, and gets a grant of 200 a night.
 | `shops` | `S` | 500 | 20 | Has 8 jobs that pay 200 |
 | `factory` | `F` | 1,000 | 50 | Has 20 jobs that pay 240, and smokes out homes within two steps |
 | `park` | `P` | 500 | 30 | Pleases homes within two steps. Up to three count |
+| `station` | `T` | 2,000 | 50 | Is an end for metro lines, and needs no street |
 | `empty` | `.` | 0 | 0 | Nothing |
 
-A building needs a street beside it, in its own borough. Only a bridge crosses a border. It's free, and is open while both mayors consent and each end is a street. It takes two minutes, or four with 30 cars. On any road, the delay grows with the square of the traffic.
+A home or a workplace needs a street beside it, in its own borough. Cars only cross a border by a bridge. That's free, and is open while both mayors consent and each end is a street. It takes two minutes, or four with 30 cars. On any road, the delay grows with the square of the traffic.
 
 Half of a wage is taxed by the worker's own borough, and half by their job's.
 

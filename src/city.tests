@@ -117,6 +117,7 @@ test "each zone has the price and the upkeep that README.md gives" {
     (Zone.shops, 500, 20),
     (Zone.factory, 1000, 50),
     (Zone.park, 500, 30),
+    (Zone.station, 2000, 50),
     (Zone.empty, 0, 0),
   )
   var city = two_boroughs()
@@ -199,7 +200,7 @@ fn govern_at_random(edit city: City, edit rng: random.Rng) {
   match rng.below(8) {
     0 => city.set_tax(side, rng.below(40))
     1 => city.set_newcomers(rng.below(80))
-    2 | 3 => _ = city.rezone(side, [grid.lots_of(side)[rng.below(64)]], Zone.all[rng.below(6)])
+    2 | 3 => _ = city.rezone(side, [grid.lots_of(side)[rng.below(64)]], Zone.all[rng.below(7)])
     else => city.set_consent(side, rng.choice(crossings) else return, rng.chance(0.8))
   }
 }

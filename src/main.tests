@@ -609,6 +609,21 @@ test "nobody moves house just to change jobs in their last look" with scenarios 
   })
 }
 
+// ## The metro
+
+fn build_station(mayor: TestClient, city: Str, at: (Int, Int)) {
+  expect zone(mayor, city, "station", at, at).int_at("cost") == 2000
+}
+
+test "a station needs no street, and is on the map and in the picture" with scenarios {
+  with_server(() => {
+    (ann, bo, city) = two_mayors()
+    build_station(ann, city, (1, 2))
+    expect bo.get(city).text_at("map.2") == ".T.............."
+    expect bo.get("{city}/map.svg").body.contains(">T<")
+  })
+}
+
 // ## What's hidden
 
 // Plays ten nights in which the mayor's residents lose the way to work, and all leave. With no tax,
@@ -695,7 +710,10 @@ fn set_up_customer(name: Str) -> Customer {
   code = invite(host, city)
   for friend in [leaver, neighbor] { _ = join(friend, city, code) }
   _ = zone(host, city, "street", (0, 1), (7, 1))
-  for x, use in ["homes", "shops", "factory", "park"] { _ = zone(host, city, use, (x, 0), (x, 0)) }
+  for x, use in ["homes", "shops", "factory", "park", "station"] {
+    _ = zone(host, city, use, (x, 0), (x, 0))
+  }
+
   _ = consent(host, city, 1, true)
   _ = host.post("{city}/nights", "")
   Customer {

@@ -23,6 +23,7 @@ fn use_of(zone: Zone) -> Use {
     :shops => Use { zone, upkeep: 20, jobs: 8, wage: 200 }
     :factory => Use { zone, upkeep: 50, jobs: 20, wage: 240 }
     :park => Use { zone, upkeep: 30 }
+    :station => Use { zone, upkeep: 50 }
   }
 }
 

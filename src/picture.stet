@@ -19,6 +19,7 @@ table fill_of(zone: Zone) -> Str {
   :shops   => "#a9c8f0"
   :factory => "#c3aed6"
   :park    => "#8cc58a"
+  :station => "#7fd6d0"
 }
 
 fn road_fill(road: Road, cars: Int) -> Str {
@@ -69,6 +70,7 @@ fn draw_lot(city: City, lot: Lot) -> Html {
     :street => if cars > 0 { "{cars}" } else { "" }
     :homes | :shops | :factory => "{city.town.occupants(lot)}/{zone.capacity()}"
     :park => "♣"
+    :station => "T"
     :empty => ""
   }
 

@@ -10,6 +10,7 @@ pub table Zone | symbol: Str | price: Int | upkeep: Int | dwellings: Int | jobs:
   shops        | "S"         | 500        | 20          | 0              | 8         | 200
   factory      | "F"         | 1000       | 50          | 0              | 20        | 240
   park         | "P"         | 500        | 30          | 0              | 0         | 0
+  station      | "T"         | 2000       | 50          | 0              | 0         | 0
 }
 
 pub Zone is Json
