@@ -74,6 +74,10 @@ Scores are whole numbers, and each part is rounded by itself before they're adde
 
 A report gives a borough's revenue, its population, the cars on each road that was used, and how many households left for where and why. The reason is whatever the move improved most: `no_job`, `low_pay`, `high_tax`, `long_commute`, `traffic`, `few_parks` or `smoke`.
 
+### The metro
+
+A line joins any two lots. A mayor may order up to 10 trains on each of eight lines that have an end in their borough. Ordering is free, and 0 withdraws. A line's `status` is `needs_consent` until each end's borough has an order, then `needs_stations` until both ends are stations, and then `open`. Orders outlast rezoning and resignation. Ends, lines and homes are ordered by borough, then north, then west.
+
 ## Routes
 
 Bodies are JSON, and a point is `{"x": 7, "y": 1}`. Apart from the first two rows, a request needs `Authorization: Bearer TOKEN`. A write that repeats an `Idempotency-Key` header isn't done twice. A refusal looks like `{"error": "cannot_afford", "message": "…"}`.
@@ -87,12 +91,13 @@ Bodies are JSON, and a point is `{"x": 7, "y": 1}`. Apart from the first two row
 | `GET /cities` | a member | | Lists the caller's cities |
 | `POST /cities/:id/mayors` | a member | `code`, `borough_name` | Joins a city |
 | `DELETE /cities/:id/mayors/me` | a mayor | | Resigns |
-| `GET /cities/:id` | a mayor | | Shows the boroughs, map, buildings and bridges |
+| `GET /cities/:id` | a mayor | | Shows the boroughs, map, buildings, bridges and lines |
 | `GET /cities/:id/map.svg` | a mayor | | Draws the city and its traffic |
 | `GET /cities/:id/reports?limit=1` | a mayor | | Returns up to 30 of their borough's reports, newest first |
 | `POST /cities/:id/zoning` | a mayor | `zone`, `from`, optional `to` | Zones a lot or a rectangle, all or nothing |
 | `PUT /cities/:id/tax` | a mayor | `percent`, 0 to 100 | Sets their tax rate |
 | `PUT /cities/:id/bridges` | a mayor | `from`, `to`, `consent` | Gives (`true`) or takes back (`false`) their consent |
+| `PUT /cities/:id/lines` | a mayor | `from`, `to`, `trains`, 0 to 10 | Sets their order of trains on a line, and returns the line |
 | `POST /cities/:id/invitation` | the host | | Returns a `code` for friends, and ends the last one |
 | `DELETE /cities/:id/invitation` | the host | | Ends the code |
 | `PUT /cities/:id/newcomers` | the host | `per_night`, 0 to 5,000 | Sets how quickly newcomers arrive |

@@ -3,6 +3,7 @@ import sha256
 import server/store
 import ./refusals { Refusal }
 import ./grid { BoroughId, Crossing, Lot }
+import ./metro { Line, Trains }
 import ./night { Policies }
 import ./outlook { Outlook }
 import ./reports { Report }
@@ -12,6 +13,9 @@ import ./town { Town }
 import ./zones { Zone }
 
 const starting_treasury = 10_000
+
+// How many lines a borough may have orders on.
+const max_lines = 8
 
 pub type Name = Text
   where not it.is_blank() and it.char_count() <= 60, "must have 1 to 60 characters",
@@ -30,8 +34,11 @@ pub data Borough {
   mayor: Mayor?,
   treasury: Int = starting_treasury,
   tax_percent: TaxPercent = 10,
-  consents: List<Crossing> = [],  // where it agrees to a bridge
+  consents: List<Crossing> = [],      // where it agrees to a bridge
+  orders: Map<Line, Trains> = Map(),  // An order of 0 is left out.
 }
+
+pub fn Borough.trains_on(self, line: Line) -> Trains { @orders.get(line) else 0 }
 
 pub type City {
   pub readonly name: Name,
@@ -173,6 +180,37 @@ pub fn City.open_bridges(self) -> List<Crossing> {
   }
 
   @proposed_bridges().filter(crossing => @bridge_status(crossing) == :open)
+}
+
+// ## The metro
+
+// An order of 0 trains withdraws the borough's order.
+pub fn City.set_order(edit self, borough: BoroughId, line: Line, trains: Trains) {
+  if not line.touches(borough) { fail Refusal.not_your_land }
+  if line.high >= @town.zones.size { fail Refusal.no_neighbor }
+  edit orders = @boroughs[borough].orders
+  if trains > 0 and not orders.has(line) and orders.size >= max_lines {
+    fail Refusal.too_many_lines
+  }
+
+  if trains > 0 { orders[line] = trains } else { orders.swap_remove(line) }
+}
+
+pub type LineStatus = needs_consent | needs_stations | open
+
+pub fn City.line_status(self, line: Line) -> LineStatus {
+  ends = [line.low, line.high]
+  if not ends.all(lot => @boroughs[grid.borough_of(lot)].trains_on(line) > 0) {
+    return :needs_consent
+  }
+
+  if ends.all(lot => @town.zones[lot] == :station) { :open } else { :needs_stations }
+}
+
+// Returns each line on which some borough has an order, in the order of their ends.
+pub fn City.ordered_lines(self) -> List<Line> {
+  lines = Set.of(@boroughs.flat_map(borough => borough.orders.keys())).keys()
+  lines.sorted_by(line => (line.low, line.high))
 }
 
 // ## Nights

@@ -624,6 +624,110 @@ test "a station needs no street, and is on the map and in the picture" with scen
   })
 }
 
+fn ends(from: (Int, Int), to: (Int, Int)) -> Text {
+  "\"from\":{point(from.0, from.1)},\"to\":{point(to.0, to.1)}"
+}
+
+fn order(mayor: TestClient, city: Str, from: (Int, Int), to: (Int, Int), trains: Int) -> Reply {
+  mayor.put("{city}/lines", "\{{ends(from, to)},\"trains\":{trains}}")
+}
+
+fn refusal(reply: Reply) -> Text { "{reply.status()} {reply.text_at("error")}" }
+
+test "a line opens once both boroughs have ordered trains and both ends are stations"
+    with scenarios {
+  with_server(() => {
+    (ann, bo, city) = two_mayors()
+    expect order(bo, city, (15, 2), (1, 2), 1).text_at("status") == "needs_consent"
+    expect order(ann, city, (1, 2), (15, 2), 2).text_at("status") == "needs_stations"
+    build_station(ann, city, (1, 2))
+    expect ann.get(city).text_at("lines.0.status") == "needs_stations"
+    build_station(bo, city, (15, 2))
+
+    told = order(bo, city, (15, 2), (1, 2), 1).body
+    expect told
+      == `{"from":{"x":1,"y":2},"to":{"x":15,"y":2},`
+        + `"orders":[{"borough":0,"trains":2},{"borough":1,"trains":1}],"status":"open"}`
+
+    // Orders outlast a resignation and a restart, and pass to whoever takes the borough over.
+    expect bo.delete("{city}/mayors/me").status() == 204
+    kill()
+    start([])
+    expect ann.get(city).json_at("lines") == "[{told}]"
+    cy = sign_up("cy")
+    _ = join(cy, city, invite(ann, city))
+    withdrawn = order(cy, city, (1, 2), (15, 2), 0)
+    expect withdrawn.json_at("orders") == `[{"borough":0,"trains":2}]`
+    expect withdrawn.text_at("status") == "needs_consent"
+    expect ann.get(city).int_at("boroughs.0.treasury") == 8000  // Ordering is free.
+  })
+}
+
+test "lines and their ends are in order of borough, then north, then west" with scenarios {
+  with_server(() => {
+    (ann, bo, city) = two_mayors()
+    _ = order(bo, city, (8, 0), (7, 7), 1)
+    for to in [(8, 0), (0, 7), (6, 1), (5, 1)] { _ = order(ann, city, to, (7, 0), 1) }
+    seen = ann.get(city)
+    listed = List.filled_by(seen.int_at("lines.size"), i => {
+      ["from.x", "from.y", "to.x", "to.y"].map(field => seen.int_at("lines.{i}.{field}"))
+    })
+
+    expect listed == [[7, 0, 5, 1], [7, 0, 6, 1], [7, 0, 0, 7], [7, 0, 8, 0], [7, 7, 8, 0]]
+  })
+}
+
+test "an order is refused for its ends, its size or a ninth line" with scenarios {
+  with_server(() => {
+    (ann, bo, city) = two_mayors()
+    for trains in [11, -1] {
+      expect order(ann, city, (0, 0), (0, 1), trains).status() == 400
+    }
+
+    expect order(sign_up("eve"), city, (0, 0), (0, 1), 1).status() == 404
+    for x in 0..8 {
+      expect order(ann, city, (0, 0), (x, 1), 1).text_at("status") == "needs_stations"
+    }
+
+    // Each of these would also be a ninth line.
+    expect refusal(order(ann, city, (9, 1), (9, 1), 1)) == "400 not_a_line"
+    expect refusal(order(ann, city, (9, 1), (16, 1), 1)) == "403 not_your_land"
+    expect refusal(order(ann, city, (1, 1), (16, 1), 1)) == "409 no_neighbor"
+    expect refusal(order(ann, city, (0, 0), (0, 2), 1)) == "409 too_many_lines"
+
+    // A neighbor's order doesn't use up a line, and agreeing to it would.
+    expect order(bo, city, (7, 7), (8, 7), 1).status() == 200
+    expect refusal(order(ann, city, (7, 7), (8, 7), 1)) == "409 too_many_lines"
+    expect order(bo, city, (7, 7), (8, 7), 0).status() == 200
+
+    expect order(ann, city, (0, 0), (0, 2), 0).status() == 200
+    expect order(ann, city, (0, 0), (0, 1), 5).int_at("orders.0.trains") == 5
+    withdrawn = order(ann, city, (0, 0), (0, 1), 0)
+    expect withdrawn.json_at("orders") == "[]" and withdrawn.text_at("status") == "needs_consent"
+    seen = ann.get(city)
+    expect seen.int_at("lines.size") == 7 and seen.json_at("lines.0.to") == point(1, 1)
+    expect order(ann, city, (0, 0), (0, 2), 1).status() == 200
+  })
+}
+
+test "of orders at once, both neighbors' are kept, and only one gets the eighth line"
+    with scenarios {
+  with_server(() => {
+    (ann, bo, city) = two_mayors()
+    for x in 0..7 { _ = order(ann, city, (x, 0), (8, 0), 1) }
+    statuses = simulate(only: [], () => tasks.map_index(4, i => match i {
+      0 => order(ann, city, (0, 0), (8, 0), 3).status()
+      1 => order(bo, city, (0, 0), (8, 0), 4).status()
+      else => order(ann, city, (i, 1), (8, 0), 1).status()
+    }))
+
+    expect statuses.sorted() == [200, 200, 200, 409]
+    seen = bo.get(city)
+    expect seen.int_at("lines.size") == 8
+    expect counts(seen, ["lines.0.orders.0.trains", "lines.0.orders.1.trains"]) == [3, 4]
+  })
+}
+
 // ## What's hidden
 
 // Plays ten nights in which the mayor's residents lose the way to work, and all leave. With no tax,
@@ -665,7 +769,8 @@ test "no route tells a mayor what's in their neighbor's reports" with scenarios 
       () => cut_off_residents(ann, owner, city, x, on_night: 1),
       () => cut_off_residents(ann, owner, city, x, on_night: 3),
     )
-    _ = consent(neighbor, city, 1, true)  // two_worlds can't make up a crossing.
+    _ = consent(neighbor, city, 1, true)  // two_worlds can't make up a crossing, or a line.
+    _ = order(neighbor, city, (0, 0), (8, 0), 1)
     worlds.also_get(["{city}/reports?limit=30"])
   })
 }
@@ -697,6 +802,7 @@ test "no route tells an outsider that a city exists" with scenarios {
 
     for outsider in [eve, anonymous()] {
       _ = consent(outsider, "/cities/{founded.text_at("id")}", 1, true)
+      _ = order(outsider, "/cities/{founded.text_at("id")}", (0, 0), (1, 0), 1)
     }
   })
 }
@@ -715,6 +821,7 @@ fn set_up_customer(name: Str) -> Customer {
   }
 
   _ = consent(host, city, 1, true)
+  _ = order(host, city, (4, 0), (8, 0), 1)
   _ = host.post("{city}/nights", "")
   Customer {
     people: [host, neighbor, leaver],

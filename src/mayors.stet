@@ -4,6 +4,7 @@ import server/http { Request, Response, SignedIn }
 import server/verbs { Verbs }
 import ./city { Newcomers, TaxPercent }
 import ./grid { Point }
+import ./metro { Trains }
 import ./refusals { Refusal }
 import ./views
 import ./state { database }
@@ -12,6 +13,7 @@ import ./zones { Zone }
 pub fn add_routes(edit router: http.Router<Text>) {
   router.write("POST /cities/:city_id/zoning", zone)
   router.write("PUT /cities/:city_id/bridges", set_consent)
+  router.write("PUT /cities/:city_id/lines", set_order)
   router.write("PUT /cities/:city_id/tax", set_tax)
   router.write("PUT /cities/:city_id/newcomers", set_newcomers)
 }
@@ -39,6 +41,19 @@ fn set_consent(caller: SignedIn<Text>, request: Request, city_id: Str, sent: Con
     state.as_mayor(tx, city_id, (city, borough) => {
       city.set_consent(borough, crossing, sent.consent)
       http.json_of(200, views.bridge_view(city, crossing))
+    })
+  })
+}
+
+data Order is Json { from: Point, to: Point, trains: Trains }
+
+fn set_order(caller: SignedIn<Text>, request: Request, city_id: Str, order: Order) -> Response {
+  line =
+    metro.line_between(order.from.lot(), order.to.lot()) else fail Refusal.not_a_line.to_error()
+  database.write(request, caller, (state, tx) => {
+    state.as_mayor(tx, city_id, (city, borough) => {
+      city.set_order(borough, line, order.trains)
+      http.json_of(200, views.line_view(city, line))
     })
   })
 }

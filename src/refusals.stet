@@ -10,6 +10,8 @@ pub type Refusal =
   | people_live_there
   | not_a_crossing
   | no_neighbor
+  | not_a_line
+  | too_many_lines
 
 pub fn Refusal.to_error(self) -> error.Error {
   code: error.Sentence = "{self}"
@@ -23,5 +25,7 @@ pub fn Refusal.to_error(self) -> error.Error {
     :not_a_crossing =>
       error.bad_request("A bridge joins two lots that face each other across a border.", code)
     :no_neighbor => error.conflict("There's no borough on the other side yet.", code)
+    :not_a_line => error.bad_request("A line joins two different lots.", code)
+    :too_many_lines => error.conflict("A borough can only have orders on eight lines.", code)
   }
 }

@@ -2,6 +2,7 @@
 // would notice if a rule were weakened or removed.
 import ./city { Mayor }
 import ./zones { Zone }
+import ./metro
 
 fn mayor(name: Str) -> Mayor { Mayor { id: name, name } }
 
@@ -154,6 +155,18 @@ test "only its mayor can govern a borough" {
   crossing = grid.Crossing { low: 7, high: 64 }
   expect may_change("bo", city => city.set_consent(1, crossing, true))
   expect not may_change("ann", city => city.set_consent(1, crossing, true))
+}
+
+test "only its mayor can change a borough's orders" {
+  line = metro.Line { low: 7, high: 64 }
+  var state = three_mayors()
+  state.edit_city(city => city.set_order(1, line, each(0, 2)))
+  state.edit_city(city => city.set_order(0, line, 1))
+  expect broken_rule(state, "bo", it => it.edit_city(city => city.set_order(1, line, 3))) is none
+  expect broken_rule(state, "ann", it => it.edit_city(city => city.set_order(1, line, 3)))
+    == "only its mayor can govern a borough"
+  expect broken_rule(state, "bo", it => it.edit_city(city => city.set_order(0, line, 0)))
+    == "only its mayor can govern a borough"
 }
 
 fn pass_extra_night(edit state: State) {

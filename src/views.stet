@@ -3,6 +3,7 @@
 import json { Json }
 import ./city { City }
 import ./grid { BoroughId, Crossing, Point }
+import ./metro { Line }
 import ./town { Town }
 import ./zones { Zone }
 import ./state { Seat }
@@ -19,6 +20,7 @@ pub data CityView {
   map: List<Text>,
   buildings: List<BuildingView>,
   bridges: List<BridgeView>,
+  lines: List<LineView>,
 }
 
 pub CityView is Json
@@ -72,6 +74,7 @@ pub fn city_view(seat: Seat) -> CityView {
     map: map_rows(city.town),
     buildings: buildings_of(city.town),
     bridges: city.proposed_bridges().map(crossing => bridge_view(city, crossing)),
+    lines: city.ordered_lines().map(line => line_view(city, line)),
   }
 }
 
@@ -115,5 +118,22 @@ pub fn bridge_view(city: City, crossing: Crossing) -> BridgeView {
     to: grid.point_of(crossing.high),
     status: city.bridge_status(crossing).name,
     agreed_by: sides.filter(side => city.boroughs[side].consents.has(crossing)),
+  }
+}
+
+pub data OrderView { borough: BoroughId, trains: Int }
+pub data LineView { from: Point, to: Point, orders: List<OrderView>, status: Text }
+pub LineView is Json
+
+pub fn line_view(city: City, line: Line) -> LineView {
+  orders = List.filled_by(city.boroughs.size, id => {
+    OrderView { borough: id, trains: city.boroughs[id].trains_on(line) }
+  })
+
+  LineView {
+    from: grid.point_of(line.low),
+    to: grid.point_of(line.high),
+    orders: orders.filter(order => order.trains > 0),
+    status: city.line_status(line).name,
   }
 }
