@@ -78,6 +78,8 @@ A report gives a borough's revenue, its population, the cars on each road that w
 
 A line joins any two lots. A mayor may order up to 10 trains on each of eight lines that have an end in their borough. Ordering is free, and 0 withdraws. A line's `status` is `needs_consent` until each end's borough has an order, then `needs_stations` until both ends are stations, and then `open`. Orders outlast rezoning and resignation. Ends, lines and homes are ordered by borough, then north, then west.
 
+Each train on an open line costs the borough that ordered it 100 a night, and adds 10 seats, which both directions share. If a borough's treasury at the start of the night can't cover all of those trains, none of them runs, and it pays for none. Its partners' trains still run.
+
 ## Routes
 
 Bodies are JSON, and a point is `{"x": 7, "y": 1}`. Apart from the first two rows, a request needs `Authorization: Bearer TOKEN`. A write that repeats an `Idempotency-Key` header isn't done twice. A refusal looks like `{"error": "cannot_afford", "message": "…"}`.

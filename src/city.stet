@@ -3,7 +3,7 @@ import sha256
 import server/store
 import ./refusals { Refusal }
 import ./grid { BoroughId, Crossing, Lot }
-import ./metro { Line, Trains }
+import ./metro { Line, Service, Trains }
 import ./night { Policies }
 import ./outlook { Outlook }
 import ./reports { Report }
@@ -213,12 +213,38 @@ pub fn City.ordered_lines(self) -> List<Line> {
   lines.sorted_by(line => (line.low, line.high))
 }
 
+pub fn City.open_lines(self) -> List<Line> {
+  @ordered_lines().filter(line => @line_status(line) == :open)
+}
+
+// What it would cost to run all of a borough's trains on open lines.
+fn City.cost_of_trains(self, borough: Borough) -> Int {
+  metro.train_price * @open_lines().sum(line => borough.trains_on(line))
+}
+
+// A borough runs all of those trains or none.
+fn City.runs_trains(self, borough: Borough) -> Bool { @cost_of_trains(borough) <= borough.treasury }
+
+fn City.train_bill(self, borough: Borough) -> Int {
+  if @runs_trains(borough) { @cost_of_trains(borough) } else { 0 }
+}
+
+// Returns each open line with tonight's seats.
+fn City.services(self) -> List<Service> {
+  running = @boroughs.filter(borough => @runs_trains(borough))
+  @open_lines().map(line => {
+    Service(line, metro.seats_per_train * running.sum(borough => borough.trains_on(line)))
+  })
+}
+
 // ## Nights
 
 fn City.policies(self) -> Policies {
   Policies {
     tax_percents: @boroughs.map(borough => Int(borough.tax_percent)),
     open_bridges: @open_bridges(),
+    services: @services(),
+    train_bills: @boroughs.map(borough => @train_bill(borough)),
     newcomers: @newcomers_per_night,
   }
 }

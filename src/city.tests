@@ -162,6 +162,39 @@ test "a borough in debt can't build, but can clear land" {
   expect city.rezone(0, grid.lots_of(0), :empty) == 0
 }
 
+// ## Paying for trains
+
+// Ann has 3 trains to Bo's borough, 2 within her own, and 10 on a line that he hasn't agreed to. Bo
+// has 1 train.
+fn metro_city() -> City {
+  var city = two_boroughs()
+  for lot in [0, 7, 64] { city.town.rezone(lot, :station) }
+  for (low, high, trains) in [(0, 64, 3), (0, 7, 2), (7, 64, 10)] {
+    city.set_order(0, Line { low, high }, trains)
+  }
+
+  city.set_order(1, Line { low: 0, high: 64 }, 1)
+  city
+}
+
+test "a borough runs all of its trains on open lines, or none" {
+  (treasury, bill, seats): (Int, Int, List<Int>) =
+    each((500, 500, [20, 40]), (499, 0, [0, 10]), (0, 0, [0, 10]), (-1, 0, [0, 10]))
+  var city = metro_city()
+  city.boroughs[0].treasury = treasury
+  [ann, bo] = city.pass_night() else panic("there are two boroughs")
+  expect (ann.revenue.trains, bo.revenue.trains) == (bill, 100)
+  expect ann.lines.map(it => it.seats) == seats and bo.lines == ann.lines[1..]
+  expect city.boroughs[0].treasury == treasury + 200 - 100 - bill
+}
+
+test "a borough whose mayor has resigned still runs its trains" {
+  var city = metro_city()
+  city.resign(1)
+  bo = city.pass_night()[1]
+  expect bo.revenue.trains == 100 and bo.lines.map(it => it.seats) == [40]
+}
+
 // ## Whole games
 
 // The boroughs have streets along every third row and at both edges, and the rest at random.

@@ -728,6 +728,70 @@ test "of orders at once, both neighbors' are kept, and only one gets the eighth 
   })
 }
 
+// The two ends of the line in `metro_city`.
+const west_end = (1, 2)
+const east_end = (15, 2)
+
+// Ann's 48 households drive to Bo's factories, and no more will come. Each mayor has a station, and
+// 24 of the households can walk to Ann's.
+fn metro_city() -> (TestClient, TestClient, Text) {
+  (ann, bo, city) = two_mayors()
+  expect zone(ann, city, "street", (0, 1), (7, 1)).status() == 200
+  expect zone(ann, city, "homes", (0, 0), (5, 0)).status() == 200
+  expect zone(bo, city, "street", (8, 1), (15, 1)).status() == 200
+  expect zone(bo, city, "factory", (12, 2), (14, 2)).status() == 200
+  for mayor in [ann, bo] { expect consent(mayor, city, 1, true).status() == 200 }
+  expect ann.put("{city}/newcomers", `{"per_night":48}`).status() == 204
+  expect ann.post("{city}/nights", "").int_at("newcomers") == 48
+  expect ann.put("{city}/newcomers", `{"per_night":0}`).status() == 204
+  build_station(ann, city, west_end)
+  build_station(bo, city, east_end)
+  (ann, bo, city)
+}
+
+// Each mayor orders their number of trains from `west_end` to `to`.
+fn order_together(mayors: [TestClient], city: Str, to: (Int, Int), trains: [Int]) {
+  for side, mayor in mayors {
+    expect order(mayor, city, west_end, to, trains[side]).status() == 200
+  }
+}
+
+test "a line that isn't open costs nothing, and changes nothing" with scenarios {
+  (trains, status) =
+    each(([0, 0], none), ([10, 0], some("needs_consent")), ([2, 1], some("needs_stations")))
+  with_server(() => {
+    (ann, bo, city) = metro_city()
+    order_together([ann, bo], city, east_end, trains)
+    if status == "needs_stations" { _ = zone(bo, city, "empty", east_end, east_end) }
+    if status is some(expected) {
+      seen = ann.get(city)
+      expect seen.text_at("lines.0.status") == expected
+      expect seen.int_at("lines.0.orders.size") == trains.count(it => it > 0)
+    }
+
+    report = ann.post("{city}/nights", "")
+    expect cars_on_bridge(report) == 48 and report.int_at("unhappy") == 42
+    for mayor in [ann, bo] {
+      told = mayor.get("{city}/reports")
+      expect told.int_at("reports.0.revenue.trains") == 0
+        and told.json_at("reports.0.lines") == "[]"
+    }
+  })
+}
+
+test "each borough pays for its own trains" with scenarios {
+  with_server(() => {
+    (ann, bo, city) = metro_city()
+    order_together([ann, bo], city, east_end, [2, 1])
+    report = ann.post("{city}/nights", "")
+    expect counts(report, ["revenue.tax_on_residents", "revenue.upkeep"]) == [576, 250]
+    expect counts(report, ["revenue.trains", "revenue.net", "lines.0.seats"]) == [200, 326, 30]
+    expect ann.get(city).int_at("boroughs.0.treasury") == 5126
+    told = bo.get("{city}/reports")
+    expect counts(told, ["reports.0.revenue.trains", "reports.0.revenue.net"]) == [100, 396]
+  })
+}
+
 // ## What's hidden
 
 // Plays ten nights in which the mayor's residents lose the way to work, and all leave. With no tax,

@@ -2,19 +2,28 @@
 import ./commutes { Commute }
 import ./grid { Crossing, Lot }
 import ./market { Market }
+import ./metro { Service }
 import ./outlook { Outlook }
 import ./residents { Move }
 import ./roads { Network, Traffic }
 import ./town { Town }
 
 // What the mayors and the host have decided.
-pub data Policies { tax_percents: List<Int>, open_bridges: List<Crossing>, newcomers: Size }
+pub data Policies {
+  tax_percents: List<Int>,
+  open_bridges: List<Crossing>,
+  services: List<Service>,
+  train_bills: List<Int>,  // by borough
+  newcomers: Size,
+}
 
 // What happened. `outlook` is the one by which households moved.
 pub data Night {
   number: Size,
   commutes: List<Commute>,
   traffic: Traffic,
+  services: List<Service>,
+  train_bills: List<Int>,
   outlook: Outlook,
   moves: List<Move>,
   newcomers_homes: List<Lot>,
@@ -51,5 +60,14 @@ pub fn run(
   moves.append(residents.lose_the_fed_up(edit town, outlook))
   newcomers_homes =
     residents.welcome_newcomers(edit town, outlook, market, next_household_id, policies.newcomers)
-  Night { number, commutes: trips, traffic, outlook, moves, newcomers_homes }
+  Night {
+    number,
+    commutes: trips,
+    traffic,
+    services: policies.services,
+    train_bills: policies.train_bills,
+    outlook,
+    moves,
+    newcomers_homes,
+  }
 }

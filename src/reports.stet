@@ -3,6 +3,7 @@ import json { Json }
 import ./commutes { Commute }
 import ./residents
 import ./grid { BoroughId, Point }
+import ./metro { Service }
 import ./night { Night }
 import ./roads { Road }
 import ./scores { Reason }
@@ -23,11 +24,19 @@ pub data Report {
   moved_within: Int,
   departures: List<Departures>,
   traffic: List<TrafficCount>,
+  lines: List<LineCount> = [],
 }
 
 pub Report is Json
 
-pub data Revenue { tax_on_residents: Int, tax_on_workers: Int, grant: Int, upkeep: Int, net: Int }
+pub data Revenue {
+  tax_on_residents: Int,
+  tax_on_workers: Int,
+  grant: Int,
+  upkeep: Int,
+  trains: Int = 0,
+  net: Int,
+}
 
 // The households that left for one reason and one borough. `to_borough` is none if they left the
 // city.
@@ -36,6 +45,9 @@ pub Departures is Json { writes_null = true }
 
 // A street lot, or a bridge if it has a `bridge_to`.
 pub data TrafficCount { at: Point, bridge_to: Point?, cars: Int, capacity: Int, delay_seconds: Int }
+
+// An open line.
+pub data LineCount { from: Point, to: Point, seats: Int }
 
 // `town` is as the night has left it.
 pub fn report_on(borough: BoroughId, town: Town, night: Night) -> Report {
@@ -56,6 +68,7 @@ pub fn report_on(borough: BoroughId, town: Town, night: Night) -> Report {
     moved_within: moves_here.count(move => grid.borough_of(move.from) == borough),
     departures: departures_from(borough, night),
     traffic: traffic_in(borough, night),
+    lines: night.services.filter(it => it.line.touches(borough)).map(it => line_count(it)),
   }
 }
 
@@ -68,8 +81,9 @@ fn revenue_of(borough: BoroughId, town: Town, night: Night) -> Revenue {
   }
 
   upkeep = grid.lots_of(borough).sum(lot => town.zones[lot].upkeep)
-  net = tax_on_residents + tax_on_workers + nightly_grant - upkeep
-  Revenue { tax_on_residents, tax_on_workers, grant: nightly_grant, upkeep, net }
+  trains = night.train_bills[borough]
+  net = tax_on_residents + tax_on_workers + nightly_grant - upkeep - trains
+  Revenue { tax_on_residents, tax_on_workers, grant: nightly_grant, upkeep, trains, net }
 }
 
 // The largest group comes first.
@@ -110,5 +124,13 @@ fn traffic_count(road: Road, cars: Int) -> TrafficCount {
     cars,
     capacity: road.capacity(),
     delay_seconds: road.delay_seconds(cars),
+  }
+}
+
+fn line_count(service: Service) -> LineCount {
+  LineCount {
+    from: grid.point_of(service.line.low),
+    to: grid.point_of(service.line.high),
+    seats: service.seats,
   }
 }

@@ -15,6 +15,8 @@ fn reports_on(town: Town, moves: [Move]) -> List<Report> {
     number: 1,
     commutes: [],
     traffic: Traffic(),
+    services: [],
+    train_bills: [0, 0],
     outlook,
     moves: copy moves,
     newcomers_homes: [],
