@@ -53,7 +53,7 @@ Half of a wage is taxed by the worker's own borough, and half by their job's.
 Each night, at midnight UTC or when the host calls one:
 
 1. Workers who can't reach their job lose it. Some take better ones, and then the jobless take what's left.
-2. Commuters set out in eight passes. Each takes the quickest roads that the earlier ones have left it, and pays tax.
+2. Commuters set out in eight passes. Each takes the quickest roads or metro line that the earlier ones have left it, and pays tax.
 3. Unhappy households move to better homes in any borough. Those who have been worse off than "elsewhere" for too long have a last look, for another home or just another job. If nothing will do, they leave the city.
 4. Newcomers look around, as many as the host allows (20 at first). They stay if a free home and job beat elsewhere.
 
@@ -79,6 +79,12 @@ A report gives a borough's revenue, its population, the cars on each road that w
 A line joins any two lots. A mayor may order up to 10 trains on each of eight lines that have an end in their borough. Ordering is free, and 0 withdraws. A line's `status` is `needs_consent` until each end's borough has an order, then `needs_stations` until both ends are stations, and then `open`. Orders outlast rezoning and resignation. Ends, lines and homes are ordered by borough, then north, then west.
 
 Each train on an open line costs the borough that ordered it 100 a night, and adds 10 seats, which both directions share. If a borough's treasury at the start of the night can't cover all of those trains, none of them runs, and it pays for none. Its partners' trains still run.
+
+A worker can ride one line, if their home is within 3 steps of one end, and their job within 3 of the other. Nobody walks across a border, and the job must still be reachable by road. The trip takes 3 minutes, plus 1 for each step walked, plus 1 for each whole 4 steps between the stations.
+
+In their pass, a commuter takes the quickest line with a seat left, if it's strictly quicker than their drive. Ties go to the earlier line. Within a pass, they board in order of home, then of arrival. A rider puts no car on any road, and is taxed as usual. A line turns away each commuter who finds it full, and would have been strictly quicker on it than by the way they took.
+
+A report's `revenue` has the cost of the borough's `trains`, which comes off `net`. Its `lines` gives each open line with an end in the borough: `from`, `to`, `seats`, `riders` and `turned_away`.
 
 ## Routes
 

@@ -1,14 +1,15 @@
-// The rush hour. Commuters set out in several passes, and each pass takes the quickest roads that
-// the earlier ones have left it.
+// The rush hour. Commuters set out in several passes, and each pass takes the quickest roads and
+// trains that the earlier ones have left it.
 import ./grid { Lot }
+import ./metro { Service }
 import ./roads { Network, Road, Traffic, is_way }
 
 const passes = 8
 
 pub data Commute { home: Lot, job: Lot }
 
-// Every commute has to have a way to its job.
-pub fn route(network: Network, commutes: [Commute]) -> Traffic {
+// Every commute has to have a way to its job by road. `commutes` are in order of arrival.
+pub fn route(network: Network, commutes: [Commute], edit services: List<Service>) -> Traffic {
   claim every road, _ in result { network.roads.has(road) }
 
   // Dealing these out in order spreads each lot's commuters over the passes.
@@ -24,8 +25,10 @@ pub fn route(network: Network, commutes: [Commute]) -> Traffic {
     for home, jobs in setting_out {
       routes = network.routes_from(home, legs)
       for job in jobs {
-        roads = routes.roads_to(job) else panic("nobody keeps a job that they can't reach")
-        drive(edit traffic, Commute { home, job }, roads)
+        commute = Commute { home, job }
+        (some(by_car), some(roads)) = (routes.trip_to(job), routes.roads_to(job))
+          else panic("nobody keeps a job that they can't reach")
+        if not metro.board(edit services, commute, by_car) { drive(edit traffic, commute, roads) }
       }
     }
   }

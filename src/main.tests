@@ -792,6 +792,107 @@ test "each borough pays for its own trains" with scenarios {
   })
 }
 
+// Returns the seats, the riders and the number turned away on each line of a mayor's last report.
+fn line_counts(mayor: TestClient, city: Str) -> List<List<Int>> {
+  told = mayor.get("{city}/reports")
+  List.filled_by(told.int_at("reports.0.lines.size"), i => {
+    ["seats", "riders", "turned_away"].map(field => told.int_at("reports.0.lines.{i}.{field}"))
+  })
+}
+
+test "riders leave their cars at home, until the seats run out" with scenarios {
+  (anns_trains, seats, riders, turned_away, cars) = each((2, 30, 24, 0, 24), (1, 20, 20, 4, 28))
+  with_server(() => {
+    (ann, bo, city) = metro_city()
+    order_together([ann, bo], city, east_end, [anns_trains, 1])
+    report = ann.post("{city}/nights", "")
+    expect cars_on_bridge(report) == cars
+    expect report.json_at("lines.0.from") == point(1, 2)
+      and report.json_at("lines.0.to") == point(15, 2)
+    for mayor in [ann, bo] {
+      expect line_counts(mayor, city) == [[seats, riders, turned_away]]
+    }
+  })
+}
+
+test "a line is no way to a job that the roads don't reach" with scenarios {
+  with_server(() => {
+    (ann, bo, city) = metro_city()
+    order_together([ann, bo], city, east_end, [2, 1])
+    _ = consent(bo, city, 1, false)
+    report = ann.post("{city}/nights", "")
+    expect counts(report, ["revenue.trains", "population", "jobless"]) == [200, 41, 41]
+    expect line_counts(ann, city) == [[30, 0, 0]]
+  })
+}
+
+test "a borough that can't pay for all of its trains is left with its partner's" with scenarios {
+  (trains, on_line, cars, bill, treasury) =
+    each((8, [90, 24, 0], 24, 800, 286), (9, [10, 10, 14], 38, 0, 1086))
+  with_server(() => {
+    (ann, bo, city) = metro_city()
+    expect zone(ann, city, "park", (0, 7), (7, 7)).int_at("treasury") == 800
+    order_together([ann, bo], city, east_end, [trains, 1])
+    report = ann.post("{city}/nights", "")
+    expect line_counts(ann, city) == [on_line] and cars_on_bridge(report) == cars
+    expect report.int_at("revenue.trains") == bill
+    expect bo.get("{city}/reports").int_at("reports.0.revenue.trains") == 100
+    seen = ann.get(city)
+    expect seen.int_at("boroughs.0.treasury") == treasury
+      and seen.text_at("lines.0.status") == "open"
+  })
+}
+
+test "a second line takes the rest, and the first only turns them away if it's quicker"
+    with scenarios {
+  (second_end, listed_first, on_lines) = each(
+    ((14, 3), east_end, [[20, 20, 0], [20, 4, 0]]),
+    ((14, 0), (14, 0), [[20, 4, 0], [20, 20, 4]]),
+  )
+  with_server(() => {
+    (ann, bo, city) = metro_city()
+    build_station(bo, city, second_end)
+    for to in [east_end, second_end] { order_together([ann, bo], city, to, [1, 1]) }
+    report = ann.post("{city}/nights", "")
+    expect report.json_at("lines.0.to") == point(listed_first.0, listed_first.1)
+    expect line_counts(ann, city) == on_lines.map(it => copy it[..])
+      and cars_on_bridge(report) == 24
+    for mayor in [ann, bo] {
+      expect mayor.get("{city}/reports").int_at("reports.0.revenue.trains") == 200
+    }
+  })
+}
+
+test "nobody walks to a station across a border" with scenarios {
+  with_server(() => {
+    (ann, bo, city) = metro_city()
+    build_station(bo, city, (8, 0))
+    expect order(bo, city, (8, 0), east_end, 1).text_at("status") == "open"
+    expect cars_on_bridge(ann.post("{city}/nights", "")) == 48
+    expect line_counts(ann, city) == [] and line_counts(bo, city) == [[10, 0, 0]]
+    expect bo.get("{city}/reports").int_at("reports.0.revenue.trains") == 100
+  })
+}
+
+test "a tie goes to the car" with scenarios {
+  with_server(() => {
+    ann = sign_up("ann")
+    city = found_city(ann)
+    _ = zone(ann, city, "street", (0, 1), (7, 1))
+    _ = zone(ann, city, "homes", (0, 0), (0, 0))
+    _ = zone(ann, city, "shops", (7, 2), (7, 2))
+    for at in [(1, 2), (6, 2)] { build_station(ann, city, at) }
+    _ = order(ann, city, (1, 2), (6, 2), 1)
+    first = ann.post("{city}/nights", "")
+    expect counts(first, ["newcomers", "lines.0.riders", "revenue.trains"]) == [8, 0, 100]
+
+    // Both take 8 minutes, until 6 cars add a second to each street.
+    second = ann.post("{city}/nights", "")
+    expect counts(second, ["lines.0.riders", "revenue.net", "traffic.size"]) == [2, 40, 8]
+    for i in 0..8 { expect second.int_at("traffic.{i}.cars") == 6 }
+  })
+}
+
 // ## What's hidden
 
 // Plays ten nights in which the mayor's residents lose the way to work, and all leave. With no tax,

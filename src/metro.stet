@@ -1,9 +1,18 @@
-// The metro: lines between stations, and the trains that boroughs order for them.
+// The metro: lines between stations, their trains, and who gets a seat.
+import ./commutes { Commute }
 import ./grid { BoroughId, Lot }
+import ./roads { Trip }
 
 // What one train costs for a night, and how many riders it takes in both directions together.
 pub const train_price = 100
 pub const seats_per_train = 10
+
+// The farthest that anyone walks to or from a station.
+const max_walk = 3
+
+// Every ride takes this long, apart from the walks and the distance.
+const boarding_minutes = 3
+const train_steps_per_minute = 4
 
 // How many trains a borough orders on one line.
 pub type Trains = Int where 0 <= it <= 10
@@ -20,7 +29,57 @@ pub fn Line.touches(self, borough: BoroughId) -> Bool {
   borough == grid.borough_of(@low) or borough == grid.borough_of(@high)
 }
 
+// Returns none if it's too far, or across a border.
+fn steps_to_walk(from: Lot, to: Lot) -> Int? {
+  if grid.borough_of(from) != grid.borough_of(to) { return none }
+  steps = grid.distance(from, to)
+  if steps <= max_walk { steps } else { none }
+}
+
+fn ride_between(commute: Commute, start: Lot, end: Lot) -> Trip? {
+  walked = try steps_to_walk(commute.home, start) + try steps_to_walk(end, commute.job)
+  minutes = boarding_minutes + walked + grid.distance(start, end) / train_steps_per_minute
+  Trip { clear_seconds: 60 * minutes }
+}
+
+// Returns the trip on this line, whichever way round is quicker, if there is one that beats
+// `other`.
+pub fn Line.ride_quicker_than(self, other: Trip, commute: Commute) -> Trip? {
+  var quickest: Trip? = none
+  for (start, end) in [(@low, @high), (@high, @low)] {
+    ride = ride_between(commute, start, end) else continue
+    if ride.seconds() < (quickest else other).seconds() { quickest = ride }
+  }
+
+  quickest
+}
+
 // One night on an open line. It has no seats if none of its trains run.
-pub type Service { pub readonly line: Line, pub readonly seats: Size }
+pub type Service {
+  pub readonly line: Line,
+  pub readonly seats: Size,
+  pub readonly riders: List<Commute> = [],
+  pub readonly turned_away: Size = 0,
+}
 
 pub fn Service.new(line: Line, seats: Size) -> Service { Service { line, seats } }
+
+// Seats the commuter on the quickest line that has room and beats the drive, and returns false if
+// there isn't one. Ties go to the earlier line.
+pub fn board(edit services: List<Service>, commute: Commute, drive: Trip) -> Bool {
+  var chosen: Int? = none, trip = drive
+  for at, service in services {
+    if service.riders.size == service.seats { continue }
+    trip = service.line.ride_quicker_than(trip, commute) else continue
+    chosen = at
+  }
+
+  // Any line that's quicker still must have been full.
+  for edit service in services {
+    if service.line.ride_quicker_than(trip, commute) is not none { service.turned_away += 1 }
+  }
+
+  at = chosen else return false
+  services[at].riders.push(commute)
+  true
+}

@@ -51,7 +51,8 @@ pub fn run(
   )
 
   trips = town.households.filter_map(it => Commute { home: it.place.home, job: try it.place.job })
-  traffic = commutes.route(network, trips)
+  var services = policies.services
+  traffic = commutes.route(network, trips, edit services)
 
   // Residents get the first choice of the free homes.
   outlook = Outlook(town.zones, policies.tax_percents, network, traffic)
@@ -64,7 +65,7 @@ pub fn run(
     number,
     commutes: trips,
     traffic,
-    services: policies.services,
+    services,
     train_bills: policies.train_bills,
     outlook,
     moves,

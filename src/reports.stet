@@ -47,7 +47,7 @@ pub Departures is Json { writes_null = true }
 pub data TrafficCount { at: Point, bridge_to: Point?, cars: Int, capacity: Int, delay_seconds: Int }
 
 // An open line.
-pub data LineCount { from: Point, to: Point, seats: Int }
+pub data LineCount { from: Point, to: Point, seats: Int, riders: Int, turned_away: Int }
 
 // `town` is as the night has left it.
 pub fn report_on(borough: BoroughId, town: Town, night: Night) -> Report {
@@ -132,5 +132,7 @@ fn line_count(service: Service) -> LineCount {
     from: grid.point_of(service.line.low),
     to: grid.point_of(service.line.high),
     seats: service.seats,
+    riders: service.riders.size,
+    turned_away: service.turned_away,
   }
 }
