@@ -84,6 +84,8 @@ A worker can ride one line, if their home is within 3 steps of one end, and thei
 
 In their pass, a commuter takes the quickest line with a seat left, if it's strictly quicker than their drive. Ties go to the earlier line. Within a pass, they board in order of home, then of arrival. A rider puts no car on any road, and is taxed as usual. A line turns away each commuter who finds it full, and would have been strictly quicker on it than by the way they took.
 
+Every score uses the quickest line in place of the drive if that's strictly quicker, and its minutes count as time on empty roads. Only lines that have trains running tonight, and turned nobody away, count. Step 1 goes by who was turned away last night.
+
 A report's `revenue` has the cost of the borough's `trains`, which comes off `net`. Its `lines` gives each open line with an end in the borough: `from`, `to`, `seats`, `riders` and `turned_away`.
 
 ## Routes

@@ -47,7 +47,8 @@ pub type City {
   pub readonly newcomers_per_night: Newcomers = 20,
   pub readonly nights: Size = 0,  // how many have passed
   pub readonly next_midnight: Moment,
-  pub readonly traffic: Traffic = Map(),  // last night's
+  pub readonly traffic: Traffic = Map(),        // last night's
+  pub readonly crowded_lines: List<Line> = [],  // those that turned anyone away last night
   next_household_id: Int = 0,
   pub readonly host: BoroughId = 0,  // This borough's mayor is the host.
   invitation: [u8; 32]? = none,      // the hash of the code that lets someone join
@@ -249,11 +250,12 @@ fn City.policies(self) -> Policies {
   }
 }
 
-// What the city's places are like in this traffic. Only claims use it, so keep it apart from
-// `policies`, which it checks.
-pub fn City.outlook_in(self, traffic: Traffic) -> Outlook {
+// What the city's places are like in this traffic, if these lines are crowded. Only claims use it,
+// so keep it apart from `policies`, which it checks.
+pub fn City.outlook_in(self, traffic: Traffic, crowded: [Line]) -> Outlook {
   tax_percents = @boroughs.map(borough => Int(borough.tax_percent))
-  Outlook(@town.zones, tax_percents, Network(@town.zones, @open_bridges()), traffic)
+  lines = metro.dependable_lines(@services(), crowded)
+  Outlook(@town.zones, tax_percents, Network(@town.zones, @open_bridges()), traffic, lines)
 }
 
 // Returns a report for each borough.
@@ -265,18 +267,26 @@ pub fn City.pass_night(edit self) -> List<Report> {
   claim @town.households.size <= (old @town).households.size + @newcomers_per_night
 
   // Once jobs are matched, a household only moves to a place that it scores higher, going by this
-  // city's own land, taxes and bridges, and by tonight's traffic.
+  // city's own land, taxes, bridges and lines, and by tonight's traffic and crowds.
   claim residents.all_chose_freely(
-    residents.with_jobs_matched(old @town, (old self).outlook_in(old @traffic), @nights).households,
+    residents.with_jobs_matched(
+      old @town,
+      (old self).outlook_in(old @traffic, old @crowded_lines),
+      @nights,
+    ).households,
     @town.households,
-    (old self).outlook_in(@traffic),
+    (old self).outlook_in(@traffic, @crowded_lines),
     old @next_household_id,
   )
 
   // Nobody leaves the city, or moves house in a last look, if a job that was free would have done.
   claim {
-    matched = residents.with_jobs_matched(old @town, (old self).outlook_in(old @traffic), @nights)
-    seen = (old self).outlook_in(@traffic)
+    matched = residents.with_jobs_matched(
+      old @town,
+      (old self).outlook_in(old @traffic, old @crowded_lines),
+      @nights,
+    )
+    seen = (old self).outlook_in(@traffic, @crowded_lines)
     turned = residents.with_unhappy_moved(matched, seen, @nights)
     residents.missed_no_job(matched, turned.households, @town.households, seen)
   }
@@ -298,8 +308,9 @@ pub fn City.pass_night(edit self) -> List<Report> {
 
   policies = @policies()
   @nights += 1
-  tonight = night.run(edit @town, policies, @traffic, @next_household_id, @nights)
+  tonight = night.run(edit @town, policies, @traffic, @crowded_lines, @next_household_id, @nights)
   @traffic = tonight.traffic
+  @crowded_lines = metro.crowded_lines(tonight.services)
   @next_household_id += @newcomers_per_night
 
   morning = List.filled_by(@boroughs.size, id => reports.report_on(id, @town, tonight))

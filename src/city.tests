@@ -195,6 +195,39 @@ test "a borough whose mayor has resigned still runs its trains" {
   expect bo.revenue.trains == 100 and bo.lines.map(it => it.seats) == [40]
 }
 
+test "in step 1, a worker counts on a line that runs tonight and wasn't crowded last night" {
+  var city = two_boroughs()
+  for lot, zone in sketches.sketch(["H##############S", "T.........S....T"]) {
+    city.town.rezone(lot, zone)
+  }
+
+  line = Line { low: at(0, 1), high: at(15, 1) }
+  for side in 0..2 {
+    city.set_consent(side, crossing_in_row(0), true)
+    city.set_order(side, line, 1)
+  }
+
+  (was_crowded, can_pay) = (each(true, false), each(true, false))
+  if was_crowded { city.crowded_lines = [line] }
+  for edit borough in city.boroughs {
+    borough.treasury = if can_pay { 100 } else { 99 }
+  }
+
+  // It's this household's night to look. It drives 11 minutes, and the other job is 15 by car and
+  // 8 by train.
+  (near, far) = (at(10, 1), at(15, 0))
+  city.set_newcomers(0)
+  city.town.admit(town.Household {
+    id: 4,
+    taste: :hurried,
+    place: outlook.Place { home: 0, job: near },
+  })
+
+  _ = city.pass_night()
+  expect city.town.households[0].place.job == if can_pay and not was_crowded { far } else { near }
+  expect city.crowded_lines == []
+}
+
 // ## Whole games
 
 // The boroughs have streets along every third row and at both edges, and the rest at random.

@@ -815,6 +815,16 @@ test "riders leave their cars at home, until the seats run out" with scenarios {
   })
 }
 
+test "households count on a line, unless it turns people away" with scenarios {
+  (anns_trains, bos_tax, unhappy) = each((2, 10, 0), (2, 20, 15), (1, 10, 0), (1, 20, 43))
+  with_server(() => {
+    (ann, bo, city) = metro_city()
+    order_together([ann, bo], city, east_end, [anns_trains, 1])
+    set_tax(bo, city, bos_tax)
+    expect ann.post("{city}/nights", "").int_at("unhappy") == unhappy
+  })
+}
+
 test "a line is no way to a job that the roads don't reach" with scenarios {
   with_server(() => {
     (ann, bo, city) = metro_city()
@@ -827,15 +837,15 @@ test "a line is no way to a job that the roads don't reach" with scenarios {
 }
 
 test "a borough that can't pay for all of its trains is left with its partner's" with scenarios {
-  (trains, on_line, cars, bill, treasury) =
-    each((8, [90, 24, 0], 24, 800, 286), (9, [10, 10, 14], 38, 0, 1086))
+  (trains, on_line, cars, unhappy, bill, treasury) =
+    each((8, [90, 24, 0], 24, 0, 800, 286), (9, [10, 10, 14], 38, 17, 0, 1086))
   with_server(() => {
     (ann, bo, city) = metro_city()
     expect zone(ann, city, "park", (0, 7), (7, 7)).int_at("treasury") == 800
     order_together([ann, bo], city, east_end, [trains, 1])
     report = ann.post("{city}/nights", "")
     expect line_counts(ann, city) == [on_line] and cars_on_bridge(report) == cars
-    expect report.int_at("revenue.trains") == bill
+    expect counts(report, ["unhappy", "revenue.trains"]) == [unhappy, bill]
     expect bo.get("{city}/reports").int_at("reports.0.revenue.trains") == 100
     seen = ann.get(city)
     expect seen.int_at("boroughs.0.treasury") == treasury

@@ -54,6 +54,13 @@ pub fn Line.ride_quicker_than(self, other: Trip, commute: Commute) -> Trip? {
   quickest
 }
 
+// Returns the quickest ride on any of these lines, or else the drive.
+pub fn quickest_trip(lines: [Line], commute: Commute, drive: Trip) -> Trip {
+  var trip = drive
+  for line in lines { trip = line.ride_quicker_than(trip, commute) else continue }
+  trip
+}
+
 // One night on an open line. It has no seats if none of its trains run.
 pub type Service {
   pub readonly line: Line,
@@ -63,6 +70,16 @@ pub type Service {
 }
 
 pub fn Service.new(line: Line, seats: Size) -> Service { Service { line, seats } }
+
+// Returns the lines that turned anyone away.
+pub fn crowded_lines(services: [Service]) -> List<Line> {
+  services.filter(service => service.turned_away > 0).map(service => service.line)
+}
+
+// Households only count on a line that has trains running, and isn't crowded.
+pub fn dependable_lines(services: [Service], crowded: [Line]) -> List<Line> {
+  services.filter(it => it.seats > 0 and not crowded.has(it.line)).map(it => it.line)
+}
 
 // Seats the commuter on the quickest line that has room and beats the drive, and returns false if
 // there isn't one. Ties go to the earlier line.

@@ -2,7 +2,7 @@
 import ./commutes { Commute }
 import ./grid { Crossing, Lot }
 import ./market { Market }
-import ./metro { Service }
+import ./metro { Line, Service }
 import ./outlook { Outlook }
 import ./residents { Move }
 import ./roads { Network, Traffic }
@@ -33,6 +33,7 @@ pub fn run(
   edit town: Town,
   policies: Policies,
   last_traffic: Traffic,
+  last_crowded: [Line],
   next_household_id: Int,
   number: Size,
 ) -> Night {
@@ -42,11 +43,12 @@ pub fn run(
     if road is :bridge(bridge) { policies.open_bridges.has(bridge) }
   }
 
-  // Jobs are chosen before anyone sets out, so they go by last night's traffic.
+  // Jobs are chosen before anyone sets out, so they go by last night's traffic and crowds.
   network = Network(town.zones, policies.open_bridges)
+  expected_lines = metro.dependable_lines(policies.services, last_crowded)
   residents.match_jobs(
     edit town,
-    Outlook(town.zones, policies.tax_percents, network, last_traffic),
+    Outlook(town.zones, policies.tax_percents, network, last_traffic, expected_lines),
     number,
   )
 
@@ -55,7 +57,8 @@ pub fn run(
   traffic = commutes.route(network, trips, edit services)
 
   // Residents get the first choice of the free homes.
-  outlook = Outlook(town.zones, policies.tax_percents, network, traffic)
+  lines = metro.dependable_lines(policies.services, metro.crowded_lines(services))
+  outlook = Outlook(town.zones, policies.tax_percents, network, traffic, lines)
   market = Market(town, outlook)
   var moves = residents.move_unhappy(edit town, outlook, market, number)
   moves.append(residents.lose_the_fed_up(edit town, outlook))

@@ -1,6 +1,8 @@
 // What every place in the city is like at one moment. Households compare places in one Outlook, so
 // their scores don't shift while others move.
+import ./commutes { Commute }
 import ./grid { Lot }
+import ./metro { Line }
 import ./roads { Network, Traffic, Trip }
 import ./scores { Conditions, Taste }
 import ./zones { Zone }
@@ -13,7 +15,7 @@ const most_parks_enjoyed = 3
 
 pub data Place { home: Lot, job: Lot? }
 
-// `commutes` is by lot, and has a trip for each workplace that can be reached.
+// `commutes` is by lot, and has the quickest trip to each workplace that can be reached by road.
 data Home { parks: Int, factories: Int, commutes: List<Trip?> }
 
 pub type Outlook {
@@ -22,11 +24,13 @@ pub type Outlook {
   homes: List<Home?>,       // by lot
 }
 
+// `lines` are those that households can count on.
 pub fn Outlook.new(
   zones: [Zone],
   tax_percents: [Int],
   network: Network,
   traffic: Traffic,
+  lines: [Line] = [],
 ) -> Outlook {
   legs = network.legs(traffic)
   homes = List<Home?>.filled_by(zones.size, home => {
@@ -36,7 +40,7 @@ pub fn Outlook.new(
       parks: min(count_nearby(zones, home, :park), most_parks_enjoyed),
       factories: count_nearby(zones, home, :factory),
       commutes: List<Trip?>.filled_by(zones.size, job => if zones[job].jobs > 0 {
-        routes.trip_to(job)
+        routes.trip_to(job).map(drive => metro.quickest_trip(lines, Commute { home, job }, drive))
       } else {
         none
       }),

@@ -45,3 +45,16 @@ test "every factory nearby adds to the smoke" {
   outlook = outlook_of(["..F", ".FFF", "FFHFF", ".FFF", "..F"], [])
   expect outlook.conditions(Place { home: at(2, 2), job: none }) == Conditions { factories: 12 }
 }
+
+test "a score takes a line in place of a slower drive, as time on empty roads" {
+  // The ride takes 3 + 2 + 1 minutes, and so does the drive with 40 cars on one of its streets.
+  zones = sketch(["H#####S", "T.....T"])
+  (cars, commute) = each(
+    (0, Trip { clear_seconds: 300 }),
+    (40, Trip { clear_seconds: 300, delay_seconds: 60 }),
+    (41, Trip { clear_seconds: 360 }),
+  )
+  traffic: Traffic = Map.of_pairs([(roads.Road.street(1), cars)])
+  outlook = Outlook(zones, [10, 10], Network(zones, []), traffic, [Line { low: 8, high: 14 }])
+  expect outlook.conditions(Place { home: 0, job: 6 }).commute == commute
+}
