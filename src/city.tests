@@ -305,7 +305,7 @@ fn check_night(was: City, now: City, morning: [Report]) {
 // Whoever has a new home, or has gone, prefers that to their old one in tonight's traffic. The
 // scores and the jobs that they moved from are the model's.
 fn check_moves(was: City, now: City) {
-  tonight = model.survey(was, now.traffic)
+  tonight = model.survey(was, now.traffic, now.crowded_lines)
   places = Map.of(now.town.households, it => (it.id, it.place))
   expect places.size == now.town.households.size
   for household in model.with_jobs_matched(was) {
@@ -321,7 +321,8 @@ fn check_moves(was: City, now: City) {
 // Whoever went looking, and then stayed put or left the city, had no home worth moving to. This
 // only counts lots that had room all night, so it doesn't depend on who chose first.
 fn check_missed_homes(was: City, now: City) {
-  (tonight, residents) = (model.survey(was, now.traffic), model.with_jobs_matched(was))
+  (tonight, residents) =
+    (model.survey(was, now.traffic, now.crowded_lines), model.with_jobs_matched(was))
   places = Map.of(now.town.households, it => (it.id, it.place))
   var visitors = List.filled(now.town.zones.size, Set<Int>())
   for household in residents + now.town.households.filter(it => it.id < was.next_household_id) {
@@ -350,7 +351,8 @@ fn check_missed_homes(was: City, now: City) {
 // Whoever was about to leave did at least as well as with any job worth taking that was free at
 // their turn, and only moved house to do better still. This goes by what the others really chose.
 fn check_missed_jobs(was: City, now: City) {
-  (tonight, residents) = (model.survey(was, now.traffic), model.with_jobs_matched(was))
+  (tonight, residents) =
+    (model.survey(was, now.traffic, now.crowded_lines), model.with_jobs_matched(was))
   places = Map.of(now.town.households, it => (it.id, it.place))
   var jobs = residents.map(it => it.place.job)
   for turn, household in residents {
@@ -373,7 +375,7 @@ fn check_missed_jobs(was: City, now: City) {
 
 fn check_against_model(was: City, now: City, morning: [Report]) {
   expected = model.next_night(was, was.next_household_id)
-  expect now.traffic == expected.traffic
+  expect now.traffic == expected.traffic and now.crowded_lines == expected.crowded
   expect now.town.households == expected.households
   for id, wanted in expected.reports {
     report = morning[id]
@@ -452,4 +454,63 @@ test "a city plays as the model does when one borough's tax jumps" (seed: u32) {
 
   city.set_tax(1, 40 + rng.below(61))
   for _ in 0..3 { _ = play_a_day(edit city, edit rng) }
+}
+
+// A mayor orders trains between two stations, and the other end's mayor usually does too. A
+// treasury may also drop to about what its trains cost.
+fn plan_metro_at_random(edit city: City, edit rng: random.Rng) {
+  lots = List.filled_by(city.town.zones.size, lot => Lot(lot))
+  stations = lots.filter(lot => city.town.zones[lot] == :station)
+  (a, b) = (rng.choice(stations) else return, rng.choice(stations) else return)
+  fresh = metro.line_between(a, b) else return
+  line = if rng.chance(0.2) { rng.choice(city.ordered_lines()) else fresh } else { fresh }
+  for end in [line.low, line.high] {
+    side = grid.borough_of(end)
+    city.set_order(side, line, [0, 1, 1, 1, 1, 2, 10][rng.below(7)]) catch :too_many_lines {}
+    if rng.chance(0.1) {
+      city.boroughs[side].treasury = 100 * rng.below(12) - rng.below(2)
+    }
+  }
+}
+
+// Plays a game with a metro and a few bridges to jam, and returns each line of each report.
+fn play_with_metro(seed: u32, nights: Int) -> List<reports.LineCount> {
+  var rng = random.new(seed), city = random_city(edit rng, boroughs: 1 + rng.below(6))
+  for crossing in every_crossing.filter(it => it.high < city.town.zones.size) {
+    if not rng.chance(0.3) { continue }
+    for end in [crossing.low, crossing.high] {
+      city.set_consent(grid.borough_of(end), crossing, true)
+    }
+  }
+
+  // Homes and jobs are in different boroughs, or halves of the only one, so commutes are long.
+  dormitories = rng.below(2)
+  for lot in 0..city.town.zones.size {
+    if city.town.zones[lot].capacity() == 0 { continue }
+    is_home = (if city.boroughs.size == 1 { lot / 32 } else { lot / 64 % 2 }) == dormitories
+    city.town.rezone(lot, if is_home { :homes } else { [Zone.shops, :factory][rng.below(2)] })
+  }
+
+  city.set_newcomers(50 + rng.below(300))
+  _ = city.pass_night()
+  var lines = List<reports.LineCount>()
+  for _ in 0..nights {
+    for _ in 0..2 * city.boroughs.size { plan_metro_at_random(edit city, edit rng) }
+    lines.append(play_a_day(edit city, edit rng).flat_map(report => report.lines))
+  }
+
+  lines
+}
+
+test "a city with a metro plays as the model does" (seed: u32) {
+  set_time_limit(120s)
+  _ = play_with_metro(seed, nights: 4)
+}
+
+test "the games with a metro have lines with room, full ones, and ones with no trains" {
+  set_time_limit(120s)
+  lines = List.filled_by(12, seed => play_with_metro(u32(seed), nights: 10)).flat_map(it => it)
+  expect lines.count(it => 0 < it.riders < it.seats) > 50
+  expect lines.count(it => it.riders > 0 and it.turned_away > 0) > 50
+  expect lines.count(it => it.seats == 0 and it.turned_away > 0) > 5
 }

@@ -1,13 +1,14 @@
 // A slow, plain model of a night, written from README.md and NOTES.md. It has its own numbers,
-// scores, job matching and reports, and searches every home and job each time. Keep it apart from
-// the program's code, or one slip would change both.
+// scores, job matching, metro and reports, and searches every home and job each time. Keep it apart
+// from the program's code, or one slip would change both.
 //
 // It borrows only the geometry, the open bridges and the search for the quickest roads, since the
 // rules don't say which of two equally quick routes is taken. roads.tests has a model of that.
 import ./city { City }
 import ./grid { BoroughId, Lot }
+import ./metro { Line }
 import ./outlook { Place }
-import ./reports { Departures, Report, Revenue, TrafficCount }
+import ./reports { Departures, LineCount, Report, Revenue, TrafficCount }
 import ./roads { Network, Road, Traffic, Trip }
 import ./scores { Reason, Taste }
 import ./town { Household }
@@ -25,6 +26,59 @@ fn use_of(zone: Zone) -> Use {
     :park => Use { zone, upkeep: 30 }
     :station => Use { zone, upkeep: 50 }
   }
+}
+
+// ## The metro
+
+fn ends_of(line: Line) -> [Lot; 2] { [line.low, line.high] }
+
+fn is_open(city: City, line: Line) -> Bool {
+  ends_of(line).all(end => {
+    city.town.zones[end] == :station and city.boroughs[grid.borough_of(end)].orders.has(line)
+  })
+}
+
+fn trains_run_by(city: City, id: Int) -> Map<Line, Int> {
+  orders = city.boroughs[id].orders
+  wanted = Map.of(orders.keys().filter(line => is_open(city, line)), it => (it, Int(orders[it])))
+  if 100 * wanted.values().sum() <= city.boroughs[id].treasury { wanted } else { Map() }
+}
+
+data Ridership { line: Line, seats: Int, riders: Int = 0, turned_away: Int = 0 }
+
+fn rank(lot: Lot) -> (Int, Int, Int) {
+  (grid.borough_of(lot), grid.point_of(lot).y, grid.point_of(lot).x)
+}
+
+// Returns the open lines in order, with tonight's seats.
+fn empty_lines(city: City) -> List<Ridership> {
+  var seats = Map<Line, Int>()
+  for id, borough in city.boroughs {
+    for line, _ in borough.orders {
+      if not is_open(city, line) { continue }
+      seats.get_or_insert(line, 0) += 10 * (trains_run_by(city, id).get(line) else 0)
+    }
+  }
+
+  seats
+    .map((line, count) => Ridership { line, seats: count })
+    .sorted_by(it => (rank(it.line.low), rank(it.line.high)))
+}
+
+fn ride_seconds(line: Line, home: Lot, job: Lot) -> Int? {
+  var minutes = List<Int>()
+  for side in 0..2 {
+    walks = [(home, ends_of(line)[side]), (job, ends_of(line)[1 - side])]
+    if walks.any(((a, b)) => grid.distance(a, b) > 3 or grid.borough_of(a) != grid.borough_of(b)) {
+      continue
+    }
+
+    minutes.push(
+      3 + walks.sum(((a, b)) => grid.distance(a, b)) + grid.distance(line.low, line.high) / 4
+    )
+  }
+
+  60 * try minutes.min()
 }
 
 // ## Scores
@@ -75,12 +129,13 @@ fn most_improved(from: Points, to: Points) -> Reason {
 
 pub data Home { lot: Lot, parks: Int, factories: Int, trips: Map<Lot, Trip> }
 
-// A city's land and taxes, and its commutes in some traffic.
+// A city's land and taxes, and its commutes in some traffic, without the crowded lines.
 pub data Survey { uses: List<Use>, taxes: List<Int>, homes: Map<Lot, Home> }
 
 fn network_of(city: City) -> Network { Network(city.town.zones, city.open_bridges()) }
 
-pub fn survey(city: City, traffic: Traffic) -> Survey {
+pub fn survey(city: City, traffic: Traffic, crowded: [Line]) -> Survey {
+  lines = empty_lines(city).filter(it => it.seats > 0 and not crowded.has(it.line))
   uses = city.town.zones.map(zone => use_of(zone))
   lots = List.filled_by(uses.size, lot => Lot(lot))
   network = network_of(city)
@@ -93,7 +148,12 @@ pub fn survey(city: City, traffic: Traffic) -> Survey {
       lot: home,
       parks: nearby.count(use => use.zone == :park),
       factories: nearby.count(use => use.zone == :factory),
-      trips: Map.of_pairs(jobs.filter_map(job => (job, try routes.trip_to(job)))),
+      trips: Map.of_pairs(jobs.filter_map(job => {
+        drive = try routes.trip_to(job)
+        ride =
+          lines.filter_map(it => ride_seconds(it.line, home, job)).min() else return (job, drive)
+        (job, if ride < drive.seconds() { Trip { clear_seconds: ride } } else { drive })
+      })),
     }
   }
 
@@ -168,7 +228,7 @@ fn has_turn(household: Household, night: Int) -> Bool { (household.id + night) %
 
 // Returns the city's households once they've chosen their jobs for its next night.
 pub fn with_jobs_matched(city: City) -> List<Household> {
-  seen = survey(city, city.traffic)
+  seen = survey(city, city.traffic, city.crowded_lines)
   var people = copy city.town.households
   for edit person in people {
     if person.place.job is some(job) and not seen.homes[person.place.home].trips.has(job) {
@@ -189,32 +249,54 @@ pub fn with_jobs_matched(city: City) -> List<Household> {
   people
 }
 
-fn rush_hour(city: City, commuters: [Household]) -> Traffic {
+fn rush_hour(city: City, commuters: [Household]) -> (Traffic, List<Ridership>) {
   network = network_of(city)
-  var traffic = Traffic()
+  var traffic = Traffic(), lines = empty_lines(city)
   for pass in 0..8 {
     legs = network.legs(traffic)
     for turn, commuter in commuters.sorted_by(it => it.place.home) {
       if turn % 8 != pass { continue }
       job = commuter.place.job else panic("a commuter has a job")
-      roads = network.routes_from(commuter.place.home, legs).roads_to(job) else panic("no way")
-      for road in roads { traffic.increment(road) }
+      routes = network.routes_from(commuter.place.home, legs)
+      drive = routes.trip_to(job)?.seconds() else panic("no way")
+
+      // They try the lines that beat the drive, from the quickest, until one has a seat.
+      rides = List.filled_by(
+        lines.size,
+        at => (ride_seconds(lines[at].line, commuter.place.home, job) else drive, at),
+      )
+      tried = rides.filter(it => it.0 < drive).sorted()
+      taken = tried.first_where(it => lines[it.1].riders < lines[it.1].seats)
+      for (seconds, at) in tried {
+        if seconds < (taken?.0 else drive) { lines[at].turned_away += 1 }
+      }
+
+      match taken {
+        some((_, at)) => lines[at].riders += 1
+        none => for road in (routes.roads_to(job) else panic("no way")) { traffic.increment(road) }
+      }
     }
   }
 
-  traffic
+  (traffic, lines)
 }
 
 // ## A whole night
 
 // In `reports`, departures and traffic counts are in no particular order.
-pub data Outcome { households: List<Household>, traffic: Traffic, reports: List<Report> }
+pub data Outcome {
+  households: List<Household>,
+  traffic: Traffic,
+  crowded: List<Line>,
+  reports: List<Report>,
+}
 
 pub fn next_night(city: City, first_newcomer_id: Int) -> Outcome {
   var people = with_jobs_matched(city)
   commuters = people.filter(it => it.place.job is not none)
-  traffic = rush_hour(city, commuters)
-  seen = survey(city, traffic)
+  (traffic, lines) = rush_hour(city, commuters)
+  crowded = lines.filter(it => it.turned_away > 0).map(it => it.line)
+  seen = survey(city, traffic, crowded)
   var told = List.filled_by(city.boroughs.size, id => blank_report(id, city.nights + 1))
 
   for commuter in commuters {
@@ -268,8 +350,9 @@ pub fn next_night(city: City, first_newcomer_id: Int) -> Outcome {
     told[grid.borough_of(place.home)].newcomers += 1
   }
 
+  report_metro(edit told, city, lines)
   finish_reports(edit told, seen, people, traffic)
-  Outcome { households: people, traffic, reports: told }
+  Outcome { households: people, traffic, crowded, reports: told }
 }
 
 fn blank_report(borough: BoroughId, night: Int) -> Report {
@@ -292,6 +375,18 @@ fn note_departure(edit report: Report, reason: Reason, to_borough: BoroughId?) {
   match report.departures.find_where(it => it.reason == reason and it.to_borough == to_borough) {
     some(group) => report.departures[group].households += 1
     none => report.departures.push(Departures { reason, to_borough, households: 1 })
+  }
+}
+
+fn report_metro(edit told: List<Report>, city: City, lines: [Ridership]) {
+  for id, edit report in told {
+    report.revenue.trains = 100 * trains_run_by(city, id).values().sum()
+    for ridership in lines {
+      Ridership { line, seats, riders, turned_away } = ridership
+      if not ends_of(line).any(end => grid.borough_of(end) == id) { continue }
+      (from, to) = (grid.point_of(line.low), grid.point_of(line.high))
+      report.lines.push(LineCount { from, to, seats, riders, turned_away })
+    }
   }
 }
 
@@ -322,7 +417,7 @@ fn finish_reports(edit told: List<Report>, seen: Survey, people: [Household], tr
 
   for lot, use in seen.uses { told[grid.borough_of(lot)].revenue.upkeep += use.upkeep }
   for edit report in told {
-    Revenue { tax_on_residents, tax_on_workers, grant, upkeep, .. } = report.revenue
-    report.revenue.net = tax_on_residents + tax_on_workers + grant - upkeep
+    Revenue { tax_on_residents, tax_on_workers, grant, upkeep, trains, .. } = report.revenue
+    report.revenue.net = tax_on_residents + tax_on_workers + grant - upkeep - trains
   }
 }
