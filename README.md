@@ -102,7 +102,7 @@ Bodies are JSON, and a point is `{"x": 7, "y": 1}`. Apart from the first two row
 | `POST /cities/:id/mayors` | a member | `code`, `borough_name` | Joins a city |
 | `DELETE /cities/:id/mayors/me` | a mayor | | Resigns |
 | `GET /cities/:id` | a mayor | | Shows the boroughs, map, buildings, bridges and lines |
-| `GET /cities/:id/map.svg` | a mayor | | Draws the city and its traffic |
+| `GET /cities/:id/map.svg` | a mayor | | Draws the city, its traffic and its open lines |
 | `GET /cities/:id/reports?limit=1` | a mayor | | Returns up to 30 of their borough's reports, newest first |
 | `POST /cities/:id/zoning` | a mayor | `zone`, `from`, optional `to` | Zones a lot or a rectangle, all or nothing |
 | `PUT /cities/:id/tax` | a mayor | `percent`, 0 to 100 | Sets their tax rate |

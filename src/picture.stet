@@ -3,6 +3,7 @@ import markup
 import unicode
 import ./city { City }
 import ./grid { BoroughId, Crossing, Lot, borough_width }
+import ./metro { Line }
 import ./roads { Road }
 import ./zones { Zone }
 
@@ -44,13 +45,14 @@ pub fn draw(city: City) -> Html {
 
   lots = List.filled_by(city.town.zones.size, lot => draw_lot(city, lot))
   bridges = city.open_bridges().map(bridge => draw_bridge(city, bridge))
+  lines = city.open_lines().map(line => draw_line(line))
   captions = List.filled_by(city.boroughs.size, id => draw_caption(city, id))
   title = draw_heading("{city.name}, night {city.nights}", width / 2, 30, 18, width - river_width)
   """
     <svg xmlns="http://www.w3.org/2000/svg" viewBox="0 0 {width} {height}" font-family="sans-serif" font-size="12" text-anchor="middle">
     <rect width="{width}" height="{height}" fill="#cfe6ee"/>
     <g font-weight="bold">{title}</g>
-    {lots}{bridges}{captions}
+    {lots}{bridges}{lines}{captions}
     </svg>
     """
 }
@@ -88,6 +90,19 @@ fn draw_bridge(city: City, bridge: Crossing) -> Html {
   """
     <rect x="{x - river_width / 2}" y="{y - river_width / 2}" width="{river_width}" height="{river_width}" fill="{fill}" stroke="#333"/>
     <text x="{x}" y="{y + 4}" fill="white" font-size="11">{cars}</text>
+    """
+}
+
+// A line joins its stations near their top left corners, so that a level or upright one misses the
+// labels of the lots that it passes.
+fn draw_line(line: Line) -> Html {
+  (low, high) = (corner_of(line.low), corner_of(line.high))
+  (x1, y1, x2, y2) = (low.0 + 5, low.1 + 5, high.0 + 5, high.1 + 5)
+  """
+    <g fill="white" stroke="#0b6e69" stroke-width="2.5">
+    <line x1="{x1}" y1="{y1}" x2="{x2}" y2="{y2}" stroke-opacity="0.7"/>
+    <circle cx="{x1}" cy="{y1}" r="4"/><circle cx="{x2}" cy="{y2}" r="4"/>
+    </g>
     """
 }
 

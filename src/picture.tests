@@ -50,3 +50,22 @@ test "whatever the names, each heading has a place of its own" (
   // Without a stated length, a wider font than the one that's assumed here could overrun.
   expect headings.all(it => it.states_length)
 }
+
+test "each open line is drawn from one of its stations to the other, and no other line is" {
+  var city = city_of("Eastwick", "Docks", 2)
+  for lot in [9, 15, 127] { _ = city.rezone(grid.borough_of(lot), [lot], :station) }
+  for (low, high) in [(9, 127), (15, 127), (9, 10)] { city.set_order(0, Line { low, high }, 1) }
+  city.set_order(1, Line { low: 9, high: 127 }, 1)
+
+  svg = draw(city).xml()
+  [drawn] = svg.split('<').filter(tag => tag.starts_with("line ")) else panic("one line is open")
+  stations =
+    svg.split('<').filter(tag => tag.starts_with("rect ") and tag.contains(fill_of(:station)))
+  for (end, station) in [(1, stations[0]), (2, stations[2])] {
+    for axis in ["x", "y"] {
+      (some(at), some(edge)) = (attribute(drawn, "{axis}{end}"), attribute(station, axis))
+        else panic("both have a position")
+      expect edge < at < edge + lot_size
+    }
+  }
+}
