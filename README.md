@@ -117,15 +117,18 @@ Bodies are JSON, and a point is `{"x": 7, "y": 1}`. Apart from the first two row
 
 **Proved,** for calls that return, and taking the store's word for what it saves:
 - **No lot is overfull.** None ever has more households or workers than its zone holds.
-- **A household moves only to a place that it scores strictly higher,** even if it just changes jobs in its last look, and leaves only if it scores elsewhere higher. That's for a whole night: it compares the new place with its home and the job that it has after step 1, by the city's own land, taxes and open bridges, and that night's traffic. In the last night's traffic, step 1 lowers nobody's score and gives nobody a new job that doesn't raise it. A newcomer only stays for a place that beats elsewhere, and nobody changes home between nights. Working out a score is only tested, except that less pay, more tax, a longer trip, fewer parks or more smoke never raises one. That a household does move when there's a better home is only tested.
+- **A household moves only to a place that it scores strictly higher,** even if it just changes jobs in its last look, and leaves only if it scores elsewhere higher. That's for a whole night: it compares the new place with its home and the job that it has after step 1, by the city's own land, taxes, open bridges and running lines, and that night's traffic and crowded lines. In the last night's traffic and crowds, step 1 lowers nobody's score and gives nobody a new job that doesn't raise it. A newcomer only stays for a place that beats elsewhere, and nobody changes home between nights. Which lines were crowded is only tested. So is working out a score, except that less pay, more tax, a longer trip, fewer parks or more smoke never raises one. That a household does move when there's a better home is only tested.
 - **A free job keeps a household.** None leaves the city if, at its turn, a free job within reach of its home would have gained it 10 points and been no worse than elsewhere. One that was about to leave does at least as well as with any such job, and only moves house to do better. In step 3, any new home or job in the city gains at least 10 points, and is no worse than elsewhere. Who's about to leave, which jobs are within reach, and which of two equal jobs is taken are only tested.
 - **A city grows no faster than its host allows.**
 - **The boroughs' populations add up** to the city's, both in the city that mayors are shown and in each night's reports. Each is the number of households that live in that borough.
-- **Cars cross a border only by an open bridge.** A bridge is open exactly when both boroughs consent and each end is a street, and no other gets any traffic. Every route that's found is unbroken from the home to the job, and only its bridges cross a border. That each worker is counted once on each road of their route is only tested.
+- **Cars cross a border only by an open bridge.** A bridge is open exactly when both boroughs consent and each end is a street, and no other gets any traffic. Every route that's found is unbroken from the home to the job, and only its bridges cross a border. That each worker either rides or is counted once on each road of their route is only tested.
+- **No line carries more riders than it has seats.** It has 10 for each train whose borough can pay that night, and each rider takes one. A report shows those seats, and never more riders.
+- **Nobody rides between two boroughs unless both have ordered trains on that line.** A line is open exactly when each end is a station in a borough with an order, and no other carries anyone. Each rider's home is in the borough of one end, and their job in that of the other. How far they walk, how long a ride takes, who gets a seat and who's turned away are only tested.
+- **A borough pays for just its own trains,** at 100 for each one on an open line, and only if its treasury at the start of the night covers them all. Otherwise it pays for none. That comes off its report's net.
 - **No route or job breaks these rules about a saved city,** which are also checked on every change:
   - It starts with one borough, whose mayor is its founder and host, and with no invitation, households or nights. Its first midnight is due within a day. That it's at 00:00 UTC is only tested.
   - Only its mayors and its midnights change it, and only its last mayor deletes it.
-  - Only a borough's mayor changes its zones, tax or consents.
+  - Only a borough's mayor changes its zones, tax, consents or orders of trains.
   - Only the host sets the pace of newcomers, calls an extra night or changes the invitation. Any resignation ends the invitation, and the host only changes by resigning.
   - Once it's founded, a member only seats themselves, in one borough, and only while there's an invitation. Nothing else adds a borough.
   - Nights pass one at a time, and no midnight is repeated or skipped. That a midnight is due is checked each time that one is run. That a midnight does get run, even after a crash, and that a retried extra night isn't run twice, are only tested.
@@ -137,10 +140,10 @@ Bodies are JSON, and a point is `{"x": 7, "y": 1}`. Apart from the first two row
 **Checked on every change,** but not proved: a member is a mayor in at most 20 cities.
 
 **Only tested**
-- Random games of one to six boroughs are compared, night by night, with a plain model (src/model.tests) that has its own numbers. That covers scores, job matching, the eight passes, who moves where, and every field of a report. The model borrows the map's geometry, the open bridges and the search for the quickest roads, and that search is compared with a slow one.
+- Random games of one to six boroughs are compared, night by night, with a plain model (src/model.tests) that has its own numbers. That covers scores, job matching, the eight passes, who rides which line, who moves where, and every field of a report. The model borrows the map's geometry, the open bridges and the search for the quickest roads, and that search is compared with a slow one.
 - In those games, that no household's search misses a home worth moving to, and no last look a job worth taking.
-- Prices, accounts, the limit on extra nights, and that a fair request is accepted.
+- Prices of land, accounts, the limits on extra nights and on lines, and that a fair request is accepted.
 - That no route shows a city to an outsider, or a report to a neighbor. Scenes are played twice with different secrets, and the replies compared. Nor does repeating an old write show anything to a mayor who has resigned.
-- That the map's title and captions fit, whatever the names. That's read from the SVG, and not seen in a browser.
+- That the map's title and captions fit, whatever the names, and that its lines join their stations. That's read from the SVG, and not seen in a browser.
 - Races between mayors, and a night's crashes and disk faults.
 - A script plays a full city of 1,104 households, whose night takes about 30 ms.

@@ -3,7 +3,7 @@ import sha256
 import server/store
 import ./refusals { Refusal }
 import ./grid { BoroughId, Crossing, Lot }
-import ./metro { Line, Service, Trains }
+import ./metro { Line, Order, Service, Trains }
 import ./night { Policies }
 import ./outlook { Outlook }
 import ./reports { Report }
@@ -34,11 +34,13 @@ pub data Borough {
   mayor: Mayor?,
   treasury: Int = starting_treasury,
   tax_percent: TaxPercent = 10,
-  consents: List<Crossing> = [],      // where it agrees to a bridge
-  orders: Map<Line, Trains> = Map(),  // An order of 0 is left out.
+  consents: List<Crossing> = [],  // where it agrees to a bridge
+  orders: List<Order> = [],       // at most one for each line, and none for 0 trains
 }
 
-pub fn Borough.trains_on(self, line: Line) -> Trains { @orders.get(line) else 0 }
+pub fn Borough.trains_on(self, line: Line) -> Int {
+  @orders.filter(order => order.line == line).sum(order => order.trains)
+}
 
 pub type City {
   pub readonly name: Name,
@@ -187,19 +189,41 @@ pub fn City.open_bridges(self) -> List<Crossing> {
 
 // An order of 0 trains withdraws the borough's order.
 pub fn City.set_order(edit self, borough: BoroughId, line: Line, trains: Trains) {
-  if not line.touches(borough) { fail Refusal.not_your_land }
-  if line.high >= @town.zones.size { fail Refusal.no_neighbor }
-  edit orders = @boroughs[borough].orders
-  if trains > 0 and not orders.has(line) and orders.size >= max_lines {
-    fail Refusal.too_many_lines
+  claim if fails { identical(self, old self) }
+  claim if succeeds { @boroughs[borough].trains_on(line) == trains }
+  claim if succeeds {
+    every order in @boroughs[borough].orders {
+      if order.line == line {
+        order.trains == trains
+      } else {
+        (old @boroughs)[borough].orders.has(order)
+      }
+    }
   }
 
-  if trains > 0 { orders[line] = trains } else { orders.swap_remove(line) }
+  if not line.touches(borough) { fail Refusal.not_your_land }
+  if line.high >= @town.zones.size { fail Refusal.no_neighbor }
+  var orders = @boroughs[borough].orders.filter(order => order.line != line)
+  if trains > 0 {
+    if orders.size >= max_lines { fail Refusal.too_many_lines }
+    orders.push(Order { line, trains })
+  }
+
+  @boroughs[borough].orders = orders
+}
+
+// Whether each end is a station, in a borough that has ordered trains on the line.
+pub spec fn City.is_open(self, line: Line) -> Bool {
+  line.high < @town.zones.size and every end in [line.low, line.high] {
+    @town.zones[end] == :station and @boroughs[grid.borough_of(end)].trains_on(line) > 0
+  }
 }
 
 pub type LineStatus = needs_consent | needs_stations | open
 
 pub fn City.line_status(self, line: Line) -> LineStatus {
+  claim (result == :open) == @is_open(line)
+
   ends = [line.low, line.high]
   if not ends.all(lot => @boroughs[grid.borough_of(lot)].trains_on(line) > 0) {
     return :needs_consent
@@ -210,17 +234,28 @@ pub fn City.line_status(self, line: Line) -> LineStatus {
 
 // Returns each line on which some borough has an order, in the order of their ends.
 pub fn City.ordered_lines(self) -> List<Line> {
-  lines = Set.of(@boroughs.flat_map(borough => borough.orders.keys())).keys()
+  claim result.all_distinct(line => line)
+  claim every borough in @boroughs {
+    every order in borough.orders { result.has(order.line) }
+  }
+
+  lines = Set.of(@boroughs.flat_map(borough => borough.orders.map(order => order.line))).keys()
   lines.sorted_by(line => (line.low, line.high))
 }
 
 pub fn City.open_lines(self) -> List<Line> {
+  claim result.all_distinct(line => line)
+  claim every line: Line { result.has(line) == @is_open(line) }
+
   @ordered_lines().filter(line => @line_status(line) == :open)
 }
 
 // What it would cost to run all of a borough's trains on open lines.
 fn City.cost_of_trains(self, borough: Borough) -> Int {
-  metro.train_price * @open_lines().sum(line => borough.trains_on(line))
+  claim result == @owed_by(borough) and result >= 0
+
+  orders = borough.orders.filter(order => @line_status(order.line) == :open)
+  metro.train_price * orders.sum(order => order.trains)
 }
 
 // A borough runs all of those trains or none.
@@ -230,12 +265,38 @@ fn City.train_bill(self, borough: Borough) -> Int {
   if @runs_trains(borough) { @cost_of_trains(borough) } else { 0 }
 }
 
+fn City.seats_on(self, line: Line) -> Size {
+  claim result == @seats_paid_for(line)
+
+  running = @boroughs.filter(borough => @runs_trains(borough))
+  metro.seats_per_train * running.sum(borough => borough.trains_on(line))
+}
+
 // Returns each open line with tonight's seats.
 fn City.services(self) -> List<Service> {
-  running = @boroughs.filter(borough => @runs_trains(borough))
-  @open_lines().map(line => {
-    Service(line, metro.seats_per_train * running.sum(borough => borough.trains_on(line)))
-  })
+  claim every service in result {
+    @is_open(service.line) and service.seats == @seats_paid_for(service.line)
+  }
+
+  claim every line: Line {
+    if @is_open(line) {
+      any service in result { service.line == line }
+    }
+  }
+
+  // A line that came twice would have its seats twice.
+  claim result.all_distinct(service => service.line)
+
+  @open_lines().map(line => Service(line, @seats_on(line)))
+}
+
+// These two have their own numbers, so that changing a train's price or seats breaks the claims.
+pub spec fn City.owed_by(self, borough: Borough) -> Int {
+  100 * borough.orders.filter(order => @is_open(order.line)).sum(order => order.trains)
+}
+
+pub spec fn City.seats_paid_for(self, line: Line) -> Int {
+  10 * @boroughs.filter(it => @owed_by(it) <= it.treasury).sum(it => it.trains_on(line))
 }
 
 // ## Nights
@@ -250,11 +311,20 @@ fn City.policies(self) -> Policies {
   }
 }
 
+// Only `outlook_in` uses this. Its claim checks the two functions that it shares with a night.
+fn City.dependable_lines(self, crowded: [Line]) -> List<Line> {
+  claim every line: Line {
+    result.has(line) == (@is_open(line) and @seats_paid_for(line) > 0 and not crowded.has(line))
+  }
+
+  metro.dependable_lines(@services(), crowded)
+}
+
 // What the city's places are like in this traffic, if these lines are crowded. Only claims use it,
 // so keep it apart from `policies`, which it checks.
 pub fn City.outlook_in(self, traffic: Traffic, crowded: [Line]) -> Outlook {
   tax_percents = @boroughs.map(borough => Int(borough.tax_percent))
-  lines = metro.dependable_lines(@services(), crowded)
+  lines = @dependable_lines(crowded)
   Outlook(@town.zones, tax_percents, Network(@town.zones, @open_bridges()), traffic, lines)
 }
 
@@ -297,6 +367,27 @@ pub fn City.pass_night(edit self) -> List<Report> {
       (old self).is_ready_at(bridge.low, bridge) and (old self).is_ready_at(bridge.high, bridge)
     }
   }
+
+  // Only open lines carry anyone, and no more than their paid trains have seats.
+  claim every report in result {
+    every count in report.lines {
+      any line in (old self).open_lines() {
+        (count.from, count.to) == (grid.point_of(line.low), grid.point_of(line.high))
+          and count.seats == (old self).seats_paid_for(line)
+          and count.riders <= count.seats
+      }
+    }
+  }
+
+  // A borough pays for all of its own trains on open lines or for none, and never with money that
+  // it doesn't have.
+  claim every id, was in old @boroughs {
+    owed = (old self).owed_by(was)
+    result[id].revenue.trains == if owed <= was.treasury { owed } else { 0 }
+  }
+
+  claim every id, was in old @boroughs { 0 <= result[id].revenue.trains <= max(was.treasury, 0) }
+  claim every report in result { report.revenue.adds_up() }
 
   // Each borough is paid what its own report says, and is otherwise left as it was.
   claim @boroughs.size == (old @boroughs).size and @town.zones == (old @town).zones

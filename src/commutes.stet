@@ -11,6 +11,7 @@ pub data Commute { home: Lot, job: Lot }
 // Every commute has to have a way to its job by road. `commutes` are in order of arrival.
 pub fn route(network: Network, commutes: [Commute], edit services: List<Service>) -> Traffic {
   claim every road, _ in result { network.roads.has(road) }
+  claim metro.has_same_trains(old services, services)
 
   // Dealing these out in order spreads each lot's commuters over the passes.
   by_home = commutes.sorted_by(commute => commute.home)

@@ -11,6 +11,11 @@
 //   `views.city_view` and `City.pass_night` claim that they do.
 // - A car crosses a border without consent. `commutes.drive` only takes an unbroken way, and
 //   `City.pass_night` claims that both sides agreed to each bridge that has any traffic.
+// - A line carries more riders than it has seats, or carries anyone without both boroughs' orders.
+//   The claims on `metro.Service` limit its riders, and `City.pass_night` claims that each line is
+//   open and has just the seats that were paid for.
+// - A borough pays for trains that it didn't order, or can't afford. `City.pass_night` claims what
+//   each pays, and `State.rules` that only its mayor changes its orders.
 // - Someone governs a borough that isn't theirs, or does what's for the host. Every route is proved
 //   to keep `State.rules`, which refuses that.
 // - Someone outside a city sees it, or a mayor sees another's reports. The tables are private to

@@ -45,9 +45,9 @@ fn set_consent(caller: SignedIn<Text>, request: Request, city_id: Str, sent: Con
   })
 }
 
-data Order is Json { from: Point, to: Point, trains: Trains }
+data NewOrder is Json { from: Point, to: Point, trains: Trains }
 
-fn set_order(caller: SignedIn<Text>, request: Request, city_id: Str, order: Order) -> Response {
+fn set_order(caller: SignedIn<Text>, request: Request, city_id: Str, order: NewOrder) -> Response {
   line =
     metro.line_between(order.from.lot(), order.to.lot()) else fail Refusal.not_a_line.to_error()
   database.write(request, caller, (state, tx) => {

@@ -20,6 +20,8 @@ pub type Trains = Int where 0 <= it <= 10
 // Two lots that trains may run between. Lots are numbered by borough, then north, then west.
 pub data Line { low: Lot, high: Lot } where low < high
 
+pub data Order { line: Line, trains: Trains }
+
 pub fn line_between(a: Lot, b: Lot) -> Line? {
   if a == b { return none }
   Line { low: min(a, b), high: max(a, b) }
@@ -27,6 +29,13 @@ pub fn line_between(a: Lot, b: Lot) -> Line? {
 
 pub fn Line.touches(self, borough: BoroughId) -> Bool {
   borough == grid.borough_of(@low) or borough == grid.borough_of(@high)
+}
+
+// Whether the line has one end in each of these lots' boroughs, which may be the same borough.
+pub spec fn Line.links_boroughs_of(self, a: Lot, b: Lot) -> Bool {
+  ends = (grid.borough_of(@low), grid.borough_of(@high))
+  ends == (grid.borough_of(a), grid.borough_of(b))
+    or ends == (grid.borough_of(b), grid.borough_of(a))
 }
 
 // Returns none if it's too far, or across a border.
@@ -45,6 +54,10 @@ fn ride_between(commute: Commute, start: Lot, end: Lot) -> Trip? {
 // Returns the trip on this line, whichever way round is quicker, if there is one that beats
 // `other`.
 pub fn Line.ride_quicker_than(self, other: Trip, commute: Commute) -> Trip? {
+  claim if result is some(ride) {
+    ride.seconds() < other.seconds() and @links_boroughs_of(commute.home, commute.job)
+  }
+
   var quickest: Trip? = none
   for (start, end) in [(@low, @high), (@high, @low)] {
     ride = ride_between(commute, start, end) else continue
@@ -68,8 +81,17 @@ pub type Service {
   pub readonly riders: List<Commute> = [],
   pub readonly turned_away: Size = 0,
 }
+  // No line carries more riders than it has seats, or takes anyone to a third borough.
+  claim @riders.size <= @seats
+  claim every rider in @riders { @line.links_boroughs_of(rider.home, rider.job) }
 
 pub fn Service.new(line: Line, seats: Size) -> Service { Service { line, seats } }
+
+pub spec fn has_same_trains(was: [Service], now: [Service]) -> Bool {
+  was.size == now.size and every at in 0..was.size {
+    now[at].line == was[at].line and now[at].seats == was[at].seats
+  }
+}
 
 // Returns the lines that turned anyone away.
 pub fn crowded_lines(services: [Service]) -> List<Line> {
@@ -84,6 +106,13 @@ pub fn dependable_lines(services: [Service], crowded: [Line]) -> List<Line> {
 // Seats the commuter on the quickest line that has room and beats the drive, and returns false if
 // there isn't one. Ties go to the earlier line.
 pub fn board(edit services: List<Service>, commute: Commute, drive: Trip) -> Bool {
+  claim has_same_trains(old services, services)
+
+  // Whoever rides takes a seat.
+  claim if result {
+    any at in 0..services.size { services[at].riders == (old services)[at].riders + [commute] }
+  }
+
   var chosen: Int? = none, trip = drive
   for at, service in services {
     if service.riders.size == service.seats { continue }

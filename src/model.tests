@@ -34,13 +34,14 @@ fn ends_of(line: Line) -> [Lot; 2] { [line.low, line.high] }
 
 fn is_open(city: City, line: Line) -> Bool {
   ends_of(line).all(end => {
-    city.town.zones[end] == :station and city.boroughs[grid.borough_of(end)].orders.has(line)
+    city.town.zones[end] == :station
+      and city.boroughs[grid.borough_of(end)].orders.any(it => it.line == line)
   })
 }
 
 fn trains_run_by(city: City, id: Int) -> Map<Line, Int> {
-  orders = city.boroughs[id].orders
-  wanted = Map.of(orders.keys().filter(line => is_open(city, line)), it => (it, Int(orders[it])))
+  orders = city.boroughs[id].orders.filter(order => is_open(city, order.line))
+  wanted = Map.of(orders, order => (order.line, Int(order.trains)))
   if 100 * wanted.values().sum() <= city.boroughs[id].treasury { wanted } else { Map() }
 }
 
@@ -54,7 +55,7 @@ fn rank(lot: Lot) -> (Int, Int, Int) {
 fn empty_lines(city: City) -> List<Ridership> {
   var seats = Map<Line, Int>()
   for id, borough in city.boroughs {
-    for line, _ in borough.orders {
+    for line in borough.orders.map(order => order.line) {
       if not is_open(city, line) { continue }
       seats.get_or_insert(line, 0) += 10 * (trains_run_by(city, id).get(line) else 0)
     }

@@ -38,7 +38,8 @@ pub fn run(
   number: Size,
 ) -> Night {
   claim town.borough_count == (old town).borough_count and town.zones == (old town).zones
-  claim result.number == number
+  claim result.number == number and result.train_bills == policies.train_bills
+  claim metro.has_same_trains(policies.services, result.services)
   claim every road, _ in result.traffic {
     if road is :bridge(bridge) { policies.open_bridges.has(bridge) }
   }

@@ -38,6 +38,10 @@ pub data Revenue {
   net: Int,
 }
 
+pub spec fn Revenue.adds_up(self) -> Bool {
+  @net == @tax_on_residents + @tax_on_workers + @grant - @upkeep - @trains
+}
+
 // The households that left for one reason and one borough. `to_borough` is none if they left the
 // city.
 pub data Departures { reason: Reason, to_borough: BoroughId?, households: Int }
@@ -53,6 +57,10 @@ pub data LineCount { from: Point, to: Point, seats: Int, riders: Int, turned_awa
 pub fn report_on(borough: BoroughId, town: Town, night: Night) -> Report {
   claim result.borough == borough and result.night == night.number
   claim result.population == town.populations()[borough]
+  claim result.revenue.trains == night.train_bills[borough] and result.revenue.adds_up()
+  claim every count in result.lines {
+    any service in night.services { count == line_count(service) }
+  }
 
   locals = town.households.filter(it => grid.borough_of(it.place.home) == borough)
   moves_here = night.moves.filter(move => move.to is some(to) and grid.borough_of(to) == borough)
