@@ -146,4 +146,4 @@ Bodies are JSON, and a point is `{"x": 7, "y": 1}`. Apart from the first two row
 - That no route shows a city to an outsider, or a report to a neighbor. Scenes are played twice with different secrets, and the replies compared. Nor does repeating an old write show anything to a mayor who has resigned.
 - That the map's title and captions fit, whatever the names, and that its lines join their stations. That's read from the SVG, and not seen in a browser.
 - Races between mayors, and a night's crashes and disk faults.
-- A script plays a full city of 1,104 households, whose night takes about 30 ms.
+- A script plays a full city of 1,104 households, whose night takes about 30 ms, and then one of 960 with 48 open lines.

@@ -17,7 +17,15 @@ data Zoning is Json { zone: Text, from: Point }
 data Consent is Json { from: Point, to: Point, consent: Bool = true }
 data Borough { from: Point, to: Point, population: Int }
 data Building { occupants: Int, capacity: Int }
-data City is Json { population: Int, boroughs: List<Borough>, buildings: List<Building> }
+data Order is Json { from: Point, to: Point, trains: Int }
+data Line { status: Text }
+
+data City is Json {
+  population: Int,
+  boroughs: List<Borough>,
+  buildings: List<Building>,
+  lines: List<Line>,
+}
 
 // Every building touches a street. A borough has 184 homes and 192 jobs.
 const plan: List<Text> = [
@@ -100,6 +108,28 @@ fn agree_to_every_bridge(mayors: [web.Client], id: Str, boroughs: [Borough]) {
   }
 }
 
+// Turns the plan's four shops and one of its homes into stations, with 10 trains on each of 8
+// lines.
+fn build_metro(mayor: web.Client, id: Str, corner: Point) {
+  stations = [(1, 0), (7, 5), (1, 5), (5, 3), (7, 0)].map(((x, y)) => Point {
+    x: corner.x + x,
+    y: corner.y + y,
+  })
+
+  for from in stations {
+    body = json.encode(Zoning { zone: "station", from })
+    _ = mayor.request("/cities/{id}/zoning", web.Request { method: "POST", body: :json(body) })
+  }
+
+  for (from, to) in [(0, 1), (0, 2), (0, 3), (0, 4), (1, 2), (1, 4), (2, 3), (2, 4)] {
+    put(mayor, id, "lines", json.encode(Order {
+      from: stations[from],
+      to: stations[to],
+      trains: 10,
+    }))
+  }
+}
+
 fn pass_night(host: web.Client, id: Str) -> City {
   began = Clock.monotonic()
   _ = host.request("/cities/{id}/nights", web.Request { method: "POST" })
@@ -155,6 +185,18 @@ fn main() {
   set_taxes(mayors, id, 100)
   _ = pass_night(host, id)  // The most patient last one night.
   if pass_night(host, id).population != 0 { panic("someone put up with a tax of 100%") }
+
+  // Those taxes pay for the most lines that a city can have, and it fills up again.
+  for side, mayor in mayors { build_metro(mayor, id, boroughs[side].from) }
+  set_taxes(mayors, id, 0)
+  for _ in 0..2 { _ = pass_night(host, id) }
+  with_metro = pass_night(host, id)
+  if with_metro.lines.count(it => it.status == "open") != 6 * 8
+      or with_metro.population != 6 * 160 {
+    panic("the city with a metro didn't fill up")
+  }
+
+  _ = host.get("/cities/{id}/map.svg")
 
   // On Windows, :term is a kill.
   stopped = exec.stop(server, :term, 10s)
