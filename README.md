@@ -105,6 +105,7 @@ Bodies are JSON, and a point is `{"x": 7, "y": 1}`. Apart from the first two row
 | `GET /cities/:id/map.svg` | a mayor | | Draws the city, its traffic and its open lines |
 | `GET /cities/:id/reports?limit=1` | a mayor | | Returns up to 30 of their borough's reports, newest first |
 | `POST /cities/:id/zoning` | a mayor | `zone`, `from`, optional `to` | Zones a lot or a rectangle, all or nothing |
+| `PUT /cities/:id/closures` | a mayor | `at`, `closed` | Closes (`true`) or reopens (`false`) one of their lots of homes |
 | `PUT /cities/:id/tax` | a mayor | `percent`, 0 to 100 | Sets their tax rate |
 | `PUT /cities/:id/bridges` | a mayor | `from`, `to`, `consent` | Gives (`true`) or takes back (`false`) their consent |
 | `PUT /cities/:id/lines` | a mayor | `from`, `to`, `trains`, 0 to 10 | Sets their order of trains on a line, and returns the line |

@@ -137,6 +137,12 @@ pub fn City.rezone(edit self, borough: BoroughId, lots: [Lot], zone: Zone) -> In
   cost
 }
 
+pub fn City.set_closed(edit self, borough: BoroughId, lot: Lot, is_closed: Bool) {
+  if grid.borough_of(lot) != borough { fail Refusal.not_your_land }
+  if @town.zones[lot] != :homes { fail Refusal.not_homes }
+  @town.set_closed(lot, is_closed)
+}
+
 // ## Bridges
 
 pub fn City.set_consent(edit self, borough: BoroughId, crossing: Crossing, is_given: Bool) {

@@ -271,7 +271,7 @@ test "the city and its picture show how full each building is" with scenarios {
     _ = ann.put("{city}/newcomers", `{"per_night":5}`)
     _ = ann.post("{city}/nights", "")
     expect bo.get(city).json_at("buildings.1")
-      == `{"at":{"x":1,"y":0},"zone":"homes","occupants":5,"capacity":8}`
+      == `{"at":{"x":1,"y":0},"zone":"homes","occupants":5,"capacity":8,"closed":false}`
 
     _ = join(sign_up("<cy>"), city, invite(ann, city))
     svg = bo.get("{city}/map.svg").body
@@ -903,6 +903,97 @@ test "a tie goes to the car" with scenarios {
   })
 }
 
+// ## Closed homes
+
+fn set_closed(mayor: TestClient, city: Str, at: (Int, Int), is_closed: Bool) -> Reply {
+  mayor.put("{city}/closures", "\{\"at\":{point(at.0, at.1)},\"closed\":{is_closed}}")
+}
+
+fn close(mayor: TestClient, city: Str, at: (Int, Int)) {
+  expect set_closed(mayor, city, at, true).status() == 204
+}
+
+// Returns the points of the buildings that the mayor sees as closed. The others have to say false.
+fn closed_lots(mayor: TestClient, city: Str) -> List<(Int, Int)> {
+  seen = mayor.get(city)
+  List
+    .filled_by(seen.int_at("buildings.size"), i => "buildings.{i}")
+    .filter(building => json.decode<Bool>(seen.json_at("{building}.closed")))
+    .map(building => (seen.int_at("{building}.at.x"), seen.int_at("{building}.at.y")))
+}
+
+fn build(mayor: TestClient, city: Str, use: Str, at: (Int, Int)) {
+  expect zone(mayor, city, use, at, at).status() == 200
+}
+
+fn set_newcomers(host: TestClient, city: Str, per_night: Int) {
+  body = json.object().put("per_night", per_night).finish()
+  expect host.put("{city}/newcomers", body).status() == 204
+}
+
+// Eight households live at (0, 0) and work at the far end of Ann's street, and no more will come.
+fn one_street_city() -> (TestClient, TestClient, Text) {
+  (ann, bo, city) = two_mayors()
+  expect zone(ann, city, "street", (0, 1), (7, 1)).status() == 200
+  build(ann, city, "homes", (0, 0))
+  build(ann, city, "shops", (7, 2))
+  expect ann.post("{city}/nights", "").int_at("newcomers") == 8
+  set_newcomers(ann, city, 0)
+  (ann, bo, city)
+}
+
+test "a mayor can only close or reopen their own homes" with scenarios {
+  is_closed = each(true, false)
+  with_server(() => {
+    (ann, bo, city) = one_street_city()
+    expect set_closed(ann, city, (0, 0), not is_closed).status() == 204
+    before = ann.get(city).body
+    for at in [(8, 0), (23, 15)] {
+      expect refusal(set_closed(ann, city, at, is_closed)) == "403 not_your_land"
+    }
+
+    expect refusal(set_closed(bo, city, (0, 0), is_closed)) == "403 not_your_land"
+    for at in [(0, 1), (7, 2), (5, 5)] {
+      expect refusal(set_closed(ann, city, at, is_closed)) == "409 not_homes"
+    }
+
+    expect set_closed(sign_up("eve"), city, (0, 0), is_closed).status() == 404
+    expect ann.put("{city}/closures", `{"at":{"x":0,"y":0}}`).status() == 400
+    expect ann.get(city).body == before
+  })
+}
+
+test "closing is free, and lasts until the lot is reopened or given another zone" with scenarios {
+  with_server(() => {
+    (ann, bo, city) = one_street_city()
+    build(ann, city, "homes", (1, 0))
+    open = ann.get(city).body
+    for _ in 0..2 { close(ann, city, (1, 0)) }
+    expect closed_lots(ann, city) == [(1, 0)]
+    for _ in 0..2 {
+      expect set_closed(ann, city, (1, 0), false).status() == 204 and ann.get(city).body == open
+    }
+
+    close(ann, city, (1, 0))
+    kill()
+    start([])
+    expect zone(ann, city, "homes", (1, 0), (1, 0)).int_at("cost") == 0
+    expect refusal(zone(ann, city, "park", (1, 0), (0, 0))) == "409 people_live_there"
+    expect closed_lots(ann, city) == [(1, 0)]
+
+    for use in ["park", "homes"] { build(ann, city, use, (1, 0)) }
+    expect closed_lots(ann, city) == []
+
+    close(ann, city, (1, 0))
+    expect ann.delete("{city}/mayors/me").status() == 204
+    expect closed_lots(bo, city) == [(1, 0)]
+    cy = sign_up("cy")
+    _ = join(cy, city, invite(bo, city))
+    expect closed_lots(cy, city) == [(1, 0)]
+    expect set_closed(cy, city, (1, 0), false).status() == 204 and closed_lots(bo, city) == []
+  })
+}
+
 // ## What's hidden
 
 // Plays ten nights in which the mayor's residents lose the way to work, and all leave. With no tax,
@@ -946,6 +1037,7 @@ test "no route tells a mayor what's in their neighbor's reports" with scenarios 
     )
     _ = consent(neighbor, city, 1, true)  // two_worlds can't make up a crossing, or a line.
     _ = order(neighbor, city, (0, 0), (8, 0), 1)
+    _ = set_closed(neighbor, city, (x, 0), true)
     worlds.also_get(["{city}/reports?limit=30"])
   })
 }
@@ -978,6 +1070,7 @@ test "no route tells an outsider that a city exists" with scenarios {
     for outsider in [eve, anonymous()] {
       _ = consent(outsider, "/cities/{founded.text_at("id")}", 1, true)
       _ = order(outsider, "/cities/{founded.text_at("id")}", (0, 0), (1, 0), 1)
+      _ = set_closed(outsider, "/cities/{founded.text_at("id")}", (0, 0), true)
     }
   })
 }
@@ -998,6 +1091,7 @@ fn set_up_customer(name: Str) -> Customer {
   _ = consent(host, city, 1, true)
   _ = order(host, city, (4, 0), (8, 0), 1)
   _ = host.post("{city}/nights", "")
+  close(host, city, (0, 0))
   Customer {
     people: [host, neighbor, leaver],
     leavers: [(leaver, leaver.new_request("DELETE", "{city}/mayors/me", ""))],

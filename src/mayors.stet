@@ -12,6 +12,7 @@ import ./zones { Zone }
 
 pub fn add_routes(edit router: http.Router<Text>) {
   router.write("POST /cities/:city_id/zoning", zone)
+  router.write("PUT /cities/:city_id/closures", set_closed)
   router.write("PUT /cities/:city_id/bridges", set_consent)
   router.write("PUT /cities/:city_id/lines", set_order)
   router.write("PUT /cities/:city_id/tax", set_tax)
@@ -29,6 +30,16 @@ fn zone(caller: SignedIn<Text>, request: Request, city_id: Str, zoning: Zoning) 
       cost = city.rezone(borough, lots, zoning.zone)
       http.json_of(200, Bill { cost, treasury: city.boroughs[borough].treasury })
     })
+  })
+}
+
+data Closure is Json { at: Point, closed: Bool }
+
+fn set_closed(caller: SignedIn<Text>, request: Request, city_id: Str, sent: Closure) -> Response {
+  lot = sent.at.lot()
+  database.write(request, caller, (state, tx) => {
+    state.as_mayor(tx, city_id, (city, borough) => city.set_closed(borough, lot, sent.closed))
+    http.empty(204)
   })
 }
 

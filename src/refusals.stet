@@ -8,6 +8,7 @@ pub type Refusal =
   | not_your_land
   | cannot_afford
   | people_live_there
+  | not_homes
   | not_a_crossing
   | no_neighbor
   | not_a_line
@@ -22,6 +23,7 @@ pub fn Refusal.to_error(self) -> error.Error {
     :not_your_land => error.forbidden("That land isn't in your borough.", code)
     :cannot_afford => error.conflict("Your borough's treasury can't pay for that.", code)
     :people_live_there => error.conflict("Homes can only be rezoned once they're empty.", code)
+    :not_homes => error.conflict("Only homes can be closed or reopened.", code)
     :not_a_crossing =>
       error.bad_request("A bridge joins two lots that face each other across a border.", code)
     :no_neighbor => error.conflict("There's no borough on the other side yet.", code)

@@ -61,6 +61,7 @@ fn is_left_alone(was: City, now: City, id: BoroughId) -> Bool {
   now.boroughs[id] == Borough { ..copy was.boroughs[id], treasury }
     and every lot in id * lots_per_borough..(id + 1) * lots_per_borough {
       now.town.zones[lot] == was.town.zones[lot]
+        and now.town.closed.has(lot) == was.town.closed.has(lot)
     }
 }
 

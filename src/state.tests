@@ -169,6 +169,20 @@ test "only its mayor can change a borough's orders" {
     == "only its mayor can govern a borough"
 }
 
+test "only its mayor can close or reopen a borough's homes" {
+  is_closed = each(true, false)
+  var state = three_mayors()
+  state.edit_city(city => {
+    _ = city.rezone(1, [64], :homes)
+    city.set_closed(1, 64, not is_closed)
+  })
+
+  expect broken_rule(state, "bo", it => it.edit_city(city => city.set_closed(1, 64, is_closed)))
+    is none
+  expect broken_rule(state, "ann", it => it.edit_city(city => city.set_closed(1, 64, is_closed)))
+    == "only its mayor can govern a borough"
+}
+
 fn pass_extra_night(edit state: State) {
   _ = state.pass_night("c", state.cities.get("c") else panic("the city is there"))
 }

@@ -16,12 +16,14 @@ pub type Town {
   pub readonly tenants: List<Int> = [],           // by lot
   pub readonly workers: List<Int> = [],           // by lot
   pub readonly households: List<Household> = [],  // in order of arrival
+  pub readonly closed: Set<Lot> = Set(),          // homes that their mayor wants emptied
 }
   claim 0 <= @borough_count <= max_boroughs and @zones.size == @borough_count * lots_per_borough
   claim @tenants.size == @zones.size and @workers.size == @zones.size
   claim every household in @households {
     household.place.home < @zones.size and (household.place.job else 0) < @zones.size
   }
+  claim every lot in @closed { lot < @zones.size and @zones[lot] == :homes }
 
   // No home or job is given to more people than it holds.
   // allow(slow-guard): there are at most 384 lots.
@@ -78,7 +80,7 @@ pub fn Town.add_borough(edit self) {
   @workers.grow_by(lots_per_borough, 0)
 }
 
-// Anyone who worked there loses their job, but nobody loses their home.
+// Anyone who worked there loses their job, but nobody loses their home. The lot is left open.
 pub fn Town.rezone(edit self, lot: Lot, zone: Zone) {
   require lot < @zones.size and @tenants[lot] == 0
   claim has_same_homes(old @households, @households)
@@ -93,6 +95,13 @@ pub fn Town.rezone(edit self, lot: Lot, zone: Zone) {
 
   @workers[lot] = 0
   @zones[lot] = zone
+  _ = @closed.swap_remove(lot)
+}
+
+pub fn Town.set_closed(edit self, lot: Lot, is_closed: Bool) {
+  require lot < @zones.size and @zones[lot] == :homes
+
+  if is_closed { _ = @closed.add(lot) } else { _ = @closed.swap_remove(lot) }
 }
 
 pub spec fn has_same_homes(was: [Household], now: [Household]) -> Bool {

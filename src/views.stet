@@ -91,7 +91,7 @@ fn map_rows(town: Town) -> List<Text> {
 }
 
 // A lot with homes or jobs.
-pub data BuildingView { at: Point, zone: Zone, occupants: Int, capacity: Int }
+pub data BuildingView { at: Point, zone: Zone, occupants: Int, capacity: Int, closed: Bool }
 
 fn buildings_of(town: Town) -> List<BuildingView> {
   var buildings = List<BuildingView>()
@@ -102,6 +102,7 @@ fn buildings_of(town: Town) -> List<BuildingView> {
       zone,
       occupants: town.occupants(lot),
       capacity: zone.capacity(),
+      closed: town.closed.has(lot),
     })
   }
 
