@@ -994,6 +994,54 @@ test "closing is free, and lasts until the lot is reopened or given another zone
   })
 }
 
+test "no newcomer moves into a closed lot, until it's reopened" with scenarios {
+  with_server(() => {
+    (ann, _, city) = one_street_city()
+    build(ann, city, "homes", (1, 0))
+    build(ann, city, "shops", (6, 2))
+    close(ann, city, (1, 0))
+    set_newcomers(ann, city, 20)
+    expect ann.post("{city}/nights", "").int_at("newcomers") == 0
+
+    expect set_closed(ann, city, (1, 0), false).status() == 204
+    expect counts(ann.post("{city}/nights", ""), ["newcomers", "population"]) == [8, 16]
+  })
+}
+
+test "no unhappy resident moves into a closed lot" with scenarios {
+  is_closed = each(true, false)
+  with_server(() => {
+    (ann, _, city) = one_street_city()
+    build(ann, city, "homes", (7, 0))
+    if is_closed { close(ann, city, (7, 0)) }
+    set_tax(ann, city, 20)
+    for movers_if_open in [1, 2, 2, 2, 1] {
+      report = ann.post("{city}/nights", "")
+      if is_closed {
+        expect counts(report, ["population", "unhappy", "moved_within"]) == [8, 8, 0]
+      } else {
+        expect report.int_at("moved_within") == movers_if_open
+      }
+    }
+  })
+}
+
+test "of a night and a closure at the same time, one comes wholly before the other" with scenarios {
+  with_server(() => {
+    (ann, bo, city) = two_mayors()
+    for i, use in ["homes", "street", "shops"] { build(bo, city, use, (8 + i, 0)) }
+    statuses = simulate(only: [], () => tasks.map_index(3, i => match i {
+      0 => ann.post("{city}/nights", "").status()
+      1 => set_closed(bo, city, (8, 0), true).status()
+      else => set_closed(ann, city, (8, 0), false).status()
+    }))
+
+    expect statuses == [201, 204, 403] and closed_lots(ann, city) == [(8, 0)]
+    newcomers = bo.get("{city}/reports").int_at("reports.0.newcomers")
+    expect newcomers is 0 | 8 and occupants(bo, city, [(8, 0)]) == [newcomers]
+  })
+}
+
 // ## What's hidden
 
 // Plays ten nights in which the mayor's residents lose the way to work, and all leave. With no tax,

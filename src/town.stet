@@ -55,8 +55,9 @@ pub fn Town.populations(self) -> List<Int> {
 
 pub fn Town.occupants(self, lot: Lot) -> Int { @tenants[lot] + @workers[lot] }
 
+// A closed lot has none, however empty it is.
 pub fn Town.has_free_home(self, lot: Lot) -> Bool {
-  lot < @zones.size and @tenants[lot] < @zones[lot].dwellings
+  lot < @zones.size and @tenants[lot] < @zones[lot].dwellings and not @closed.has(lot)
 }
 
 pub fn Town.has_free_job(self, lot: Lot) -> Bool {
