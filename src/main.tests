@@ -1042,6 +1042,78 @@ test "of a night and a closure at the same time, one comes wholly before the oth
   })
 }
 
+test "closing a lot rehouses its happy tenants, and makes room for a station" with scenarios {
+  is_closed = each(true, false)
+  with_server(() => {
+    (ann, _, city) = one_street_city()
+    build(ann, city, "homes", (1, 0))
+    if not is_closed {
+      expect ann.post("{city}/nights", "").int_at("moved_within") == 0
+      return
+    }
+
+    close(ann, city, (0, 0))
+    expect closed_lots(ann, city) == [(0, 0)]
+    expect refusal(zone(ann, city, "station", (0, 0), (0, 0))) == "409 people_live_there"
+
+    report = ann.post("{city}/nights", "")
+    expect counts(report, ["moved_within", "population", "unhappy", "revenue.upkeep"])
+      == [8, 8, 0, 140]
+    expect report.json_at("departures") == "[]" and occupants(ann, city, [(1, 0)]) == [8]
+    build_station(ann, city, (0, 0))
+  })
+}
+
+test "tenants with nowhere to go stay, and look again every night" with scenarios {
+  with_server(() => {
+    (ann, _, city) = one_street_city()
+    close(ann, city, (0, 0))
+    for _ in 0..2 {
+      report = ann.post("{city}/nights", "")
+      expect counts(report, ["population", "unhappy", "moved_within", "revenue.net"])
+        == [8, 0, 0, 240]
+    }
+
+    _ = zone(ann, city, "homes", (3, 0), (4, 0))
+    expect ann.post("{city}/nights", "").int_at("moved_within") == 8
+    expect occupants(ann, city, [(4, 0)]) == [8]
+  })
+}
+
+test "tenants who are rehoused over the border left because their home was closed" with scenarios {
+  with_server(() => {
+    (ann, bo, city) = one_street_city()
+    build(bo, city, "street", (8, 1))
+    build(bo, city, "homes", (8, 0))
+    for mayor in [ann, bo] { _ = consent(mayor, city, 1, true) }
+    close(ann, city, (0, 0))
+
+    report = ann.post("{city}/nights", "")
+    expect counts(report, ["population", "revenue.tax_on_residents"]) == [0, 80]
+    expect report.json_at("departures")
+      == `[{"reason":"home_closed","to_borough":1,"households":8}]`
+    expect bo.get("{city}/reports").int_at("reports.0.moved_in") == 8
+    expect occupants(ann, city, [(7, 2)]) == [8]
+  })
+}
+
+test "when there are too few homes, the earlier arrivals are rehoused" with scenarios {
+  with_server(() => {
+    (ann, _, city) = one_street_city()
+    build(ann, city, "homes", (1, 0))
+    build(ann, city, "shops", (6, 2))
+    set_newcomers(ann, city, 20)
+    expect ann.post("{city}/nights", "").int_at("newcomers") == 8
+    expect occupants(ann, city, [(1, 0)]) == [8]
+
+    build(ann, city, "homes", (4, 0))
+    for at in [(0, 0), (1, 0)] { close(ann, city, at) }
+    report = ann.post("{city}/nights", "")
+    expect counts(report, ["moved_within", "population", "newcomers"]) == [8, 16, 0]
+    expect occupants(ann, city, [(0, 0), (1, 0), (4, 0)]) == [0, 8, 8]
+  })
+}
+
 // ## What's hidden
 
 // Plays ten nights in which the mayor's residents lose the way to work, and all leave. With no tax,

@@ -5,9 +5,13 @@ import ./outlook { Outlook, Place }
 import ./scores { Reason, Taste, elsewhere }
 import ./town { Household, Town, has_same_homes }
 
-// Nobody changes home or job for fewer points than this, or they'd chase every shift in the
-// traffic.
+// Households don't change home or job for fewer points than this, or they'd chase every shift in
+// the traffic.
 const worthwhile_gain = 10
+
+// This is enough to move out of a closed lot. It isn't 0, since a household only ever moves to a
+// place that it scores higher.
+const rehousing_gain = 1
 
 // A household is unhappy unless its place beats living elsewhere by this many points.
 const contentment = 40
@@ -166,8 +170,9 @@ pub fn is_unhappy(household: Household, outlook: Outlook) -> Bool {
 }
 
 // Moves unhappy households to the best free home, if that's clearly better than their own and no
-// worse than elsewhere. One that's about to leave the city always has a last look, in which it may
-// change just its job instead. That isn't a move, so it's left out of the result.
+// worse than elsewhere. Those on closed lots look every night, happy or not, for any better home.
+// One that's about to leave the city always has a last look, in which it may change just its job
+// instead. That isn't a move, so it's left out of the result.
 pub fn move_unhappy(edit town: Town, outlook: Outlook, market: Market, night: Size) -> List<Move> {
   proved require market.is_complete(town.zones, outlook)
   claim town.households.size == (old town).households.size
@@ -176,11 +181,12 @@ pub fn move_unhappy(edit town: Town, outlook: Outlook, market: Market, night: Si
   }
 
   claim every at, was in (old town).households {
+    gain = if (old town).closed.has(was.place.home) { 1 } else { 10 }
     town.households[at] == was
       or (town.households[at].id == was.id
         and town.households[at].taste == was.taste
         and outlook.score(was.taste, town.households[at].place)
-          >= max(outlook.score(was.taste, was.place) + 10, was.taste.score(elsewhere)))
+          >= max(outlook.score(was.taste, was.place) + gain, was.taste.score(elsewhere)))
   }
 
   var moves = List<Move>()
@@ -195,21 +201,21 @@ pub fn move_unhappy(edit town: Town, outlook: Outlook, market: Market, night: Si
     prove town.households == town.households[..at] + (old town).households[at..]
     household = town.households[at]
     Household { taste, place, .. } = household
-    if not is_unhappy(household, outlook) { continue }
-    if not is_searching(household, night) and not is_fed_up(household, outlook) { continue }
+    is_closed = town.closed.has(place.home)
+    if not is_closed and not wants_to_move(household, outlook, night) { continue }
 
     to = best_choice(household, town, outlook, market) else continue
-    score = outlook.score(taste, to)
-    is_worth_it =
-      score >= outlook.score(taste, place) + worthwhile_gain and score >= taste.score(elsewhere)
-    if not is_worth_it { continue }
-
     spec earlier = town.households
     if to.home == place.home {
       town.set_job(at, to.job)
     } else {
       town.move(at, to, outlook)
-      reason = taste.reason_to_leave(outlook.conditions(place), outlook.conditions(to))
+      reason = if is_closed {
+        Reason.home_closed
+      } else {
+        taste.reason_to_leave(outlook.conditions(place), outlook.conditions(to))
+      }
+
       moves.push(Move { from: place.home, to: to.home, reason })
     }
 
@@ -220,8 +226,19 @@ pub fn move_unhappy(edit town: Town, outlook: Outlook, market: Market, night: Si
   moves
 }
 
-// Returns the best place that a household weighs at its turn. One that's about to leave also weighs
-// staying in its home with another job, and that wins a tie.
+fn wants_to_move(household: Household, outlook: Outlook, night: Size) -> Bool {
+  is_unhappy(household, outlook)
+    and (is_searching(household, night) or is_fed_up(household, outlook))
+}
+
+fn is_worth_it(household: Household, to: Place, least_gain: Int, outlook: Outlook) -> Bool {
+  Household { taste, place, .. } = household
+  outlook.score(taste, to) >= max(outlook.score(taste, place) + least_gain, taste.score(elsewhere))
+}
+
+// Returns the place that a household takes at its turn, if any is worth it. One that's about to
+// leave also weighs staying in its home with another job, and that wins a tie, even on a closed
+// lot.
 fn best_choice(household: Household, town: Town, outlook: Outlook, market: Market) -> Place? {
   proved require market.is_complete(town.zones, outlook)
   proved require household.place.home < town.zones.size
@@ -229,18 +246,24 @@ fn best_choice(household: Household, town: Town, outlook: Outlook, market: Marke
   claim every job: Lot {
     if is_fed_up(household, outlook)
         and town.has_free_job(job)
-        and outlook.can_commute(household.place.home, job) {
+        and outlook.can_commute(household.place.home, job)
+        and is_worth_it(household, Place { ..household.place, job }, 10, outlook) {
       result is some(to) and did_as_well(household, to, job, outlook)
     }
   }
 
   Household { taste, place, .. } = household
-  moving = market.best_place(town, taste, place)
+  least_gain = if town.closed.has(place.home) { rehousing_gain } else { worthwhile_gain }
+  var moving = market.best_place(town, taste, place)
+  if moving is some(to) and not is_worth_it(household, to, least_gain, outlook) { moving = none }
   if not is_fed_up(household, outlook) { return moving }
 
   staying = Place { ..place, job: market.best_job(town, taste, place) }
-  if moving is some(to) and outlook.score(taste, to) > outlook.score(taste, staying) { return to }
-  staying
+  if moving is some(to) {
+    return if outlook.score(taste, to) > outlook.score(taste, staying) { to } else { staying }
+  }
+
+  if is_worth_it(household, staying, worthwhile_gain, outlook) { staying } else { none }
 }
 
 // The town that `move_unhappy` leaves, for claims to speak of.

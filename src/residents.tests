@@ -198,3 +198,65 @@ test "a job that's given up in a last look is free for later households, and for
     == List<Lot?>.filled(8, at(6, 3)) + [some(at(2, 0))]
   expect welcome(edit town, 30, 21) == 7 and town.workers[at(2, 0)] == 8
 }
+
+// ## Closed lots
+
+test "a closed lot's tenant takes any better home on any night, unless elsewhere beats it" {
+  (taxes, does_move) = each(
+    ([10, 9], true),    // It's content where it is, and gains 6 points.
+    ([10, 10], false),  // a tie
+    ([10, 11], false),  // 6 points worse
+    ([23, 21], true),   // from 60 to 72
+    ([23, 22], false),  // from 60 to 66, which is worse than elsewhere
+  )
+  var town = town_with_one_household()
+  town.set_closed(at(0, 0), true)
+  before = copy town
+  outlook = Outlook(town.zones, taxes, Network(town.zones, []), Traffic())
+  moves = move_unhappy(edit town, outlook, Market(town, outlook), each(1..=5))
+  if does_move {
+    expect moves == [Move { from: at(0, 0), to: at(8, 0), reason: :home_closed }]
+    expect town.households[0].place == Place { home: at(8, 0), job: at(10, 0) }
+  } else {
+    expect moves == [] and town == before
+  }
+}
+
+test "one point is enough to move out of a closed lot" {
+  // From the eastern home, the commute takes 4 minutes and not 6, which saves 4 points. Its tax
+  // costs 3 more.
+  var town = town_of([
+    ".H#######H",
+    ".......S",
+  ])
+  town.admit(Household { id: 0, taste: :thrifty, place: Place { home: at(1, 0), job: at(7, 1) } })
+  town.set_closed(at(1, 0), true)
+  outlook = bridged_outlook(town, [10, 11])
+  (before, after) = (town.households[0].place, Place { home: at(9, 0), job: at(7, 1) })
+  expect outlook.score(:thrifty, after) == outlook.score(:thrifty, before) + 1
+  expect take_turns(edit town, outlook, 1).size == 1 and town.households[0].place == after
+}
+
+test "a closed lot's tenant who leaves the city has the usual reason" {
+  var town = town_of(["H#S"])
+  town.admit(at_wits_end(0, at(0, 0), at(2, 0)))
+  town.set_closed(at(0, 0), true)
+  expect take_turns(edit town, outlook_at(town, 30), 1)
+    == [Move { from: at(0, 0), to: none, reason: :high_tax }]
+}
+
+test "a last look from a closed lot only moves house if that beats staying with another job" {
+  // The household scores 64 at (1, 0), with the shops. Elsewhere scores 70.
+  (top_row, bottom_row, chosen): (Str, Str, Place?) = each(
+    ("HH..F", "S", Place { home: at(1, 0), job: at(4, 0) }),  // 76 here, and 74 next door
+    (".H..F", "SH", Place { home: at(1, 0), job: at(4, 0) }),  // 76 in both
+    (".HH...F", "S", Place { home: at(2, 0), job: at(6, 0) }),  // 72 here, and 74 next door
+    ("HH....F", "S", Place { home: at(1, 0), job: at(6, 0) }),  // 72 here, and 70 next door
+    (".H....F", "S", none),  // With no move to replace, a job that gains 8 points isn't enough.
+  )
+  var town = town_of([top_row, "#######", bottom_row])
+  town.admit(at_wits_end(0, at(1, 0), at(0, 2)))
+  town.set_closed(at(1, 0), true)
+  _ = take_turns(edit town, outlook_at(town, 22), each(1..=5))
+  expect town.households.first()?.place == chosen
+}

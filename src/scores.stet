@@ -26,8 +26,17 @@ pub table Taste | per_coin_of_tax: Int | per_minute: Int | per_park: Int | per_f
   outdoorsy     | 2                    | 2               | 15            | 30
 }
 
-// The parts of a score, each named for the complaint of a household that leaves over it.
-pub type Reason = no_job | low_pay | high_tax | long_commute | traffic | few_parks | smoke
+// The complaint of a household that leaves. All but `home_closed` are the parts of a score.
+pub type Reason =
+  | no_job
+  | low_pay
+  | high_tax
+  | long_commute
+  | traffic
+  | few_parks
+  | smoke
+  | home_closed
+
 pub Reason is Json
 
 // Any job is worth this much, and the rest of its wage counts as pay.
@@ -42,6 +51,7 @@ fn Taste.points(self, conditions: Conditions, part: Reason) -> Int {
     :traffic => -conditions.commute.delay_seconds * @per_minute / 60
     :few_parks => conditions.parks * @per_park
     :smoke => -conditions.factories * @per_factory
+    :home_closed => 0
   }
 }
 
