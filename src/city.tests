@@ -297,6 +297,7 @@ fn check_night(was: City, now: City, morning: [Report]) {
   }
 
   check_moves(was, now)
+  check_closures(was, now)
   check_missed_homes(was, now)
   check_missed_jobs(was, now)
   check_against_model(was, now, morning)
@@ -318,8 +319,17 @@ fn check_moves(was: City, now: City) {
   }
 }
 
+// A night closes and reopens nothing, and whoever ends it on a closed lot began it there.
+fn check_closures(was: City, now: City) {
+  expect now.town.closed == was.town.closed
+  homes = Map.of(was.town.households, it => (it.id, it.place.home))
+  for household in now.town.households.filter(it => was.town.closed.has(it.place.home)) {
+    expect homes.get(household.id) == household.place.home
+  }
+}
+
 // Whoever went looking, and then stayed put or left the city, had no home worth moving to. This
-// only counts lots that had room all night, so it doesn't depend on who chose first.
+// only counts open lots that had room all night, so it doesn't depend on who chose first.
 fn check_missed_homes(was: City, now: City) {
   (tonight, residents) =
     (model.survey(was, now.traffic, now.crowded_lines), model.with_jobs_matched(was))
@@ -330,26 +340,31 @@ fn check_missed_homes(was: City, now: City) {
     if household.place.job is some(job) { visitors[job].add(household.id) }
   }
 
-  has_room =
-    List.filled_by(visitors.size, lot => visitors[lot].size < now.town.zones[lot].capacity())
+  has_room = List.filled_by(
+    visitors.size,
+    lot => visitors[lot].size < now.town.zones[lot].capacity() and not was.town.closed.has(lot),
+  )
   for household in residents {
     town.Household { id, taste, place, .. } = household
     (score, elsewhere) = (tonight.score(taste, place), model.score_elsewhere(taste))
-    had_turn = score < elsewhere + 40 and (id + now.nights) % 5 == 0
+    is_closed = was.town.closed.has(place.home)
+    had_turn = is_closed or (score < elsewhere + 40 and (id + now.nights) % 5 == 0)
+    needed = max(score + if is_closed { 1 } else { 10 }, elsewhere)
     found_nothing = not places.has(id) or (had_turn and places[id] == place)
     if not found_nothing { continue }
     for home, seen in tonight.homes {
       if home == place.home or not has_room[home] { continue }
       for job, _ in seen.trips {
         if job != place.job and not has_room[job] { continue }
-        expect tonight.score(taste, outlook.Place { home, job }) < max(score + 10, elsewhere)
+        expect tonight.score(taste, outlook.Place { home, job }) < needed
       }
     }
   }
 }
 
 // Whoever was about to leave did at least as well as with any job worth taking that was free at
-// their turn, and only moved house to do better still. This goes by what the others really chose.
+// their turn, and only moved house to beat every free job. This goes by what the others really
+// chose.
 fn check_missed_jobs(was: City, now: City) {
   (tonight, residents) =
     (model.survey(was, now.traffic, now.crowded_lines), model.with_jobs_matched(was))
@@ -361,7 +376,9 @@ fn check_missed_jobs(was: City, now: City) {
       needed = max(tonight.score(taste, place) + 10, model.score_elsewhere(taste))
       for job, _ in tonight.homes[place.home].trips {
         staying = tonight.score(taste, outlook.Place { ..place, job })
-        if staying < needed or jobs.count(it => it == job) == now.town.zones[job].jobs { continue }
+        has_moved = places.get(id) is some(new) and new.home != place.home
+        if staying < needed and not has_moved { continue }
+        if jobs.count(it => it == job) == now.town.zones[job].jobs { continue }
         expect places.has(id)
         chosen = tonight.score(taste, places[id])
         expect if places[id].home == place.home { chosen >= staying } else { chosen > staying }
@@ -513,4 +530,50 @@ test "the games with a metro have lines with room, full ones, and ones with no t
   expect lines.count(it => 0 < it.riders < it.seats) > 50
   expect lines.count(it => it.riders > 0 and it.turned_away > 0) > 50
   expect lines.count(it => it.seats == 0 and it.turned_away > 0) > 5
+}
+
+// A mayor closes or reopens one of their homes, or clears it if it's empty. A tax may also rise to
+// where some households are about to leave.
+fn close_at_random(edit city: City, edit rng: random.Rng) {
+  side = BoroughId(rng.below(city.boroughs.size))
+  lot = rng.choice(grid.lots_of(side).filter(it => city.town.zones[it] == :homes)) else return
+  match rng.below(10) {
+    0 => city.set_tax(side, 15 + rng.below(25))
+    1 => if city.town.tenants[lot] == 0 { _ = city.rezone(side, [lot], :empty) }
+    else => city.set_closed(side, lot, rng.chance(0.6))
+  }
+}
+
+// Plays a game with closures, and counts the households that were rehoused in other boroughs, and
+// the nights that households spent waiting on closed lots.
+fn play_with_closures(seed: u32, nights: Int) -> (Int, Int) {
+  var rng = random.new(seed), city = random_city(edit rng, boroughs: 1 + rng.below(4))
+  for crossing in every_crossing.filter(it => it.high < city.town.zones.size) {
+    for end in [crossing.low, crossing.high] {
+      city.set_consent(grid.borough_of(end), crossing, true)
+    }
+  }
+
+  city.set_newcomers(rng.below(150))
+  _ = city.pass_night()
+  var rehoused = 0, waiting = 0
+  for _ in 0..nights {
+    for _ in 0..2 * city.boroughs.size { close_at_random(edit city, edit rng) }
+    departures = play_a_day(edit city, edit rng).flat_map(report => report.departures)
+    rehoused += departures.filter(it => it.reason == :home_closed).sum(it => it.households)
+    waiting += city.town.households.count(it => city.town.closed.has(it.place.home))
+  }
+
+  (rehoused, waiting)
+}
+
+test "a city with closed lots plays as the model does" (seed: u32) {
+  set_time_limit(120s)
+  _ = play_with_closures(seed, nights: 6)
+}
+
+test "the games with closed lots have tenants who are rehoused, and tenants who wait" {
+  set_time_limit(120s)
+  games = List.filled_by(20, seed => play_with_closures(u32(seed), nights: 12))
+  expect games.sum(it => it.0) > 100 and games.sum(it => it.1) > 100
 }

@@ -128,7 +128,7 @@ fn most_improved(from: Points, to: Points) -> Reason {
   [Reason.no_job, :low_pay, :high_tax, :long_commute, :traffic, :few_parks, :smoke][best]
 }
 
-pub data Home { lot: Lot, parks: Int, factories: Int, trips: Map<Lot, Trip> }
+pub data Home { lot: Lot, is_closed: Bool, parks: Int, factories: Int, trips: Map<Lot, Trip> }
 
 // A city's land and taxes, and its commutes in some traffic, without the crowded lines.
 pub data Survey { uses: List<Use>, taxes: List<Int>, homes: Map<Lot, Home> }
@@ -147,6 +147,7 @@ pub fn survey(city: City, traffic: Traffic, crowded: [Line]) -> Survey {
     jobs = lots.filter(lot => uses[lot].jobs > 0)
     homes[home] = Home {
       lot: home,
+      is_closed: city.town.closed.has(home),
       parks: nearby.count(use => use.zone == :park),
       factories: nearby.count(use => use.zone == :factory),
       trips: Map.of_pairs(jobs.filter_map(job => {
@@ -210,7 +211,7 @@ fn Survey.best_place(
     is_available = if is_staying {
       is_theirs
     } else {
-      not is_theirs and taken[lot] < @uses[lot].homes
+      not is_theirs and not candidate.is_closed and taken[lot] < @uses[lot].homes
     }
 
     if not is_available { continue }
@@ -310,15 +311,24 @@ pub fn next_night(city: City, first_newcomer_id: Int) -> Outcome {
   for at in 0..people.size {
     person = people[at]
     Household { taste, place, .. } = person
-    if not seen.is_unhappy(person) { continue }
-    if not has_turn(person, city.nights + 1) and not seen.is_leaving(person) { continue }
+    is_closed = seen.homes[place.home].is_closed
+    if not is_closed {
+      if not seen.is_unhappy(person) { continue }
+      if not has_turn(person, city.nights + 1) and not seen.is_leaving(person) { continue }
+    }
 
     // A last look also weighs staying with another job, which comes first so that it wins a tie.
     ways: List<Bool> = if seen.is_leaving(person) { [true, false] } else { [false] }
     choices = ways.filter_map(is_staying => seen.best_place(people, taste, place, is_staying))
     best = choices.sorted_by(choice => -seen.score(taste, choice)).first() else continue
+    has_way_out = is_closed and choices.any(it => {
+      it.home != place.home
+        and seen.score(taste, it) > seen.score(taste, place)
+        and seen.score(taste, it) >= score_elsewhere(taste)
+    })
+
     needed = max(seen.score(taste, place) + 10, score_elsewhere(taste))
-    if seen.score(taste, best) < needed { continue }
+    if seen.score(taste, best) < needed and not has_way_out { continue }
 
     people[at].place = best
     if best.home == place.home { continue }
@@ -328,7 +338,7 @@ pub fn next_night(city: City, first_newcomer_id: Int) -> Outcome {
       told[to].moved_within += 1
     } else {
       told[to].moved_in += 1
-      note_departure(edit told[from], reason, to)
+      note_departure(edit told[from], if is_closed { :home_closed } else { reason }, to)
     }
   }
 
