@@ -1053,7 +1053,7 @@ test "closing a lot rehouses its happy tenants, and makes room for a station" wi
     }
 
     close(ann, city, (0, 0))
-    expect closed_lots(ann, city) == [(0, 0)]
+    expect closed_lots(ann, city) == [(0, 0)] and ann.get("{city}/map.svg").contains(">closed<")
     expect refusal(zone(ann, city, "station", (0, 0), (0, 0))) == "409 people_live_there"
 
     report = ann.post("{city}/nights", "")

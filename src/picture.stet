@@ -44,6 +44,7 @@ pub fn draw(city: City) -> Html {
   height = (last_y else panic("a city has lots")) + lot_size + caption_height + 8
 
   lots = List.filled_by(city.town.zones.size, lot => draw_lot(city, lot))
+  closures = city.town.closed.keys().sorted().map(lot => draw_closure(lot))
   bridges = city.open_bridges().map(bridge => draw_bridge(city, bridge))
   lines = city.open_lines().map(line => draw_line(line))
   captions = List.filled_by(city.boroughs.size, id => draw_caption(city, id))
@@ -52,7 +53,7 @@ pub fn draw(city: City) -> Html {
     <svg xmlns="http://www.w3.org/2000/svg" viewBox="0 0 {width} {height}" font-family="sans-serif" font-size="12" text-anchor="middle">
     <rect width="{width}" height="{height}" fill="#cfe6ee"/>
     <g font-weight="bold">{title}</g>
-    {lots}{bridges}{lines}{captions}
+    {lots}{closures}{bridges}{lines}{captions}
     </svg>
     """
 }
@@ -79,6 +80,17 @@ fn draw_lot(city: City, lot: Lot) -> Html {
   """
     <rect x="{x}" y="{y}" width="{lot_size}" height="{lot_size}" fill="{fill}" stroke="white" stroke-opacity="0.4"/>
     <text x="{x + lot_size / 2}" y="{y + lot_size / 2 + 4}" fill="{ink}">{label}</text>
+    """
+}
+
+// A closed lot has a dashed fence, and says so below its count of households.
+fn draw_closure(lot: Lot) -> Html {
+  (x, y) = corner_of(lot)
+  """
+    <g fill="#a3231b" font-size="9">
+    <rect x="{x + 2}" y="{y + 2}" width="{lot_size - 4}" height="{lot_size - 4}" fill="none" stroke="#a3231b" stroke-width="2" stroke-dasharray="4 2"/>
+    <text x="{x + lot_size / 2}" y="{y + lot_size - 6}">closed</text>
+    </g>
     """
 }
 

@@ -69,3 +69,28 @@ test "each open line is drawn from one of its stations to the other, and no othe
     }
   }
 }
+
+test "each closed lot is marked inside its own square, and no other lot is" {
+  var city = city_of("Eastwick", "Docks", 2)
+  for lot in [9, 10, 127] { _ = city.rezone(grid.borough_of(lot), [lot], :homes) }
+  all_open = draw(city).xml()
+  expect not all_open.contains("closed")
+
+  for lot in [127, 9] { city.set_closed(grid.borough_of(lot), lot, true) }
+  tags = draw(city).xml().split('<').map(tag => copy tag)
+  homes = tags.filter(tag => tag.starts_with("rect ") and tag.contains(fill_of(:homes)))
+  for sign in ["stroke-dasharray", ">closed"] {
+    marks = tags.filter(tag => tag.contains(sign))
+    expect marks.size == 2
+    for (mark, home) in [(marks[0], homes[0]), (marks[1], homes[2])] {
+      for axis in ["x", "y"] {
+        (some(at), some(edge)) =
+          (attribute(mark, axis), attribute(home, axis)) else panic("both have a position")
+        expect edge < at < edge + lot_size
+      }
+    }
+  }
+
+  for lot in [127, 9] { city.set_closed(grid.borough_of(lot), lot, false) }
+  expect draw(city).xml() == all_open
+}
