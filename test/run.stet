@@ -16,7 +16,8 @@ data Point { x: Int, y: Int }
 data Zoning is Json { zone: Text, from: Point }
 data Consent is Json { from: Point, to: Point, consent: Bool = true }
 data Borough { from: Point, to: Point, population: Int }
-data Building { occupants: Int, capacity: Int }
+data Building { at: Point, zone: Text, occupants: Int, capacity: Int, closed: Bool }
+data Closure is Json { at: Point, closed: Bool }
 data Order is Json { from: Point, to: Point, trains: Int }
 data Line { status: Text }
 
@@ -130,6 +131,21 @@ fn build_metro(mayor: web.Client, id: Str, corner: Point) {
   }
 }
 
+// Closes the homes that `is_closed` picks, and reopens the others.
+fn close_homes(mayors: [web.Client], id: Str, city: City, is_closed: fn(Point) -> Bool) {
+  for home in city.buildings.filter(it => it.zone == "homes") {
+    side = city.boroughs.find_where(it => it.has(home.at)) else panic("a home is in a borough")
+    put(mayors[side], id, "closures", json.encode(Closure {
+      at: home.at,
+      closed: is_closed(home.at),
+    }))
+  }
+}
+
+fn City.tenants_of_closed_lots(self) -> Int {
+  @buildings.filter(it => it.closed).sum(it => it.occupants)
+}
+
 fn pass_night(host: web.Client, id: Str) -> City {
   began = Clock.monotonic()
   _ = host.request("/cities/{id}/nights", web.Request { method: "POST" })
@@ -196,7 +212,31 @@ fn main() {
     panic("the city with a metro didn't fill up")
   }
 
+  // With every lot closed, every household searches, and none has anywhere to go.
+  close_homes(mayors, id, with_metro, _ => true)
+  if pass_night(host, id).tenants_of_closed_lots() != 6 * 160 {
+    panic("a closure drove someone out")
+  }
+
   _ = host.get("/cities/{id}/map.svg")
+
+  // The city is emptied, and newcomers fill just its western homes. Those are then closed instead.
+  set_taxes(mayors, id, 100)
+  for _ in 0..2 { _ = pass_night(host, id) }
+  set_taxes(mayors, id, 0)
+  close_homes(mayors, id, with_metro, at => at.x >= 12)
+  west = pass_night(host, id)
+  if west.population == 0 or west.tenants_of_closed_lots() > 0 {
+    panic("newcomers took the wrong lots")
+  }
+
+  put(host, id, "newcomers", `{"per_night":0}`)
+  close_homes(mayors, id, with_metro, at => at.x < 12)
+  rehoused = pass_night(host, id)
+  if rehoused.population != west.population
+      or rehoused.tenants_of_closed_lots() == west.population {
+    panic("the tenants weren't rehoused")
+  }
 
   // On Windows, :term is a kill.
   stopped = exec.stop(server, :term, 10s)
