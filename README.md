@@ -54,7 +54,7 @@ Each night, at midnight UTC or when the host calls one:
 
 1. Workers who can't reach their job lose it. Some take better ones, and then the jobless take what's left.
 2. Commuters set out in eight passes. Each takes the quickest roads or metro line that the earlier ones have left it, and pays tax.
-3. Unhappy households move to better homes in any borough. Those who have been worse off than "elsewhere" for too long have a last look, for another home or just another job. If nothing will do, they leave the city.
+3. Unhappy households, and those on closed lots, move to better homes in any borough. Those who have been worse off than "elsewhere" for too long have a last look, for another home or just another job. If nothing will do, they leave the city.
 4. Newcomers look around, as many as the host allows (20 at first). They stay if a free home and job beat elsewhere.
 
 A household's score for a place is its wage, plus or minus these points. Elsewhere pays 200, takes 30 in tax, and has a commute of 20 minutes. A household is unhappy unless it beats that by 40 points.
@@ -72,7 +72,15 @@ Scores are whole numbers, and each part is rounded by itself before they're adde
 - A commute counts in two parts: its time on empty roads, which is always whole minutes, and the sum of its delays. The points lost to that sum are rounded toward zero, so 59 seconds cost a thrifty household 1 point.
 - Wages, parks and factories need no rounding.
 
-A report gives a borough's revenue, its population, the cars on each road that was used, and how many households left for where and why. The reason is whatever the move improved most: `no_job`, `low_pay`, `high_tax`, `long_commute`, `traffic`, `few_parks` or `smoke`.
+A report gives a borough's revenue, its population, the cars on each road that was used, and how many households left for where and why. The reason is whatever the move improved most: `no_job`, `low_pay`, `high_tax`, `long_commute`, `traffic`, `few_parks` or `smoke`. For a move from a closed lot to another borough, it's always `home_closed`.
+
+### Closing homes
+
+Homes can only be rezoned once they're empty. To empty a lot, its mayor closes it, which is free. Nobody moves into a closed lot, and it costs its usual upkeep. It stays closed until it's reopened or given another zone, even if its mayor resigns. Each of the city's `buildings` says whether it's `closed`, and the picture marks those that are.
+
+Every night, at its turn in step 3, each household on a closed lot looks for another home, happy or not. It takes the best free home and job in any borough, and doesn't hold out for the 10 points that other movers want. Reports count that as a move.
+
+**A closed lot only empties if its tenants have somewhere better to go.** Closing changes no score. The new place has to score at least 1 point higher, and be no worse than elsewhere, or the household stays and looks again the next night. One that's about to leave the city still has its last look, and stays with another job if that's as good as moving.
 
 ### The metro
 
@@ -102,7 +110,7 @@ Bodies are JSON, and a point is `{"x": 7, "y": 1}`. Apart from the first two row
 | `POST /cities/:id/mayors` | a member | `code`, `borough_name` | Joins a city |
 | `DELETE /cities/:id/mayors/me` | a mayor | | Resigns |
 | `GET /cities/:id` | a mayor | | Shows the boroughs, map, buildings, bridges and lines |
-| `GET /cities/:id/map.svg` | a mayor | | Draws the city, its traffic and its open lines |
+| `GET /cities/:id/map.svg` | a mayor | | Draws the city, its traffic, its closed lots and its open lines |
 | `GET /cities/:id/reports?limit=1` | a mayor | | Returns up to 30 of their borough's reports, newest first |
 | `POST /cities/:id/zoning` | a mayor | `zone`, `from`, optional `to` | Zones a lot or a rectangle, all or nothing |
 | `PUT /cities/:id/closures` | a mayor | `at`, `closed` | Closes (`true`) or reopens (`false`) one of their lots of homes |
@@ -119,7 +127,8 @@ Bodies are JSON, and a point is `{"x": 7, "y": 1}`. Apart from the first two row
 **Proved,** for calls that return, and taking the store's word for what it saves:
 - **No lot is overfull.** None ever has more households or workers than its zone holds.
 - **A household moves only to a place that it scores strictly higher,** even if it just changes jobs in its last look, and leaves only if it scores elsewhere higher. That's for a whole night: it compares the new place with its home and the job that it has after step 1, by the city's own land, taxes, open bridges and running lines, and that night's traffic and crowded lines. In the last night's traffic and crowds, step 1 lowers nobody's score and gives nobody a new job that doesn't raise it. A newcomer only stays for a place that beats elsewhere, and nobody changes home between nights. Which lines were crowded is only tested. So is working out a score, except that less pay, more tax, a longer trip, fewer parks or more smoke never raises one. That a household does move when there's a better home is only tested.
-- **A free job keeps a household.** None leaves the city if, at its turn, a free job within reach of its home would have gained it 10 points and been no worse than elsewhere. One that was about to leave does at least as well as with any such job, and only moves house to do better. In step 3, any new home or job in the city gains at least 10 points, and is no worse than elsewhere. Who's about to leave, which jobs are within reach, and which of two equal jobs is taken are only tested.
+- **A free job keeps a household.** None leaves the city if, at its turn, a free job within reach of its home would have gained it 10 points and been no worse than elsewhere. One that was about to leave does at least as well as with any such job, and only moves house to do better than with every free job within reach. In step 3, any new home or job in the city gains at least 10 points, or 1 for the tenant of a closed lot, and is no worse than elsewhere. Who's about to leave, which jobs are within reach, and which of two equal jobs is taken are only tested.
+- **Nobody moves into a closed lot.** Whoever ends a night on one began the night there. Only homes are ever closed, a night closes and reopens nothing, and zoning reopens a lot just if it gets another zone. In step 3, a happy household on an open lot keeps its home and its job. That the tenants of a closed lot do move when there's a better home, and the reason that's reported, are only tested.
 - **A city grows no faster than its host allows.**
 - **The boroughs' populations add up** to the city's, both in the city that mayors are shown and in each night's reports. Each is the number of households that live in that borough.
 - **Cars cross a border only by an open bridge.** A bridge is open exactly when both boroughs consent and each end is a street, and no other gets any traffic. Every route that's found is unbroken from the home to the job, and only its bridges cross a border. That each worker either rides or is counted once on each road of their route is only tested.
@@ -129,7 +138,7 @@ Bodies are JSON, and a point is `{"x": 7, "y": 1}`. Apart from the first two row
 - **No route or job breaks these rules about a saved city,** which are also checked on every change:
   - It starts with one borough, whose mayor is its founder and host, and with no invitation, households or nights. Its first midnight is due within a day. That it's at 00:00 UTC is only tested.
   - Only its mayors and its midnights change it, and only its last mayor deletes it.
-  - Only a borough's mayor changes its zones, tax, consents or orders of trains.
+  - Only a borough's mayor changes its zones, tax, consents or orders of trains, or closes or reopens its homes.
   - Only the host sets the pace of newcomers, calls an extra night or changes the invitation. Any resignation ends the invitation, and the host only changes by resigning.
   - Once it's founded, a member only seats themselves, in one borough, and only while there's an invitation. Nothing else adds a borough.
   - Nights pass one at a time, and no midnight is repeated or skipped. That a midnight is due is checked each time that one is run. That a midnight does get run, even after a crash, and that a retried extra night isn't run twice, are only tested.
@@ -141,10 +150,10 @@ Bodies are JSON, and a point is `{"x": 7, "y": 1}`. Apart from the first two row
 **Checked on every change,** but not proved: a member is a mayor in at most 20 cities.
 
 **Only tested**
-- Random games of one to six boroughs are compared, night by night, with a plain model (src/model.tests) that has its own numbers. That covers scores, job matching, the eight passes, who rides which line, who moves where, and every field of a report. The model borrows the map's geometry, the open bridges and the search for the quickest roads, and that search is compared with a slow one.
+- Random games of one to six boroughs are compared, night by night, with a plain model (src/model.tests) that has its own numbers. That covers scores, job matching, the eight passes, who rides which line, who moves where, and every field of a report. Some games close lots. The others close none, which checks that such a city plays as it did before closures. The model borrows the map's geometry, the open bridges and the search for the quickest roads, and that search is compared with a slow one.
 - In those games, that no household's search misses a home worth moving to, and no last look a job worth taking.
 - Prices of land, accounts, the limits on extra nights and on lines, and that a fair request is accepted.
 - That no route shows a city to an outsider, or a report to a neighbor. Scenes are played twice with different secrets, and the replies compared. Nor does repeating an old write show anything to a mayor who has resigned.
-- That the map's title and captions fit, whatever the names, and that its lines join their stations. That's read from the SVG, and not seen in a browser.
+- That the map's title and captions fit, whatever the names, that its lines join their stations, and that it marks just the closed lots. That's read from the SVG, and not seen in a browser.
 - Races between mayors, and a night's crashes and disk faults.
-- A script plays a full city of 1,104 households, whose night takes about 30 ms, and then one of 960 with 48 open lines.
+- A script plays a full city of 1,104 households, whose night takes about 30 ms, and then one of 960 with 48 open lines, whose homes it closes.

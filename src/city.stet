@@ -126,6 +126,11 @@ pub fn City.set_newcomers(edit self, per_night: Newcomers) { @newcomers_per_nigh
 pub fn City.rezone(edit self, borough: BoroughId, lots: [Lot], zone: Zone) -> Int {
   claim if fails { identical(self, old self) }
 
+  // A closed lot is reopened just if it's given another zone.
+  claim every lot: Lot {
+    @town.closed.has(lot) == ((old @town).closed.has(lot) and @town.zones[lot] == :homes)
+  }
+
   if lots.any(lot => grid.borough_of(lot) != borough) { fail Refusal.not_your_land }
   changed = lots.filter(lot => @town.zones[lot] != zone)
   if changed.any(lot => @town.tenants[lot] > 0) { fail Refusal.people_live_there }
@@ -138,6 +143,15 @@ pub fn City.rezone(edit self, borough: BoroughId, lots: [Lot], zone: Zone) -> In
 }
 
 pub fn City.set_closed(edit self, borough: BoroughId, lot: Lot, is_closed: Bool) {
+  claim if fails { identical(self, old self) }
+  claim if succeeds {
+    grid.borough_of(lot) == borough and @town.closed.has(lot) == is_closed
+  }
+
+  claim every other: Lot {
+    other == lot or @town.closed.has(other) == (old @town).closed.has(other)
+  }
+
   if grid.borough_of(lot) != borough { fail Refusal.not_your_land }
   if @town.zones[lot] != :homes { fail Refusal.not_homes }
   @town.set_closed(lot, is_closed)
@@ -365,6 +379,14 @@ pub fn City.pass_night(edit self) -> List<Report> {
     seen = (old self).outlook_in(@traffic, @crowded_lines)
     turned = residents.with_unhappy_moved(matched, seen, @nights)
     residents.missed_no_job(matched, turned.households, @town.households, seen)
+  }
+
+  // Whoever ends the night on a closed lot began it there, and no lot is closed or reopened.
+  claim @town.closed == (old @town).closed
+  claim every now in @town.households {
+    if (old @town).closed.has(now.place.home) {
+      any was in (old @town).households { was.id == now.id and was.place.home == now.place.home }
+    }
   }
 
   // No car is on a bridge unless both of its boroughs had agreed to it.

@@ -7,6 +7,11 @@
 //   and `State.rules` that nothing else changes a home.
 // - A household leaves the city, or moves house in its last look, when a free job would have done.
 //   `City.pass_night` claims that none does.
+// - Someone moves into a closed lot. `Town.admit` and `Town.move` need a free home, which it never
+//   has, and `City.pass_night` claims that nobody does. `State.rules` lets only its mayor close or
+//   reopen it.
+// - Closures change a city that has none. city.tests compares such games with the model, and
+//   `residents.move_unhappy` claims that the old terms hold on every open lot.
 // - The populations don't add up. They're counted from one list of households, and
 //   `views.city_view` and `City.pass_night` claim that they do.
 // - A car crosses a border without consent. `commutes.drive` only takes an unbroken way, and

@@ -38,6 +38,7 @@ pub fn run(
   number: Size,
 ) -> Night {
   claim town.borough_count == (old town).borough_count and town.zones == (old town).zones
+  claim town.closed == (old town).closed
   claim result.number == number and result.train_bills == policies.train_bills
   claim metro.has_same_trains(policies.services, result.services)
   claim every road, _ in result.traffic {

@@ -123,8 +123,9 @@ pub spec fn missed_no_job(
   }
 }
 
-// Whether the job was free at the household's turn, within reach of its home, and worth taking.
-// This doesn't use `worthwhile_gain`, so that raising that breaks the rule.
+// Whether the job was free at the household's turn, within reach of its home, and worth taking. If
+// the household moved house, every such job counts, whatever it would have gained. This doesn't use
+// `worthwhile_gain`, so that raising that breaks the rule.
 pub spec fn had_job_offer(
   before: Town,
   turned: [Household],
@@ -135,11 +136,12 @@ pub spec fn had_job_offer(
   was = before.households[turn]
   workers = (turned[..turn] + before.households[turn..]).count(it => it.place.job == job)
   score = outlook.score(was.taste, Place { ..was.place, job })
+  is_worth_taking =
+    score >= outlook.score(was.taste, was.place) + 10 and score >= was.taste.score(elsewhere)
   job < before.zones.size
     and workers < before.zones[job].jobs
     and outlook.can_commute(was.place.home, job)
-    and score >= outlook.score(was.taste, was.place) + 10
-    and score >= was.taste.score(elsewhere)
+    and (is_worth_taking or turned[turn].place.home != was.place.home)
 }
 
 // A household that was about to leave has to do as well as it would at home with this job, and
@@ -187,6 +189,16 @@ pub fn move_unhappy(edit town: Town, outlook: Outlook, market: Market, night: Si
         and town.households[at].taste == was.taste
         and outlook.score(was.taste, town.households[at].place)
           >= max(outlook.score(was.taste, was.place) + gain, was.taste.score(elsewhere)))
+  }
+
+  claim every at, was in (old town).households {
+    home = town.households[at].place.home
+    home == was.place.home or not (old town).closed.has(home)
+  }
+
+  // Only a closure moves a household that's happy.
+  claim every at, was in (old town).households {
+    town.households[at] == was or is_unhappy(was, outlook) or (old town).closed.has(was.place.home)
   }
 
   var moves = List<Move>()
@@ -247,7 +259,8 @@ fn best_choice(household: Household, town: Town, outlook: Outlook, market: Marke
     if is_fed_up(household, outlook)
         and town.has_free_job(job)
         and outlook.can_commute(household.place.home, job)
-        and is_worth_it(household, Place { ..household.place, job }, 10, outlook) {
+        and (result is not none
+          or is_worth_it(household, Place { ..household.place, job }, 10, outlook)) {
       result is some(to) and did_as_well(household, to, job, outlook)
     }
   }
@@ -342,6 +355,7 @@ pub fn welcome_newcomers(
   claim town.households[..(old town).households.size] == (old town).households
   claim every at in (old town).households.size..town.households.size {
     is_willing_newcomer(town.households[at], outlook, first_id)
+      and not (old town).closed.has(town.households[at].place.home)
   }
 
   // The choice only narrows, so once a household has gone back, so would the others like it.
