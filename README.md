@@ -128,7 +128,7 @@ Bodies are JSON, and a point is `{"x": 7, "y": 1}`. Apart from the first two row
 - **No lot is overfull.** None ever has more households or workers than its zone holds.
 - **A household moves only to a place that it scores strictly higher,** even if it just changes jobs in its last look, and leaves only if it scores elsewhere higher. That's for a whole night: it compares the new place with its home and the job that it has after step 1, by the city's own land, taxes, open bridges and running lines, and that night's traffic and crowded lines. In the last night's traffic and crowds, step 1 lowers nobody's score and gives nobody a new job that doesn't raise it. A newcomer only stays for a place that beats elsewhere, and nobody changes home between nights. Which lines were crowded is only tested. So is working out a score, except that less pay, more tax, a longer trip, fewer parks or more smoke never raises one. That a household does move when there's a better home is only tested.
 - **A free job keeps a household.** None leaves the city if, at its turn, a free job within reach of its home would have gained it 10 points and been no worse than elsewhere. One that was about to leave does at least as well as with any such job, and only moves house to do better than with every free job within reach. In step 3, any new home or job in the city gains at least 10 points, or 1 for the tenant of a closed lot, and is no worse than elsewhere. Who's about to leave, which jobs are within reach, and which of two equal jobs is taken are only tested.
-- **Nobody moves into a closed lot.** Whoever ends a night on one began the night there. Only homes are ever closed, a night closes and reopens nothing, and zoning reopens a lot just if it gets another zone. In step 3, a happy household on an open lot keeps its home and its job. That the tenants of a closed lot do move when there's a better home, and the reason that's reported, are only tested.
+- **Nobody moves into a closed lot.** Whoever ends a night on one began the night there. Only homes are ever closed, a night closes and reopens nothing, and zoning reopens a lot just if it gets another zone. In step 3, a happy household on an open lot keeps its home and its job. Who's happy, that the tenants of a closed lot do move when there's a better home, and the reason that's reported are only tested.
 - **A city grows no faster than its host allows.**
 - **The boroughs' populations add up** to the city's, both in the city that mayors are shown and in each night's reports. Each is the number of households that live in that borough.
 - **Cars cross a border only by an open bridge.** A bridge is open exactly when both boroughs consent and each end is a street, and no other gets any traffic. Every route that's found is unbroken from the home to the job, and only its bridges cross a border. That each worker either rides or is counted once on each road of their route is only tested.
