@@ -124,32 +124,52 @@ Bodies are JSON, and a point is `{"x": 7, "y": 1}`. Apart from the first two row
 
 ## What's proved, and what's tested
 
-**Proved,** for calls that return, and taking the store's word for what it saves:
+### Proved
+
+Each rule below is proved, apart from what it calls only tested. All of them share these gaps:
+- **The proofs go by the saved city. That a request saves what was asked for is only tested,** such as closing a lot, taking back consent to a bridge, or setting the pace of newcomers.
+- **Working out a score is only tested,** and so is who's happy, who's about to leave, which jobs are within reach and which lines are crowded. It is proved that less pay, more tax, a longer trip, fewer parks or more smoke never raises a score.
+- **A report's numbers are only tested,** apart from those named below.
+- The proofs trust the server about who's calling, and the store about what it saves. They don't rule out a crash.
+
+**Households**
 - **No lot is overfull.** None ever has more households or workers than its zone holds.
-- **A household moves only to a place that it scores strictly higher,** even if it just changes jobs in its last look, and leaves only if it scores elsewhere higher. That's for a whole night: it compares the new place with its home and the job that it has after step 1, by the city's own land, taxes, open bridges and running lines, and that night's traffic and crowded lines. In the last night's traffic and crowds, step 1 lowers nobody's score and gives nobody a new job that doesn't raise it. A newcomer only stays for a place that beats elsewhere, and nobody changes home between nights. Which lines were crowded is only tested. So is working out a score, except that less pay, more tax, a longer trip, fewer parks or more smoke never raises one. That a household does move when there's a better home is only tested.
-- **A free job keeps a household.** None leaves the city if, at its turn, a free job within reach of its home would have gained it 10 points and been no worse than elsewhere. One that was about to leave does at least as well as with any such job, and only moves house to do better than with every free job within reach. In step 3, any new home or job in the city gains at least 10 points, or 1 for the tenant of a closed lot, and is no worse than elsewhere. Who's about to leave, which jobs are within reach, and which of two equal jobs is taken are only tested.
-- **Nobody moves into a closed lot.** Whoever ends a night on one began the night there. Only homes are ever closed, a night closes and reopens nothing, and zoning reopens a lot just if it gets another zone. In step 3, a happy household on an open lot keeps its home and its job. Who's happy, that the tenants of a closed lot do move when there's a better home, and the reason that's reported are only tested.
-- **A city grows no faster than its host allows.**
+- **A household only moves to a place that it scores higher,** and only leaves the city if it scores elsewhere higher. Its present place is its home and the job that it has after step 1. Both places are scored by the city's own land, taxes, bridges and lines, in that night's traffic. Nobody changes home between nights. That a household does move when there's a better home, even from a closed lot, is only tested.
+- **Step 1 lowers nobody's score,** and any new job raises it, going by the last night's traffic.
+- **In step 3, a new home or job gains at least 10 points,** or 1 for the tenant of a closed lot, and is no worse than elsewhere. A happy household on an open lot keeps its home and its job.
+- **Nobody leaves the city if a free job would have kept them.** That means a job within reach of their home that's free at their turn, gains them 10 points and is no worse than elsewhere. A household that was about to leave does at least as well as with that job. It only moves house if that beats staying with any free job within reach.
+- **Nobody moves into a closed lot.** Whoever ends a night on one began the night there. Only homes are ever closed, and a night closes and reopens nothing. Zoning reopens a lot only by giving it another zone.
+- **A city grows no faster than its host allows,** and a newcomer only stays for a place that beats elsewhere.
 - **The boroughs' populations add up** to the city's, both in the city that mayors are shown and in each night's reports. Each is the number of households that live in that borough.
-- **Cars cross a border only by an open bridge.** A bridge is open exactly when both boroughs consent and each end is a street, and no other gets any traffic. Every route that's found is unbroken from the home to the job, and only its bridges cross a border. That each worker either rides or is counted once on each road of their route is only tested.
+
+**Roads and the metro**
+- **Cars only cross a border by an open bridge.** A bridge is open exactly when both boroughs consent and each end is a street. Every drive is unbroken from the home to the job. That each worker either rides or is counted once on each road of their drive is only tested.
 - **No line carries more riders than it has seats.** It has 10 for each train whose borough can pay that night, and each rider takes one. A report shows those seats, and never more riders.
-- **Nobody rides between two boroughs unless both have ordered trains on that line.** A line is open exactly when each end is a station in a borough with an order, and no other carries anyone. Each rider's home is in the borough of one end, and their job in that of the other. How far they walk, how long a ride takes, who gets a seat and who's turned away are only tested.
-- **A borough pays for just its own trains,** at 100 for each one on an open line, and only if its treasury at the start of the night covers them all. Otherwise it pays for none. That comes off its report's net.
-- **No route or job breaks these rules about a saved city,** which are also checked on every change:
-  - It starts with one borough, whose mayor is its founder and host, and with no invitation, households or nights. Its first midnight is due within a day. That it's at 00:00 UTC is only tested.
-  - Only its mayors and its midnights change it, and only its last mayor deletes it.
-  - Only a borough's mayor changes its zones, tax, consents or orders of trains, or closes or reopens its homes.
-  - Only the host sets the pace of newcomers, calls an extra night or changes the invitation. Any resignation ends the invitation, and the host only changes by resigning.
-  - Once it's founded, a member only seats themselves, in one borough, and only while there's an invitation. Nothing else adds a borough.
-  - Nights pass one at a time, and no midnight is repeated or skipped. That a midnight is due is checked each time that one is run. That a midnight does get run, even after a crash, and that a retried extra night isn't run twice, are only tested.
-  - A night gives each borough a report, and changes its treasury by exactly that report's net. Once a borough is founded, nothing else adds to its treasury.
-  - A report is only written by its own night, is never rewritten, and is kept for 30 nights unless its city is deleted.
-- **A request to join only succeeds** if the city accepts its code, and none of its mayors is a deleted account. That a city accepts just the host's latest code is only tested.
-- **Cities and reports stay hidden.** What a member gets from `GET /cities/:id`, its map and its reports, even a refusal, doesn't depend on a city in which they aren't a mayor, or on the stored reports of a borough that isn't theirs. An extra night returns the caller's own borough's report. The proof trusts each handler to pass the real caller, and says nothing of timing. `GET /cities` and the writes' other replies are only tested, and so is what a report counts. Mayors can still work out some of a neighbor's report, from the treasuries, buildings and traffic that they all see.
+- **Nobody rides between two boroughs unless both have ordered trains on that line.** Only an open line carries anyone, and it's open exactly when each end is a station in a borough with an order. Each rider lives in the borough of one end, and works in that of the other. Walks, ride times and who gets a seat are only tested.
+- **A borough pays for just its own trains,** at 100 for each one on an open line. It pays for all of them if its treasury at the start of the night covers that, and otherwise for none. That comes off its report's net.
 
-**Checked on every change,** but not proved: a member is a mayor in at most 20 cities.
+**Who can change a city**
+- A new city has one borough, whose mayor is its founder and host. It has no invitation, households or past nights.
+- Only its mayors and its midnights change a city, and only its last mayor deletes it.
+- Only a borough's mayor changes its zones, tax, consents or orders of trains, or closes or reopens its homes.
+- Only the host sets the pace of newcomers, calls an extra night or changes the invitation. Any resignation ends the invitation, and the host only changes by resigning.
+- A member who joins takes one borough, for themselves. Nothing else adds a borough.
+- Nobody joins without a code that the city accepts, or while one of its mayors is a deleted account. That it accepts just the host's latest code is only tested.
 
-**Only tested**
+**Nights and reports**
+- Nights pass one at a time, and no midnight is repeated or skipped. A city's first is due within a day. That a midnight isn't early is checked each time that one is run. That it's at 00:00 UTC, that it does get run, even after a crash, and that a retried extra night isn't run twice, are only tested.
+- A night gives each borough a report, and changes its treasury by exactly that report's net. Once a borough is founded, nothing else adds to its treasury.
+- A report is only written by its own night, and is never rewritten. It's kept for 30 nights, counting extra ones, unless its city is deleted.
+
+**Who can see what**
+- **`GET /cities/:id`, its map and its reports give away nothing** about a city in which the caller isn't a mayor, even by a refusal. Nor do they draw on another borough's reports, and an extra night returns the caller's own. `GET /cities` and the writes' other replies are only tested, and the proof says nothing of how long a reply takes. Mayors can still work out some of a neighbor's report, from the treasuries, buildings and traffic that they all see.
+
+### Checked on every change, but not proved
+
+A member is a mayor in at most 20 cities.
+
+### Only tested
+
 - Random games of one to six boroughs are compared, night by night, with a plain model (src/model.tests) that has its own numbers. That covers scores, job matching, the eight passes, who rides which line, who moves where, and every field of a report. Some games close lots. The others close none, which checks that such a city plays as it did before closures. The model borrows the map's geometry, the open bridges and the search for the quickest roads, and that search is compared with a slow one.
 - In those games, that no household's search misses a home worth moving to, and no last look a job worth taking.
 - Prices of land, accounts, the limits on extra nights and on lines, and that a fair request is accepted.
