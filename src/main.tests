@@ -33,6 +33,8 @@ fn join(friend: TestClient, city: Str, code: Str) -> Reply {
   friend.post("{city}/mayors", body.finish())
 }
 
+fn refusal(reply: Reply) -> Text { "{reply.status()} {reply.text_at("error")}" }
+
 // Ann hosts the city, and Bo governs the borough to the east of hers.
 fn two_mayors() -> (TestClient, TestClient, Text) {
   (ann, bo) = (sign_up("ann"), sign_up("bo"))
@@ -147,6 +149,23 @@ test "an old session needs the password to delete the account" with scenarios {
     wait(day)
     expect ann.delete("/me").status() == 403
     expect ann.call("DELETE", "/me", `{"password":"ann password"}`).status() == 204
+  })
+}
+
+test "a member who has only just signed up or logged in needs the password too" with scenarios {
+  with_server(() => {
+    ann = sign_up("ann")
+    city = found_city(ann)
+    wrong = `{"password":"not my password"}`
+    for body in [wrong, ""] {
+      expect refusal(ann.call("DELETE", "/me", body)) == "403 bad_password"
+      expect ann.get(city).status() == 200
+    }
+
+    again = log_in("ann")
+    expect refusal(again.call("DELETE", "/me", wrong)) == "403 bad_password"
+    expect again.call("DELETE", "/me", `{"password":"ann password"}`).status() == 204
+    expect anonymous().post("/login", "name=ann&password=ann+password", :form).status() == 401
   })
 }
 
@@ -631,8 +650,6 @@ fn ends(from: (Int, Int), to: (Int, Int)) -> Text {
 fn order(mayor: TestClient, city: Str, from: (Int, Int), to: (Int, Int), trains: Int) -> Reply {
   mayor.put("{city}/lines", "\{{ends(from, to)},\"trains\":{trains}}")
 }
-
-fn refusal(reply: Reply) -> Text { "{reply.status()} {reply.text_at("error")}" }
 
 test "a line opens once both boroughs have ordered trains and both ends are stations"
     with scenarios {
