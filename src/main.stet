@@ -27,6 +27,8 @@
 //   state.stet and its parts, and privacy.stet proves that replies.stet gives neither away.
 // - A night is lost or repeated. `State.pass_midnight` saves it and schedules the next in one
 //   change, and `State.rules` lets nothing else move a midnight.
+// - An account is deleted without its password. package.stet only lets accounts.stet delete one,
+//   and the claim below has `members.delete_account` ask every time.
 
 import cores
 import settings
@@ -41,6 +43,9 @@ import ./cities
 import ./mayors
 import ./nights
 import ./state { database }
+
+// No session is so new that it can delete its account without the password.
+claim before members.delete_account(_, _, _, _, password_grace) { password_grace == 0s }
 
 fn add_routes(edit router: http.Router<Text>) {
   accounts.add_routes(edit router)

@@ -1,6 +1,7 @@
 // These tests run the real server on a simulated network, disk and clock.
 import json
 import random
+import sim
 import tasks
 import server/access_test { Customer }
 import server/request_search
@@ -166,6 +167,38 @@ test "a member who has only just signed up or logged in needs the password too" 
     expect refusal(again.call("DELETE", "/me", wrong)) == "403 bad_password"
     expect again.call("DELETE", "/me", `{"password":"ann password"}`).status() == 204
     expect anonymous().post("/login", "name=ann&password=ann+password", :form).status() == 401
+  })
+}
+
+type SessionEvent = log_in | pass_seconds(u16) | set_clock_back(u8) | restart
+
+test "whatever its session has been through, only an account's own password deletes it" (
+  events: [SessionEvent; 3],
+  guess: Text,
+) with scenarios {
+  right = "ann password"
+  with_server(() => {
+    var (ann, bo, city) = two_mayors()
+    for event in events {
+      match event {
+        :log_in => ann = log_in("ann")
+        :pass_seconds(seconds) => wait(1s * seconds)
+        :set_clock_back(seconds) => scenarios.move_clock(-1s * seconds)
+        :restart => {
+          kill()
+          start([])
+        }
+      }
+    }
+
+    wrong = [guess, "bo password", right.upper_ascii(), right + guess].filter(it => it != right)
+    bodies = ["", `{}`] + wrong.map(it => json.object().put("password", it).finish())
+    expect refusal(ann.call("DELETE", "/me", sim.one_of(bodies))) == "403 bad_password"
+    wait(1m)
+    expect ann.get(city).status() == 200 and bo.get(city).text_at("boroughs.0.mayor") == "ann"
+
+    expect ann.call("DELETE", "/me", `{"password":"ann password"}`).status() == 204
+    expect ann.get(city).status() == 401
   })
 }
 
