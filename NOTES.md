@@ -19,6 +19,7 @@
 12. Nobody ever moves into a closed lot.
 13. Only I can close or reopen my borough's homes.
 14. A city with no closed lots plays as it did before lots could be closed.
+15. No account is deleted without its right password.
 
 ## Other rules
 - Every mayor of a city sees every borough's tax, treasury, buildings, closed lots, traffic and orders of trains. Only the reports are private, with their counts of riders, and a mayor may work out part of a neighbor's from what they all see.

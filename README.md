@@ -104,7 +104,8 @@ Bodies are JSON, and a point is `{"x": 7, "y": 1}`. Apart from the first two row
 |-|-|-|-|
 | `GET /healthz` | anyone | | Says that the server is up |
 | `POST /join`, `POST /login` | anyone | `name`, `password` | Returns a `token` |
-| `POST /logout`, `DELETE /me` | a member | `password`, to delete | Ends the session, or the account |
+| `POST /logout` | a member | | Ends the session |
+| `DELETE /me` | a member | `password` | Deletes the account. A wrong or missing password always gets 403 `bad_password` |
 | `POST /cities` | a member | `name`, `borough_name` | Founds a city, with the caller as host |
 | `GET /cities` | a member | | Lists the caller's cities |
 | `POST /cities/:id/mayors` | a member | `code`, `borough_name` | Joins a city |
@@ -172,6 +173,7 @@ A member is a mayor in at most 20 cities.
 
 - Random games of one to six boroughs are compared, night by night, with a plain model (src/model.tests) that has its own numbers. That covers scores, job matching, the eight passes, who rides which line, who moves where, and every field of a report. Some games close lots. The others close none, which checks that such a city plays as it did before closures. The model borrows the map's geometry, the open bridges and the search for the quickest roads, and that search is compared with a slow one.
 - In those games, that no household's search misses a home worth moving to, and no last look a job worth taking.
+- That only an account's own password deletes it, however new the session. It is proved that the server always tells its accounts library to ask.
 - Prices of land, accounts, the limits on extra nights and on lines, and that a fair request is accepted.
 - That no route shows a city to an outsider, or a report to a neighbor. Scenes are played twice with different secrets, and the replies compared. Nor does repeating an old write show anything to a mayor who has resigned.
 - That the map's title and captions fit, whatever the names, that its lines join their stations, and that it marks just the closed lots. That's read from the SVG, and not seen in a browser.

@@ -19,6 +19,10 @@ fn log_in(name: Str) -> TestClient {
     .with_login(anonymous().post("/login", "name={name}&password={name}+password", :form))
 }
 
+fn delete_account(member: TestClient) -> Reply {
+  member.call("DELETE", "/me", json.object().put("password", "{member.name} password").finish())
+}
+
 // Returns the new city's path.
 fn found_city(host: TestClient) -> Text {
   body = json.object().put("name", "{host.name} city").put("borough_name", "{host.name} docks")
@@ -105,7 +109,7 @@ test "a host who leaves hands the city on, and the next to join takes their boro
     expect bo.get(city).int_at("host_borough") == 1
     expect join(sign_up("cy"), city, invite(bo, city)).int_at("your_borough") == 0
 
-    expect bo.delete("/me").status() == 204
+    expect delete_account(bo).status() == 204
     wait(1m)
     seen = log_in("cy").get(city)
     expect seen.json_at("boroughs.1.mayor") == "null" and seen.int_at("host_borough") == 0
@@ -118,7 +122,7 @@ test "nobody can take over a city as its last mayor's account is deleted" with s
     city = found_city(ann)
     code = invite(ann, city)
     status = simulate(only: [], () => {
-      expect ann.delete("/me").status() == 204
+      expect delete_account(ann).status() == 204
       join(eve, city, code).status()
     })
 
@@ -132,9 +136,14 @@ test "however a mayor leaves, the code stops working at once, and a new one work
     (ann, bo, city) = two_mayors()
     (leaver, stayer) = if side == 0 { (ann, bo) } else { (bo, ann) }
     (cy, code) = (sign_up("cy"), invite(ann, city))
-    way_out: Text = if deletes_account { "/me" } else { "{city}/mayors/me" }
     status = simulate(only: [], () => {
-      expect leaver.delete(way_out).status() == 204
+      left = if deletes_account {
+        delete_account(leaver)
+      } else {
+        leaver.delete("{city}/mayors/me")
+      }
+
+      expect left.status() == 204
       join(cy, city, code).status()
     })
 
@@ -149,7 +158,7 @@ test "an old session needs the password to delete the account" with scenarios {
     ann = sign_up("ann")
     wait(day)
     expect ann.delete("/me").status() == 403
-    expect ann.call("DELETE", "/me", `{"password":"ann password"}`).status() == 204
+    expect delete_account(ann).status() == 204
   })
 }
 
@@ -165,7 +174,7 @@ test "a member who has only just signed up or logged in needs the password too" 
 
     again = log_in("ann")
     expect refusal(again.call("DELETE", "/me", wrong)) == "403 bad_password"
-    expect again.call("DELETE", "/me", `{"password":"ann password"}`).status() == 204
+    expect delete_account(again).status() == 204
     expect anonymous().post("/login", "name=ann&password=ann+password", :form).status() == 401
   })
 }
@@ -197,7 +206,7 @@ test "whatever its session has been through, only an account's own password dele
     wait(1m)
     expect ann.get(city).status() == 200 and bo.get(city).text_at("boroughs.0.mayor") == "ann"
 
-    expect ann.call("DELETE", "/me", `{"password":"ann password"}`).status() == 204
+    expect delete_account(ann).status() == 204
     expect ann.get(city).status() == 401
   })
 }
@@ -1262,6 +1271,12 @@ fn set_up_customer(name: Str) -> Customer {
   _ = order(host, city, (4, 0), (8, 0), 1)
   _ = host.post("{city}/nights", "")
   close(host, city, (0, 0))
+
+  // The tests can't guess a password, so this shows them a deletion that would work for the host.
+  password = json.object().put("password", "{name} password")
+  spare = as_user("{name}-spare")
+    .with_login(anonymous().post("/join", password.put("name", "{name}-spare").finish()))
+  _ = spare.call("DELETE", "/me", password.finish())
   Customer {
     people: [host, neighbor, leaver],
     leavers: [(leaver, leaver.new_request("DELETE", "{city}/mayors/me", ""))],
