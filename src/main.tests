@@ -1173,6 +1173,90 @@ test "when there are too few homes, the earlier arrivals are rehoused" with scen
   })
 }
 
+// ## Reasons for leaving
+
+// Zones a street from each of these corners to the next.
+fn lay_street(mayor: TestClient, city: Str, corners: [(Int, Int)]) {
+  for i in 1..corners.size {
+    expect zone(mayor, city, "street", corners[i - 1], corners[i]).status() == 200
+  }
+}
+
+// Ann's only homes are at the start of a street that takes 19 minutes to reach (0, 5).
+fn winding_city() -> (TestClient, Text) {
+  ann = sign_up("ann")
+  city = found_city(ann)
+  lay_street(ann, city, [(0, 1), (7, 1), (7, 4), (0, 4), (0, 5)])
+  build(ann, city, "homes", (0, 0))
+  (ann, city)
+}
+
+// Returns the reason of each household that the report says went to `to_borough`, which is JSON.
+fn reasons(report: Reply, to_borough: Str) -> List<Text> {
+  List.filled_by(report.int_at("departures.size"), i => "departures.{i}").flat_map(group => {
+    expect report.json_at("{group}.to_borough") == to_borough
+    List.filled(report.int_at("{group}.households"), report.text_at("{group}.reason"))
+  })
+}
+
+test "households whose commute beats elsewhere's leave over the tax" with scenarios {
+  with_server(() => {
+    (ann, city) = winding_city()
+    build(ann, city, "shops", (0, 6))
+    expect ann.post("{city}/nights", "").int_at("newcomers") == 8
+    set_newcomers(ann, city, 0)
+    set_tax(ann, city, 18)
+    for night in 2..=28 {
+      expect ann.post("{city}/nights", "").json_at("departures") == match night {
+        4 | 9 | 10 | 11 | 14 | 28 => gone_over_tax(1)
+        19 => gone_over_tax(2)
+        else => "[]"
+      }
+    }
+  })
+}
+
+test "households leave over a 27-minute commute, unless the tax costs them more" with scenarios {
+  (tax, last_night, over_tax) = each((15, 16, 0), (18, 8, 3))
+  with_server(() => {
+    (ann, city) = winding_city()
+    lay_street(ann, city, [(0, 6), (0, 7), (6, 7)])
+    build(ann, city, "shops", (7, 7))
+    set_tax(ann, city, 0)
+    expect ann.post("{city}/nights", "").int_at("newcomers") == 8
+    set_newcomers(ann, city, 0)
+    set_tax(ann, city, tax)
+    var given = List<Text>()
+    for _ in 2..=last_night { given.append(reasons(ann.post("{city}/nights", ""), "null")) }
+    expect given.size == 8 and given.count(it => it == "high_tax") == over_tax
+    expect given.count(it => it == "long_commute") == 8 - over_tax
+  })
+}
+
+test "those who move next door weigh their whole commute against the tax" with scenarios {
+  (is_long_way_round, over_tax) = each((true, 7), (false, 3))
+  with_server(() => {
+    (ann, bo, city) = two_mayors()
+    lay_street(ann, city, [(0, 1), (7, 1)])
+    expect zone(ann, city, "homes", (0, 0), (7, 0)).status() == 200
+    lay_street(bo, city, [(8, 1), (15, 1)])
+    expect zone(bo, city, "factory", (8, 2), (10, 2)).status() == 200
+    for mayor in [ann, bo] { expect consent(mayor, city, 1, true).status() == 200 }
+    set_newcomers(ann, city, 60)
+    expect ann.post("{city}/nights", "").int_at("newcomers") == 60
+    set_newcomers(ann, city, 0)
+    set_tax(ann, city, 20)
+    if is_long_way_round { lay_street(bo, city, [(15, 2), (15, 4), (8, 4)]) }
+    build(bo, city, "homes", if is_long_way_round { (8, 5) } else { (15, 0) })
+
+    report = ann.post("{city}/nights", "")
+    expect counts(report, ["population", "moved_within"]) == [52, 4]
+    given = reasons(report, "1")
+    expect given.size == 8 and given.count(it => it == "high_tax") == over_tax
+    expect given.count(it => it == "traffic") == 8 - over_tax
+  })
+}
+
 // ## What's hidden
 
 // Plays ten nights in which the mayor's residents lose the way to work, and all leave. With no tax,
