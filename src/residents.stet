@@ -167,6 +167,18 @@ pub spec fn used_its_turn(before: Town, turned: [Household], turn: Int, outlook:
 // `to` is none for a household that has left the city.
 pub data Move { from: Lot, to: Lot?, reason: Reason }
 
+// Whether the move is this household's, and its reason is true of where the household went.
+spec fn Move.is_true_of(self, was: Household, to: Place?, town: Town, outlook: Outlook) -> Bool {
+  there = if to is some(place) { outlook.conditions(place) } else { elsewhere }
+  @from == was.place.home
+    and @to == to?.home
+    and if @reason == :home_closed {
+      town.closed.has(@from)
+    } else {
+      @reason.is_true_of(outlook.conditions(was.place), there)
+    }
+}
+
 pub fn is_unhappy(household: Household, outlook: Outlook) -> Bool {
   outlook.score(household.taste, household.place) < household.taste.score(elsewhere) + contentment
 }
@@ -201,6 +213,12 @@ pub fn move_unhappy(edit town: Town, outlook: Outlook, market: Market, night: Si
     town.households[at] == was or is_unhappy(was, outlook) or (old town).closed.has(was.place.home)
   }
 
+  claim every move in result {
+    any at, was in (old town).households {
+      move.is_true_of(was, town.households[at].place, old town, outlook)
+    }
+  }
+
   var moves = List<Move>()
   for at in 0..town.households.size {
     invariant town.households.size == (old town).households.size
@@ -209,6 +227,11 @@ pub fn move_unhappy(edit town: Town, outlook: Outlook, market: Market, night: Si
     }
 
     invariant every done in 0..at { used_its_turn(old town, town.households, done, outlook) }
+    invariant every move in moves {
+      any done in 0..at {
+        move.is_true_of((old town).households[done], town.households[done].place, old town, outlook)
+      }
+    }
 
     prove town.households == town.households[..at] + (old town).households[at..]
     household = town.households[at]
@@ -229,6 +252,7 @@ pub fn move_unhappy(edit town: Town, outlook: Outlook, market: Market, night: Si
       }
 
       moves.push(Move { from: place.home, to: to.home, reason })
+      prove moves[moves.size - 1].is_true_of(household, to, old town, outlook)
     }
 
     prove town.households == earlier.with_item_at(at, Household { ..household, place: to })
@@ -319,6 +343,10 @@ pub fn lose_the_fed_up(edit town: Town, outlook: Outlook) -> List<Move> {
 
   claim every now in town.households {
     any was in (old town).households { is_unmoved(was, now) }
+  }
+
+  claim every move in result {
+    any was in (old town).households { move.is_true_of(was, none, old town, outlook) }
   }
 
   var moves = List<Move>()

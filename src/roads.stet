@@ -52,8 +52,13 @@ pub spec fn is_way(roads: [Road], from: Lot, to: Lot) -> Bool {
     and every i in 1..roads.size { meet(roads[i - 1], roads[i]) }
 }
 
+// Scores round the two parts of a trip separately. With these limits, a longer trip still never
+// scores higher.
+type ClearSeconds = Int where it >= 0 and it % 60 == 0
+type DelaySeconds = Int where it >= 0
+
 // `clear_seconds` is what a trip would take on empty roads, and `delay_seconds` what traffic adds.
-pub data Trip { clear_seconds: Int = 0, delay_seconds: Int = 0 }
+pub data Trip { clear_seconds: ClearSeconds = 0, delay_seconds: DelaySeconds = 0 }
 
 pub fn Trip.seconds(self) -> Int { @clear_seconds + @delay_seconds }
 

@@ -68,7 +68,25 @@ pub proof fn worse_never_scores_higher(taste: Taste, worse: Conditions, better: 
   claim taste.score(worse) <= taste.score(better)
 }
 
+// Whether a move really improves the thing that the reason complains of. This doesn't go by points.
+pub spec fn Reason.is_true_of(self, from: Conditions, to: Conditions) -> Bool {
+  (was, now) = (from.commute, to.commute)
+  is_quicker = now.clear_seconds + now.delay_seconds < was.clear_seconds + was.delay_seconds
+  match self {
+    :no_job => from.wage < 200 and to.wage > from.wage  // Every job pays at least 200.
+    :low_pay => to.wage > from.wage
+    :high_tax => to.tax < from.tax
+    :long_commute => is_quicker and now.clear_seconds < was.clear_seconds
+    :traffic => is_quicker and now.delay_seconds < was.delay_seconds
+    :few_parks => to.parks > from.parks
+    :smoke => to.factories < from.factories
+    :home_closed => false
+  }
+}
+
 // Returns the part of the score that a move improves the most.
 pub fn Taste.reason_to_leave(self, from: Conditions, to: Conditions) -> Reason {
+  claim if @score(to) > @score(from) { result.is_true_of(from, to) }
+
   Reason.all.max_by(part => @points(to, part) - @points(from, part)) else panic("there are reasons")
 }
