@@ -57,7 +57,7 @@ Each night, at midnight UTC or when the host calls one:
 3. Unhappy households, and those on closed lots, move to better homes in any borough. Those who have been worse off than "elsewhere" for too long have a last look, for another home or just another job. If nothing will do, they leave the city.
 4. Newcomers look around, as many as the host allows (20 at first). They stay if a free home and job beat elsewhere.
 
-A household's score for a place is its wage, plus or minus these points. Elsewhere pays 200, takes 30 in tax, and has a commute of 20 minutes. A household is unhappy unless it beats that by 40 points.
+A household's score for a place is its wage, plus or minus these points. Elsewhere pays 200, takes 30 in tax, and has a commute of 20 minutes: 15 on empty roads, and 5 of delays. A household is unhappy unless it beats that by 40 points.
 
 | Taste | A coin of tax | A minute's commute | A park | A factory | Elsewhere scores |
 |-|-:|-:|-:|-:|-:|
@@ -73,6 +73,8 @@ Scores are whole numbers, and each part is rounded by itself before they're adde
 - Wages, parks and factories need no rounding.
 
 A report gives a borough's revenue, its population, the cars on each road that was used, and how many households left for where and why. The reason is whatever the move improved most: `no_job`, `low_pay`, `high_tax`, `long_commute`, `traffic`, `few_parks` or `smoke`. For a move from a closed lot to another borough, it's always `home_closed`.
+
+The commute counts as one thing: the points gained or lost on empty roads and on delays, added together. If it wins, the reason is `traffic` when the delays gained more points than the time on empty roads, and otherwise `long_commute`. Other ties go to the first of job, pay, tax, commute, parks and smoke.
 
 ### Closing homes
 
@@ -139,6 +141,7 @@ Each rule below is proved, apart from what it calls only tested. All of them sha
 - **Step 1 lowers nobody's score,** and any new job raises it, going by the last night's traffic.
 - **In step 3, a new home or job gains at least 10 points,** or 1 for the tenant of a closed lot, and is no worse than elsewhere. A happy household on an open lot keeps its home and its job.
 - **Nobody leaves the city if a free job would have kept them.** That means a job within reach of their home that's free at their turn, gains them 10 points and is no worse than elsewhere. A household that was about to leave does at least as well as with that job. It only moves house if that beats staying with any free job within reach.
+- **A household's reason for leaving is something that its move improves,** or else `home_closed`, which only a closed lot's tenant gives. Nobody leaves for `long_commute` or `traffic` unless their whole commute gets shorter. That it's what the move improves most, and counting the reasons in a report, are only tested.
 - **Nobody moves into a closed lot.** Whoever ends a night on one began the night there. Only homes are ever closed, and a night closes and reopens nothing. Zoning reopens a lot only by giving it another zone.
 - **A city grows no faster than its host allows,** and a newcomer only stays for a place that beats elsewhere.
 - **The boroughs' populations add up** to the city's, both in the city that mayors are shown and in each night's reports. Each is the number of households that live in that borough.

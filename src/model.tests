@@ -120,12 +120,17 @@ pub table score_elsewhere(taste: Taste) -> Int {
 }
 
 fn most_improved(from: Points, to: Points) -> Reason {
-  var best = 0
-  for part in 1..7 {
-    if to[part] - from[part] > to[best] - from[best] { best = part }
+  [job, pay, tax, roads, delays, parks, smoke] =
+    List.filled_by(7, part => to[part] - from[part]) else panic("a score has seven parts")
+  most = [job, pay, tax, roads + delays, parks, smoke].max()
+  if job == most { return :no_job }
+  if pay == most { return :low_pay }
+  if tax == most { return :high_tax }
+  if roads + delays == most {
+    return if delays > roads { :traffic } else { :long_commute }
   }
 
-  [Reason.no_job, :low_pay, :high_tax, :long_commute, :traffic, :few_parks, :smoke][best]
+  if parks == most { :few_parks } else { :smoke }
 }
 
 pub data Home { lot: Lot, is_closed: Bool, parks: Int, factories: Int, trips: Map<Lot, Trip> }

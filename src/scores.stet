@@ -84,9 +84,18 @@ pub spec fn Reason.is_true_of(self, from: Conditions, to: Conditions) -> Bool {
   }
 }
 
-// Returns the part of the score that a move improves the most.
+fn Taste.gain(self, from: Conditions, to: Conditions, part: Reason) -> Int {
+  @points(to, part) - @points(from, part)
+}
+
+// Returns whatever a move improves the most, or the first of those that tie. The commute counts as
+// one thing, and is named after the part of it that gains more.
 pub fn Taste.reason_to_leave(self, from: Conditions, to: Conditions) -> Reason {
   claim if @score(to) > @score(from) { result.is_true_of(from, to) }
 
-  Reason.all.max_by(part => @points(to, part) - @points(from, part)) else panic("there are reasons")
+  (on_empty_roads, on_delays) = (@gain(from, to, :long_commute), @gain(from, to, :traffic))
+  commute: Reason = if on_delays > on_empty_roads { :traffic } else { :long_commute }
+  [Reason.no_job, :low_pay, :high_tax, commute, :few_parks, :smoke].max_by(
+    part => if part == commute { on_empty_roads + on_delays } else { @gain(from, to, part) }
+  ) else panic("there are reasons")
 }
