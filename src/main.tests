@@ -1257,6 +1257,69 @@ test "those who move next door weigh their whole commute against the tax" with s
   })
 }
 
+// ## Vacant boroughs
+
+// Returns the borough that a new member was given, and its treasury.
+fn seat_of(joined: Reply, host: TestClient, city: Str) -> (Int, Int) {
+  borough = joined.int_at("your_borough")
+  (borough, host.get(city).int_at("boroughs.{borough}.treasury"))
+}
+
+// Bo spends his last coin on factories and resigns, and then Ann calls this many nights.
+fn abandoned_city(nights: Int) -> (TestClient, Text) {
+  (ann, bo, city) = two_mayors()
+  expect zone(bo, city, "factory", (8, 0), (12, 1)).int_at("treasury") == 0
+  expect bo.delete("{city}/mayors/me").status() == 204
+  for _ in 0..nights { expect ann.post("{city}/nights", "").status() == 201 }
+  (ann, city)
+}
+
+test "a new friend founds a borough, and one that's in debt is left as it was" with scenarios {
+  with_server(() => {
+    (ann, city) = abandoned_city(nights: 60)
+    code = invite(ann, city)
+    before = ann.get(city)
+    expect seat_of(join(sign_up("cy"), city, code), ann, city) == (2, 10_000)
+
+    seen = ann.get(city)
+    expect seen.json_at("boroughs.1") == before.json_at("boroughs.1")
+    expect seen.json_at("boroughs.1.mayor") == "null"
+      and seen.text_at("boroughs.1.name") == "bo hill"
+    expect seen.int_at("boroughs.1.treasury") == -18_000 and seen.int_at("buildings.size") == 10
+  })
+}
+
+test "a treasury of 0 isn't debt" with scenarios {
+  with_server(() => {
+    (ann, city) = abandoned_city(nights: 0)
+    code = invite(ann, city)
+    expect seat_of(join(sign_up("cy"), city, code), ann, city) == (1, 0)
+  })
+}
+
+// Of Ann's six boroughs, 1 and 3 are vacant and in debt, and 4 is vacant with money.
+fn city_with_no_room() -> (TestClient, Text) {
+  (ann, bo, city) = two_mayors()
+  code = invite(ann, city)
+  (cy, di, ed, flo) = (sign_up("cy"), sign_up("di"), sign_up("ed"), sign_up("flo"))
+  for friend in [cy, di, ed, flo] { expect join(friend, city, code).status() == 201 }
+  expect zone(bo, city, "factory", (8, 0), (12, 1)).status() == 200
+  expect zone(di, city, "factory", (8, 8), (12, 9)).status() == 200
+  for mayor in [bo, di, ed] { expect mayor.delete("{city}/mayors/me").status() == 204 }
+  expect ann.post("{city}/nights", "").status() == 201
+  (ann, city)
+}
+
+test "with no room for a new borough, those in debt are taken over last" with scenarios {
+  with_server(() => {
+    (ann, city) = city_with_no_room()
+    code = invite(ann, city)
+    expect ["gus", "hal", "ivy"].map(name => seat_of(join(sign_up(name), city, code), ann, city))
+      == [(4, 10_200), (1, -300), (3, -300)]
+    expect refusal(join(sign_up("jo"), city, code)) == "409 city_full"
+  })
+}
+
 // ## What's hidden
 
 // Plays ten nights in which the mayor's residents lose the way to work, and all leave. With no tax,
