@@ -88,8 +88,32 @@ pub fn City.has_invitation_of(self, other: City) -> Bool { @invitation == other.
 
 pub fn City.accepts_code(self, code: Str) -> Bool { @invitation == sha256.sha256(code) }
 
+// Whether the city has all six boroughs, and every vacant one is in debt.
+pub spec fn City.has_only_debts_left(self) -> Bool {
+  @boroughs.size == 6
+    and every borough in @boroughs { borough.mayor is not none or borough.treasury < 0 }
+}
+
 // The new mayor takes over the first borough that has none, or else founds the next one.
 pub fn City.add_mayor(edit self, mayor: Mayor, borough_name: Name) -> BoroughId {
+  // Nobody is handed a debt while there's anywhere else for them.
+  claim every borough in @boroughs {
+    if succeeds and borough.mayor?.id == mayor.id and borough.treasury < 0 {
+      (old self).has_only_debts_left()
+    }
+  }
+
+  // No debt is forgiven, and a borough that's passed over is left as it was.
+  claim @boroughs.size >= (old @boroughs).size and every id, was in old @boroughs {
+    @boroughs[id]
+      == if succeeds and id == result { Borough { ..was, name: borough_name, mayor } } else { was }
+  }
+
+  // Nobody is turned away while there's a borough for them, even one in debt.
+  claim fails
+    == ((old @boroughs).any(it => it.mayor?.id == mayor.id)
+      or (old @boroughs).count(it => it.mayor is not none) == 6)
+
   if @borough_of_mayor(mayor.id) is not none { fail Refusal.already_a_mayor }
   if @boroughs.find_where(borough => borough.mayor is none) is some(vacant) {
     @boroughs[vacant].name = borough_name

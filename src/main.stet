@@ -25,6 +25,8 @@
 //   each pays, and `State.rules` that only its mayor changes its orders.
 // - Someone governs a borough that isn't theirs, or does what's for the host. Every route is proved
 //   to keep `State.rules`, which refuses that.
+// - Someone who joins is handed a debt. `City.add_mayor` is the only way to seat them, and claims
+//   that it never does that while there's anywhere else.
 // - Someone outside a city sees it, or a mayor sees another's reports. The tables are private to
 //   state.stet and its parts, and privacy.stet proves that replies.stet gives neither away.
 // - A night is lost or repeated. `State.pass_midnight` saves it and schedules the next in one
