@@ -21,6 +21,7 @@
 14. A city with no closed lots plays as it did before lots could be closed.
 15. No account is deleted without its right password.
 16. A household's reason for leaving, other than `home_closed`, is always something that its move improves. Nobody leaves for `long_commute` or `traffic` unless their whole commute gets shorter.
+17. Nobody takes over a debt unless the city has all six boroughs and every vacant one is in debt.
 
 ## Other rules
 - Every mayor of a city sees every borough's tax, treasury, buildings, closed lots, traffic and orders of trains. Only the reports are private, with their counts of riders, and a mayor may work out part of a neighbor's from what they all see.
@@ -49,7 +50,7 @@
 - A night's tax, traffic and riders come from before its moves, so a newcomer first pays and commutes the next night, and so does a household for a job that it takes in step 3.
 - Night is midnight UTC, and the host may call extra nights. Midnights that the server missed are all run when it starts again. An extra night doesn't replace a midnight.
 - A host may call 60 extra nights at once, and gets one back each second. Retries and refused calls don't count, but a night that the server fails to save does.
-- A borough whose mayor resigns, or deletes their account, carries on unchanged. The next to join takes it over, with its treasury or debt, its consents, its orders and its closed lots. Its trains run and are paid for meanwhile.
+- A borough whose mayor resigns, or deletes their account, carries on unchanged. Whoever takes it over gets its treasury or debt, its consents, its orders and its closed lots. Its trains run and are paid for meanwhile.
 - Once a member resigns, a repeat of any earlier write of theirs, in any city, gets 409 `already_done` in place of its first reply.
 - The host can't remove a mayor, even one who joined by a leaked code or has stopped playing.
 - If the host leaves, the mayor of the lowest-numbered borough becomes host. A city is deleted when its last mayor leaves.

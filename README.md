@@ -29,7 +29,7 @@ ann $city/map.svg > map.svg
 
 ## The game
 
-A city has up to six boroughs of 8 by 8 lots. `x` runs east from 0 to 23, and `y` south from 0 to 15. Boroughs take their places in the order that mayors join:
+A city has up to six boroughs of 8 by 8 lots. `x` runs east from 0 to 23, and `y` south from 0 to 15. Boroughs take their places in the order that they're founded:
 
     0 1 4
     2 3 5
@@ -75,6 +75,14 @@ Scores are whole numbers, and each part is rounded by itself before they're adde
 A report gives a borough's revenue, its population, the cars on each road that was used, and how many households left for where and why. The reason is whatever the move improved most: `no_job`, `low_pay`, `high_tax`, `long_commute`, `traffic`, `few_parks` or `smoke`. For a move from a closed lot to another borough, it's always `home_closed`.
 
 The commute counts as one thing: the points gained or lost on empty roads and on delays, added together. If it wins, the reason is `traffic` when the delays gained more points than the time on empty roads, and otherwise `long_commute`. Other ties go to the first of job, pay, tax, commute, parks and smoke.
+
+### Joining
+
+A borough whose mayor has left is vacant, and carries on unchanged. A member who joins gets the first of these that exists:
+
+1. The lowest-numbered vacant borough that isn't in debt. A treasury of 0 isn't debt.
+2. The next new borough.
+3. The lowest-numbered vacant borough, with its debt.
 
 ### Closing homes
 
@@ -158,6 +166,7 @@ Each rule below is proved, apart from what it calls only tested. All of them sha
 - Only a borough's mayor changes its zones, tax, consents or orders of trains, or closes or reopens its homes.
 - Only the host sets the pace of newcomers, calls an extra night or changes the invitation. Any resignation ends the invitation, and the host only changes by resigning.
 - A member who joins takes one borough, for themselves. Nothing else adds a borough.
+- Nobody takes over a debt unless the city has all six boroughs and every vacant one is in debt. Joining forgives no debt, and leaves the other boroughs' names, mayors, treasuries, taxes, consents and orders alone. Which of the other boroughs they get is only tested.
 - Nobody joins without a code that the city accepts, or while one of its mayors is a deleted account. That it accepts just the host's latest code is only tested.
 
 **Nights and reports**

@@ -94,7 +94,13 @@ pub spec fn City.has_only_debts_left(self) -> Bool {
     and every borough in @boroughs { borough.mayor is not none or borough.treasury < 0 }
 }
 
-// The new mayor takes over the first borough that has none, or else founds the next one.
+// Returns the vacant borough that a new mayor is given. With none, they found the next one.
+fn City.borough_to_take_over(self) -> Size? {
+  out_of_debt = @boroughs.find_where(borough => borough.mayor is none and borough.treasury >= 0)
+  if out_of_debt is not none or @boroughs.size < grid.max_boroughs { return out_of_debt }
+  @boroughs.find_where(borough => borough.mayor is none)
+}
+
 pub fn City.add_mayor(edit self, mayor: Mayor, borough_name: Name) -> BoroughId {
   // Nobody is handed a debt while there's anywhere else for them.
   claim every borough in @boroughs {
@@ -115,7 +121,7 @@ pub fn City.add_mayor(edit self, mayor: Mayor, borough_name: Name) -> BoroughId 
       or (old @boroughs).count(it => it.mayor is not none) == 6)
 
   if @borough_of_mayor(mayor.id) is not none { fail Refusal.already_a_mayor }
-  if @boroughs.find_where(borough => borough.mayor is none) is some(vacant) {
+  if @borough_to_take_over() is some(vacant) {
     @boroughs[vacant].name = borough_name
     @boroughs[vacant].mayor = mayor
     return BoroughId(vacant)

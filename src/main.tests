@@ -1320,6 +1320,19 @@ test "with no room for a new borough, those in debt are taken over last" with sc
   })
 }
 
+test "friends who join at once each get their own borough, and only the last gets a debt"
+    with scenarios {
+  with_server(() => {
+    (ann, city) = abandoned_city(nights: 1)
+    code = invite(ann, city)
+    friends = ["cy", "di", "ed", "flo", "gus"].map(name => sign_up(name))
+    joined = simulate(only: [], () => tasks.map_index(4, i => join(friends[i], city, code)))
+    expect joined.map(it => seat_of(it, ann, city)).sorted()
+      == [(2, 10_000), (3, 10_000), (4, 10_000), (5, 10_000)]
+    expect seat_of(join(friends[4], city, code), ann, city) == (1, -300)
+  })
+}
+
 // ## What's hidden
 
 // Plays ten nights in which the mayor's residents lose the way to work, and all leave. With no tax,
