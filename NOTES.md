@@ -21,7 +21,7 @@
 14. A city with no closed lots plays as it did before lots could be closed.
 15. No account is deleted without its right password.
 16. A household's reason for leaving, other than `home_closed`, is always something that its move improves. Nobody leaves for `long_commute` or `traffic` unless their whole commute gets shorter.
-17. Nobody takes over a debt unless the city has all six boroughs and every vacant one is in debt.
+17. Nobody takes over a debt unless they accept it, or the city has all six boroughs and every vacant one is in debt.
 
 ## Other rules
 - Every mayor of a city sees every borough's tax, treasury, buildings, closed lots, traffic and orders of trains. Only the reports are private, with their counts of riders, and a mayor may work out part of a neighbor's from what they all see.

@@ -84,6 +84,8 @@ A borough whose mayor has left is vacant, and carries on unchanged. A member who
 2. The next new borough.
 3. The lowest-numbered vacant borough, with its debt.
 
+To rescue a borough, join with `accept_debt` set to `true`. That takes the lowest-numbered vacant borough, whatever it owes, or else the next new one. No debt is forgiven.
+
 ### Closing homes
 
 Homes can only be rezoned once they're empty. To empty a lot, its mayor closes it, which is free. Nobody moves into a closed lot, and it costs its usual upkeep. It stays closed until it's reopened or given another zone, even if its mayor resigns. Each of the city's `buildings` says whether it's `closed`, and the picture marks those that are.
@@ -118,7 +120,7 @@ Bodies are JSON, and a point is `{"x": 7, "y": 1}`. Apart from the first two row
 | `DELETE /me` | a member | `password` | Deletes the account. A wrong or missing password always gets 403 `bad_password` |
 | `POST /cities` | a member | `name`, `borough_name` | Founds a city, with the caller as host |
 | `GET /cities` | a member | | Lists the caller's cities |
-| `POST /cities/:id/mayors` | a member | `code`, `borough_name` | Joins a city |
+| `POST /cities/:id/mayors` | a member | `code`, `borough_name`, optional `accept_debt` | Joins a city |
 | `DELETE /cities/:id/mayors/me` | a mayor | | Resigns |
 | `GET /cities/:id` | a mayor | | Shows the boroughs, map, buildings, bridges and lines |
 | `GET /cities/:id/map.svg` | a mayor | | Draws the city, its traffic, its closed lots and its open lines |
@@ -166,7 +168,7 @@ Each rule below is proved, apart from what it calls only tested. All of them sha
 - Only a borough's mayor changes its zones, tax, consents or orders of trains, or closes or reopens its homes.
 - Only the host sets the pace of newcomers, calls an extra night or changes the invitation. Any resignation ends the invitation, and the host only changes by resigning.
 - A member who joins takes one borough, for themselves. Nothing else adds a borough.
-- Nobody takes over a debt unless the city has all six boroughs and every vacant one is in debt. Joining forgives no debt, and leaves the other boroughs' names, mayors, treasuries, taxes, consents and orders alone. Which of the other boroughs they get is only tested.
+- Nobody takes over a debt unless they accept it, or the city has all six boroughs and every vacant one is in debt. Joining forgives no debt, and leaves the other boroughs' names, mayors, treasuries, taxes, consents and orders alone. The rest of the order in which boroughs are given out is only tested.
 - Nobody joins without a code that the city accepts, or while one of its mayors is a deleted account. That it accepts just the host's latest code is only tested.
 
 **Nights and reports**

@@ -74,7 +74,14 @@ pub fn State.add_city(edit self, edit tx: Tx, take city: City) -> Text {
 }
 
 // A wrong code looks the same as a city that doesn't exist.
-pub fn State.join(edit self, tx: Tx, city_id: Str, code: Str, borough_name: Name) -> BoroughId {
+pub fn State.join(
+  edit self,
+  tx: Tx,
+  city_id: Str,
+  code: Str,
+  borough_name: Name,
+  accepts_debt: Bool,
+) -> BoroughId {
   // Nobody gets in without the city's code, or once one of its mayors has left the game.
   claim if succeeds {
     (old self).cities.row(city_id) is some(city)
@@ -86,7 +93,7 @@ pub fn State.join(edit self, tx: Tx, city_id: Str, code: Str, borough_name: Name
 
   var city = error.found(@cities.get(city_id))
   if not city.accepts_code(code) or has_removed_mayor(city, tx) { fail error.not_found() }
-  borough = city.add_mayor(caller_as_mayor(tx), borough_name) catch refusal {
+  borough = city.add_mayor(caller_as_mayor(tx), borough_name, accepts_debt) catch refusal {
     fail refusal.to_error()
   }
 

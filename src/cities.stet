@@ -67,11 +67,11 @@ fn end_invitation(caller: SignedIn<Text>, request: Request, city_id: Str) -> Res
   })
 }
 
-data NewMayor is Json { code: Text, borough_name: Name }
+data NewMayor is Json { code: Text, borough_name: Name, accept_debt: Bool = false }
 
 fn join(caller: SignedIn<Text>, request: Request, city_id: Str, new: NewMayor) -> Response {
   database.write(request, caller, (state, tx) => {
-    your_borough = state.join(tx, city_id, new.code, new.borough_name)
+    your_borough = state.join(tx, city_id, new.code, new.borough_name, new.accept_debt)
     Created(Seated { id: city_id, your_borough }).respond()
   })
 }

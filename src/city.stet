@@ -95,17 +95,25 @@ pub spec fn City.has_only_debts_left(self) -> Bool {
 }
 
 // Returns the vacant borough that a new mayor is given. With none, they found the next one.
-fn City.borough_to_take_over(self) -> Size? {
-  out_of_debt = @boroughs.find_where(borough => borough.mayor is none and borough.treasury >= 0)
-  if out_of_debt is not none or @boroughs.size < grid.max_boroughs { return out_of_debt }
+fn City.borough_to_take_over(self, accepts_debt: Bool) -> Size? {
+  if not accepts_debt {
+    out_of_debt = @boroughs.find_where(borough => borough.mayor is none and borough.treasury >= 0)
+    if out_of_debt is not none or @boroughs.size < grid.max_boroughs { return out_of_debt }
+  }
+
   @boroughs.find_where(borough => borough.mayor is none)
 }
 
-pub fn City.add_mayor(edit self, mayor: Mayor, borough_name: Name) -> BoroughId {
-  // Nobody is handed a debt while there's anywhere else for them.
+pub fn City.add_mayor(
+  edit self,
+  mayor: Mayor,
+  borough_name: Name,
+  accepts_debt: Bool = false,
+) -> BoroughId {
+  // Nobody is handed a debt while there's anywhere else for them, unless they accept it.
   claim every borough in @boroughs {
     if succeeds and borough.mayor?.id == mayor.id and borough.treasury < 0 {
-      (old self).has_only_debts_left()
+      accepts_debt or (old self).has_only_debts_left()
     }
   }
 
@@ -121,7 +129,7 @@ pub fn City.add_mayor(edit self, mayor: Mayor, borough_name: Name) -> BoroughId 
       or (old @boroughs).count(it => it.mayor is not none) == 6)
 
   if @borough_of_mayor(mayor.id) is not none { fail Refusal.already_a_mayor }
-  if @borough_to_take_over() is some(vacant) {
+  if @borough_to_take_over(accepts_debt) is some(vacant) {
     @boroughs[vacant].name = borough_name
     @boroughs[vacant].mayor = mayor
     return BoroughId(vacant)

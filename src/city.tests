@@ -162,6 +162,32 @@ test "a borough in debt can't build, but can clear land" {
   expect city.rezone(0, grid.lots_of(0), :empty) == 0
 }
 
+test "whichever boroughs are vacant or in debt, a joiner gets the first of their choices" {
+  var city = two_boroughs()
+  for id in 2..each(2..=6) {
+    _ = city.add_mayor(Mayor { id: "{id}", name: "{id}" }, "Hill")
+  }
+
+  var vacant = List<Int>(), out_of_debt = List<Int>()
+  for id in 0..city.boroughs.size {
+    // The last borough keeps its mayor, since a city always has one.
+    if id == city.boroughs.size - 1 or each(true, false) { continue }
+    city.resign(id)
+    city.boroughs[id].treasury = each(-1, 0)
+    vacant.push(id)
+    if city.boroughs[id].treasury == 0 { out_of_debt.push(id) }
+  }
+
+  accepts_debt = each(true, false)
+  new: List<Int> = if city.boroughs.size < 6 { [city.boroughs.size] } else { [] }
+  choices = if accepts_debt { vacant + new } else { out_of_debt + new + vacant }
+  joiner = Mayor { id: "cy", name: "cy" }
+  match choices.first() {
+    some(first) => expect city.add_mayor(joiner, "Marsh", accepts_debt) == first
+    none => expect city.add_mayor(joiner, "Marsh", accepts_debt) fails :city_full
+  }
+}
+
 // ## Paying for trains
 
 // Ann has 3 trains to Bo's borough, 2 within her own, and 10 on a line that he hasn't agreed to. Bo

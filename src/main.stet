@@ -26,7 +26,7 @@
 // - Someone governs a borough that isn't theirs, or does what's for the host. Every route is proved
 //   to keep `State.rules`, which refuses that.
 // - Someone who joins is handed a debt. `City.add_mayor` is the only way to seat them, and claims
-//   that it never does that while there's anywhere else.
+//   that it never does that while there's anywhere else, unless they accept it.
 // - Someone outside a city sees it, or a mayor sees another's reports. The tables are private to
 //   state.stet and its parts, and privacy.stet proves that replies.stet gives neither away.
 // - A night is lost or repeated. `State.pass_midnight` saves it and schedules the next in one

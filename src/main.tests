@@ -33,8 +33,9 @@ fn invite(host: TestClient, city: Str) -> Text {
   host.post("{city}/invitation", "").text_at("code")
 }
 
-fn join(friend: TestClient, city: Str, code: Str) -> Reply {
-  body = json.object().put("code", code).put("borough_name", "{friend.name} hill")
+fn join(friend: TestClient, city: Str, code: Str, accept_debt: Bool? = none) -> Reply {
+  var body = json.object().put("code", code).put("borough_name", "{friend.name} hill")
+  if accept_debt is some(answer) { body = body.put("accept_debt", answer) }
   friend.post("{city}/mayors", body.finish())
 }
 
@@ -1274,18 +1275,20 @@ fn abandoned_city(nights: Int) -> (TestClient, Text) {
   (ann, city)
 }
 
-test "a new friend founds a borough, and one that's in debt is left as it was" with scenarios {
+test "a new friend founds a borough, and one that's in debt is left for a rescuer" with scenarios {
+  accept_debt = each(none, some(false))
   with_server(() => {
     (ann, city) = abandoned_city(nights: 60)
     code = invite(ann, city)
     before = ann.get(city)
-    expect seat_of(join(sign_up("cy"), city, code), ann, city) == (2, 10_000)
+    expect seat_of(join(sign_up("cy"), city, code, accept_debt), ann, city) == (2, 10_000)
 
     seen = ann.get(city)
     expect seen.json_at("boroughs.1") == before.json_at("boroughs.1")
     expect seen.json_at("boroughs.1.mayor") == "null"
       and seen.text_at("boroughs.1.name") == "bo hill"
     expect seen.int_at("boroughs.1.treasury") == -18_000 and seen.int_at("buildings.size") == 10
+    expect seat_of(join(sign_up("di"), city, code, accept_debt: true), ann, city) == (1, -18_000)
   })
 }
 
@@ -1294,6 +1297,7 @@ test "a treasury of 0 isn't debt" with scenarios {
     (ann, city) = abandoned_city(nights: 0)
     code = invite(ann, city)
     expect seat_of(join(sign_up("cy"), city, code), ann, city) == (1, 0)
+    expect seat_of(join(sign_up("di"), city, code, accept_debt: true), ann, city) == (2, 10_000)
   })
 }
 
@@ -1317,6 +1321,15 @@ test "with no room for a new borough, those in debt are taken over last" with sc
     expect ["gus", "hal", "ivy"].map(name => seat_of(join(sign_up(name), city, code), ann, city))
       == [(4, 10_200), (1, -300), (3, -300)]
     expect refusal(join(sign_up("jo"), city, code)) == "409 city_full"
+  })
+}
+
+test "someone who accepts a debt gets the first vacant borough, though another has money"
+    with scenarios {
+  with_server(() => {
+    (ann, city) = city_with_no_room()
+    joined = join(sign_up("gus"), city, invite(ann, city), accept_debt: true)
+    expect seat_of(joined, ann, city) == (1, -300)
   })
 }
 
