@@ -1,8 +1,7 @@
 # Notes
 
 ## Open questions
-- **Should the tenants of a closed lot take a home that's no better than their own?** No, for now. Rule 2 forbids it, and closing changes no score, so they need to gain at least 1 point. Like any mover, they also refuse a home that's worse than elsewhere. So a borough's best lot may never empty, until its mayor offers a better one or makes it worse. Emptying any lot would take an exception to rule 2.
-- **Should a closed lot's tenant who's about to leave the city move house, when staying with another job is as good?** No, for now, by rule 2. It takes that job, and looks for a home again the next night.
+None.
 
 ## Rules that must always hold
 1. No job or home is ever given to more people than it holds.
@@ -18,7 +17,7 @@
 11. Only I can change my borough's orders. It pays for no other trains, and only when its treasury covers them.
 12. Nobody ever moves into a closed lot.
 13. Only I can close or reopen my borough's homes.
-14. A city with no closed lots plays as it did before lots could be closed.
+14. The rules for closed lots change nothing in a city that has none.
 15. No account is deleted without its right password.
 16. A household's reason for leaving, other than `home_closed`, is always something that its move improves. Nobody leaves for `long_commute` or `traffic` unless their whole commute gets shorter.
 17. Nobody takes over a debt unless they accept it, or the city has all six boroughs and every vacant one is in debt.
@@ -42,6 +41,8 @@
 - Changing only the job isn't a move, so it's in none of a report's `moved_within`, `moved_in` and `departures`. That night's `jobless`, `unhappy` and grievance go by the new job.
 - Nobody changes home or job for fewer than 10 points, except that 1 is enough to move out of a closed lot. In a last look, it's also enough for a job that's taken in place of such a move.
 - Nobody moves to a home that's worse than elsewhere, or takes a home without a job to go with it.
+- The tenants of a closed lot don't take a home that's no better than their own. So a borough's best lot may never empty, until its mayor offers a better one or makes it worse.
+- A closed lot's tenant who's about to leave the city doesn't move house when staying with another job is as good. It takes that job, and looks for a home again the next night.
 - The tenants of a closed lot get no earlier turn than anyone else. They still change jobs, and leave the city, as others do.
 - Leaving the city is a move, so a household only leaves if it scores elsewhere higher than its present place.
 - Each night adds to a household's grievance the points by which elsewhere wins, or takes off those by which it loses. It leaves on a bad night when that passes its patience, which is 50 to 275 points.
@@ -51,6 +52,7 @@
 - Night is midnight UTC, and the host may call extra nights. Midnights that the server missed are all run when it starts again. An extra night doesn't replace a midnight.
 - A host may call 60 extra nights at once, and gets one back each second. Retries and refused calls don't count, but a night that the server fails to save does.
 - A borough whose mayor resigns, or deletes their account, carries on unchanged. Whoever takes it over gets its treasury or debt, its consents, its orders and its closed lots. Its trains run and are paid for meanwhile.
+- A mayor who resigns and is invited back is placed like anyone else. So they can leave a debt behind and found a new borough, while the city has room for one.
 - Once a member resigns, a repeat of any earlier write of theirs, in any city, gets 409 `already_done` in place of its first reply.
 - The host can't remove a mayor, even one who joined by a leaked code or has stopped playing.
 - If the host leaves, the mayor of the lowest-numbered borough becomes host. A city is deleted when its last mayor leaves.

@@ -57,6 +57,8 @@ Each night, at midnight UTC or when the host calls one:
 3. Unhappy households, and those on closed lots, move to better homes in any borough. Those who have been worse off than "elsewhere" for too long have a last look, for another home or just another job. If nothing will do, they leave the city.
 4. Newcomers look around, as many as the host allows (20 at first). They stay if a free home and job beat elsewhere.
 
+**A warning for the host:** with many newcomers, a mayor earns more by swinging the tax between 0 and 100 than by holding it steady. Each night at 0 refills the homes that a night at 100 emptied. Letting in fewer newcomers makes that pay less.
+
 A household's score for a place is its wage, plus or minus these points. Elsewhere pays 200, takes 30 in tax, and has a commute of 20 minutes: 15 on empty roads, and 5 of delays. A household is unhappy unless it beats that by 40 points.
 
 | Taste | A coin of tax | A minute's commute | A park | A factory | Elsewhere scores |
@@ -185,7 +187,7 @@ A member is a mayor in at most 20 cities.
 
 ### Only tested
 
-- Random games of one to six boroughs are compared, night by night, with a plain model (src/model.tests) that has its own numbers. That covers scores, job matching, the eight passes, who rides which line, who moves where, and every field of a report. Some games close lots. The others close none, which checks that such a city plays as it did before closures. The model borrows the map's geometry, the open bridges and the search for the quickest roads, and that search is compared with a slow one.
+- Random games of one to six boroughs are compared, night by night, with a plain model (src/model.tests) that has its own numbers. That covers scores, job matching, the eight passes, who rides which line, who moves where, and every field of a report. Some games close lots. The others close none, which checks that the rules for closed lots change nothing there. The model borrows the map's geometry, the open bridges and the search for the quickest roads, and that search is compared with a slow one.
 - In those games, that no household's search misses a home worth moving to, and no last look a job worth taking.
 - That only an account's own password deletes it, however new the session. It is proved that the server always tells its accounts library to ask.
 - Prices of land, accounts, the limits on extra nights and on lines, and that a fair request is accepted.
