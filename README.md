@@ -119,7 +119,7 @@ Bodies are JSON, and a point is `{"x": 7, "y": 1}`. Apart from the first two row
 | `GET /healthz` | anyone | | Says that the server is up |
 | `POST /join`, `POST /login` | anyone | `name`, `password` | Returns a `token` |
 | `POST /logout` | a member | | Ends the session |
-| `DELETE /me` | a member | `password` | Deletes the account. A wrong or missing password always gets 403 `bad_password` |
+| `DELETE /me` | a member | `password` | Deletes the account. A wrong or missing password gets 403 `bad_password`, and guesses after the fifth are slowed or get 429 |
 | `POST /cities` | a member | `name`, `borough_name` | Founds a city, with the caller as host |
 | `GET /cities` | a member | | Lists the caller's cities |
 | `POST /cities/:id/mayors` | a member | `code`, `borough_name`, optional `accept_debt` | Joins a city |
@@ -153,7 +153,7 @@ Each rule below is proved, apart from what it calls only tested. All of them sha
 - **Step 1 lowers nobody's score,** and any new job raises it, going by the last night's traffic.
 - **In step 3, a new home or job gains at least 10 points,** or 1 for the tenant of a closed lot, and is no worse than elsewhere. A happy household on an open lot keeps its home and its job.
 - **Nobody leaves the city if a free job would have kept them.** That means a job within reach of their home that's free at their turn, gains them 10 points and is no worse than elsewhere. A household that was about to leave does at least as well as with that job. It only moves house if that beats staying with any free job within reach.
-- **A household's reason for leaving is something that its move improves,** or else `home_closed`, which only a closed lot's tenant gives. Nobody leaves for `long_commute` or `traffic` unless their whole commute gets shorter. That it's what the move improves most, and counting the reasons in a report, are only tested.
+- **A household's reason for leaving is something that its move improves,** or else `home_closed`, which only a closed lot's tenant gives. Nobody leaves for `long_commute` or `traffic` unless their whole commute gets shorter. That relies on a trip's time on empty roads being whole minutes, which is checked as each trip is worked out. Working out each place's tax and commute, picking what the move improves most, and counting the reasons in a report are only tested.
 - **Nobody moves into a closed lot.** Whoever ends a night on one began the night there. Only homes are ever closed, and a night closes and reopens nothing. Zoning reopens a lot only by giving it another zone.
 - **A city grows no faster than its host allows,** and a newcomer only stays for a place that beats elsewhere.
 - **The boroughs' populations add up** to the city's, both in the city that mayors are shown and in each night's reports. Each is the number of households that live in that borough.
