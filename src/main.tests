@@ -7,6 +7,7 @@ import server/access_test { Customer }
 import server/request_search
 import server/scenarios { Reply, TestClient, anonymous, as_user, day, kill, start, wait }
 import server/two_worlds
+import ./scenes/requests { call_night, call_nights, try_night }
 
 fn with_server(scenario: fn()) { scenarios.run(main, scenario) }
 
@@ -307,14 +308,14 @@ test "a mayor who raises the tax is told that people left over it, and only they
     (ann, bo, city) = two_mayors()
     build_both_boroughs(ann, bo, city)
     _ = ann.put("{city}/newcomers", `{"per_night":9}`)
-    expect bo.post("{city}/nights", "").status() == 403
+    expect try_night(bo, city).status() == 403
 
     // Eight fill Ann's best lot, and the ninth takes its twin in Bo's borough.
-    expect ann.post("{city}/nights", "").int_at("population") == 8
+    expect call_night(ann, city).int_at("population") == 8
 
     _ = ann.put("{city}/newcomers", `{"per_night":0}`)
     _ = ann.put("{city}/tax", `{"percent":90}`)
-    expect ann.post("{city}/nights", "").json_at("departures")
+    expect call_night(ann, city).json_at("departures")
       == `[{"reason":"high_tax","to_borough":1,"households":8}]`
 
     told = bo.get("{city}/reports?limit=5")
@@ -331,7 +332,7 @@ test "the city and its picture show how full each building is" with scenarios {
     (ann, bo, city) = two_mayors()
     build_both_boroughs(ann, bo, city)
     _ = ann.put("{city}/newcomers", `{"per_night":5}`)
-    _ = ann.post("{city}/nights", "")
+    call_nights(ann, city, 1)
     expect bo.get(city).json_at("buildings.1")
       == `{"at":{"x":1,"y":0},"zone":"homes","occupants":5,"capacity":8,"closed":false}`
 
@@ -396,12 +397,12 @@ test "whatever fails, a midnight and a retried extra night each happen once" wit
     retrying = ann.with_header("idempotency-key", "k")
     wait(15h - 1m)
     simulate(() => {
-      _ = retrying.post("{city}/nights", "")
+      _ = try_night(retrying, city)
       wait(2m)
     })
 
     wait(5m)
-    expect retrying.post("{city}/nights", "").status() == 201
+    expect try_night(retrying, city).status() == 201
     seen = ann.get(city)
     expect seen.int_at("nights") == 2 and seen.int_at("boroughs.0.treasury") == 10_400
     expect ann.get("{city}/reports?limit=30").int_at("reports.size") == 2
@@ -413,7 +414,7 @@ test "a night and a mayor's plan at the same time are both kept" with scenarios 
     (ann, bo, city) = two_mayors()
     simulate(only: [], () => {
       _ = tasks.map_index(2, i => if i == 0 {
-        ann.post("{city}/nights", "")
+        try_night(ann, city)
       } else {
         zone(bo, city, "park", (8, 0), (8, 0))
       })
@@ -427,8 +428,8 @@ test "a night and a mayor's plan at the same time are both kept" with scenarios 
 test "a host can call 60 nights a minute, and the last 30 reports are kept" with scenarios {
   with_server(() => {
     (ann, _, city) = two_mayors()
-    for _ in 0..60 { expect ann.post("{city}/nights", "").status() == 201 }
-    expect ann.post("{city}/nights", "").status() == 429
+    call_nights(ann, city, 60)
+    expect try_night(ann, city).status() == 429
     expect ann.get("{city}/reports?limit=30").int_at("reports.29.night") == 31
   })
 }
@@ -437,11 +438,9 @@ test "retrying one night doesn't use up the host's 60" with scenarios {
   with_server(() => {
     (ann, _, city) = two_mayors()
     retrying = ann.with_header("idempotency-key", "k")
-    for _ in 0..60 {
-      expect retrying.post("{city}/nights", "").int_at("night") == 1
-    }
+    for _ in 0..60 { expect call_night(retrying, city).int_at("night") == 1 }
 
-    expect ann.post("{city}/nights", "").status() == 201
+    expect try_night(ann, city).status() == 201
   })
 }
 
@@ -450,10 +449,10 @@ test "calls that are refused for a blank key don't use up the host's 60" with sc
     (ann, _, city) = two_mayors()
     blank_key = ann.with_header("idempotency-key", " ")
     for _ in 0..60 {
-      expect blank_key.post("{city}/nights", "").text_at("error") == "odd_key"
+      expect try_night(blank_key, city).text_at("error") == "odd_key"
     }
 
-    expect ann.post("{city}/nights", "").status() == 201
+    expect try_night(ann, city).status() == 201
   })
 }
 
@@ -464,7 +463,7 @@ test "whatever else a host sends, they get 60 nights, and a retry gets its night
     city = found_city(bo)
     var passed = 0, refused = 0
     while refused < 5 {
-      first_try = bo.with_header("idempotency-key", "{passed + 1}").post("{city}/nights", "")
+      first_try = try_night(bo.with_header("idempotency-key", "{passed + 1}"), city)
       if passed < 60 {
         passed += 1
         expect first_try.int_at("night") == passed
@@ -476,19 +475,17 @@ test "whatever else a host sends, they get 60 nights, and a retry gets its night
       night = 1 + rng.below(passed)
       retrying = bo.with_header("idempotency-key", "{night}")
       match rng.below(4) {
-        0 => expect retrying.post("{city}/nights", "").int_at("night") == night
-        1 => expect retrying.post("{anns_city}/nights", "").text_at("error") == "key_reused"
-        2 => expect bo.post("{anns_city}/nights", "").status()
-          == if passed < 60 { 403 } else { 429 }
-        else => expect bo.post("/cities/none/nights", "").status()
-          == if passed < 60 { 404 } else { 429 }
+        0 => expect call_night(retrying, city).int_at("night") == night
+        1 => expect try_night(retrying, anns_city).text_at("error") == "key_reused"
+        2 => expect try_night(bo, anns_city).status() == if passed < 60 { 403 } else { 429 }
+        else => expect try_night(bo, "/cities/none").status() == if passed < 60 { 404 } else { 429 }
       }
     }
 
-    expect bo.with_header("idempotency-key", "60").post("{city}/nights", "").int_at("night") == 60
-    expect ann.post("{anns_city}/nights", "").status() == 201
+    expect call_night(bo.with_header("idempotency-key", "60"), city).int_at("night") == 60
+    expect try_night(ann, anns_city).status() == 201
     wait(1m)
-    expect bo.post("{city}/nights", "").int_at("night") == 61
+    expect call_night(bo, city).int_at("night") == 61
   })
 }
 
@@ -503,7 +500,7 @@ test "a call takes one of the host's 60 exactly when it passes a night" with sce
       _ = bo.with_header("idempotency-key", key).post("{path}/nights", body)
     }
 
-    for _ in 0..61 { _ = bo.post("{city}/nights", "") }
+    for _ in 0..61 { _ = try_night(bo, city) }
     expect bo.get(city).int_at("nights") == 60 and ann.get(anns_city).int_at("nights") == 0
   })
 }
@@ -511,8 +508,8 @@ test "a call takes one of the host's 60 exactly when it passes a night" with sce
 test "nights that are called at once can't pass the limit" with scenarios {
   with_server(() => {
     (ann, _, city) = two_mayors()
-    for _ in 0..57 { _ = ann.post("{city}/nights", "") }
-    statuses = tasks.map_index(6, _ => ann.post("{city}/nights", "").status())
+    call_nights(ann, city, 57)
+    statuses = tasks.map_index(6, _ => try_night(ann, city).status())
     expect statuses.sorted() == [201, 201, 201, 429, 429, 429]
   })
 }
@@ -523,10 +520,10 @@ test "a borough's reports begin when it's founded, and pass to whoever takes it 
     ann = sign_up("ann")
     city = found_city(ann)
     expect ann.get("{city}/reports").json_at("reports") == "[]"
-    _ = ann.post("{city}/nights", "")
+    call_nights(ann, city, 1)
     (bo, cy) = (sign_up("bo"), sign_up("cy"))
     _ = join(bo, city, invite(ann, city))
-    for _ in 0..3 { _ = ann.post("{city}/nights", "") }
+    call_nights(ann, city, 3)
     expect reported(bo, city, 30) == [(1, 4), (1, 3), (1, 2)]
     expect reported(ann, city, 2) == [(0, 4), (0, 3)]
 
@@ -556,7 +553,7 @@ fn commuter_city() -> (TestClient, TestClient, Text) {
   expect zone(bo, city, "street", (8, 1), (10, 1)).status() == 200
   expect zone(bo, city, "factory", (10, 2), (10, 2)).status() == 200
   for mayor in [ann, bo] { expect consent(mayor, city, 1, true).status() == 200 }
-  expect ann.post("{city}/nights", "").int_at("newcomers") == 16
+  expect call_night(ann, city).int_at("newcomers") == 16
   expect ann.put("{city}/newcomers", `{"per_night":0}`).status() == 204
   (ann, bo, city)
 }
@@ -592,7 +589,7 @@ test "free jobs keep the households that a neighbor's tax would drive out" with 
     (ann, bo, city) = commuter_city()
     _ = zone(ann, city, "shops", (4, 2), (5, 2))
     set_tax(bo, city, 100)
-    second = ann.post("{city}/nights", "")
+    second = call_night(ann, city)
     expect counts(second, ["population", "unhappy", "moved_within", "moved_in"]) == [16, 5, 0, 0]
     expect second.json_at("departures") == "[]"
     expect occupants(ann, city, [(4, 2), (5, 2), (10, 2)]) == [3, 8, 5]
@@ -602,7 +599,7 @@ test "free jobs keep the households that a neighbor's tax would drive out" with 
     expect counts(second, taxes) == [186, 30] and cars_on_bridge(second) == 13
     expect bo.get("{city}/reports").int_at("reports.0.revenue.tax_on_workers") == 1560
 
-    third = ann.post("{city}/nights", "")
+    third = call_night(ann, city)
     expect counts(third, ["population", "unhappy", "moved_within"]) == [16, 0, 0]
     expect counts(third, taxes) == [168, 120] and cars_on_bridge(third) == 4
     expect occupants(ann, city, [(10, 2)]) == [0]
@@ -614,7 +611,7 @@ test "when there are too few free jobs, the earlier arrivals get them" with scen
     (ann, bo, city) = commuter_city()
     _ = zone(ann, city, "shops", (5, 2), (5, 2))
     set_tax(bo, city, 100)
-    report = ann.post("{city}/nights", "")
+    report = call_night(ann, city)
     expect counts(report, ["population", "moved_within"]) == [13, 0]
     expect report.json_at("departures") == gone_over_tax(3)
     expect occupants(ann, city, [(5, 2), (10, 2), (7, 0), (6, 0)]) == [8, 5, 8, 5]
@@ -627,7 +624,7 @@ test "a free job that's worse than elsewhere keeps nobody" with scenarios {
     _ = zone(ann, city, "shops", (4, 2), (5, 2))
     set_tax(ann, city, 40)
     set_tax(bo, city, 100)
-    report = ann.post("{city}/nights", "")
+    report = call_night(ann, city)
     expect report.int_at("population") == 4 and report.json_at("departures") == gone_over_tax(12)
     expect occupants(ann, city, [(4, 2), (5, 2), (10, 2)]) == [0, 3, 1]
   })
@@ -638,7 +635,7 @@ test "a household that isn't about to leave waits for its night to change jobs" 
     (ann, bo, city) = commuter_city()
     _ = zone(ann, city, "shops", (4, 2), (5, 2))
     set_tax(bo, city, 40)
-    report = ann.post("{city}/nights", "")
+    report = call_night(ann, city)
     expect counts(report, ["population", "unhappy"]) == [16, 13]
     expect report.json_at("departures") == "[]"
     expect occupants(ann, city, [(5, 2), (10, 2)]) == [3, 13]
@@ -651,7 +648,7 @@ test "a better home wins over staying with another job" with scenarios {
     _ = zone(ann, city, "shops", (4, 2), (5, 2))
     _ = zone(ann, city, "homes", (5, 0), (5, 0))
     set_tax(bo, city, 100)
-    report = ann.post("{city}/nights", "")
+    report = call_night(ann, city)
     expect counts(report, ["population", "moved_within"]) == [16, 8]
     expect report.json_at("departures") == "[]"
     expect occupants(ann, city, [(5, 0), (6, 0), (7, 0)]) == [8, 4, 4]
@@ -664,7 +661,7 @@ test "nobody moves house just to change jobs in their last look" with scenarios 
     _ = zone(ann, city, "shops", (5, 2), (7, 2))
     _ = zone(ann, city, "homes", (5, 0), (5, 0))
     set_tax(bo, city, 100)
-    report = ann.post("{city}/nights", "")
+    report = call_night(ann, city)
     expect counts(report, ["population", "moved_within"]) == [16, 0]
     expect report.json_at("departures") == "[]"
     expect occupants(ann, city, [(5, 0), (5, 2), (6, 2), (7, 2), (10, 2)]) == [0, 0, 6, 5, 5]
@@ -802,7 +799,7 @@ fn metro_city() -> (TestClient, TestClient, Text) {
   expect zone(bo, city, "factory", (12, 2), (14, 2)).status() == 200
   for mayor in [ann, bo] { expect consent(mayor, city, 1, true).status() == 200 }
   expect ann.put("{city}/newcomers", `{"per_night":48}`).status() == 204
-  expect ann.post("{city}/nights", "").int_at("newcomers") == 48
+  expect call_night(ann, city).int_at("newcomers") == 48
   expect ann.put("{city}/newcomers", `{"per_night":0}`).status() == 204
   build_station(ann, city, west_end)
   build_station(bo, city, east_end)
@@ -829,7 +826,7 @@ test "a line that isn't open costs nothing, and changes nothing" with scenarios 
       expect seen.int_at("lines.0.orders.size") == trains.count(it => it > 0)
     }
 
-    report = ann.post("{city}/nights", "")
+    report = call_night(ann, city)
     expect cars_on_bridge(report) == 48 and report.int_at("unhappy") == 42
     for mayor in [ann, bo] {
       told = mayor.get("{city}/reports")
@@ -843,7 +840,7 @@ test "each borough pays for its own trains" with scenarios {
   with_server(() => {
     (ann, bo, city) = metro_city()
     order_together([ann, bo], city, east_end, [2, 1])
-    report = ann.post("{city}/nights", "")
+    report = call_night(ann, city)
     expect counts(report, ["revenue.tax_on_residents", "revenue.upkeep"]) == [576, 250]
     expect counts(report, ["revenue.trains", "revenue.net", "lines.0.seats"]) == [200, 326, 30]
     expect ann.get(city).int_at("boroughs.0.treasury") == 5126
@@ -865,7 +862,7 @@ test "riders leave their cars at home, until the seats run out" with scenarios {
   with_server(() => {
     (ann, bo, city) = metro_city()
     order_together([ann, bo], city, east_end, [anns_trains, 1])
-    report = ann.post("{city}/nights", "")
+    report = call_night(ann, city)
     expect cars_on_bridge(report) == cars
     expect report.json_at("lines.0.from") == point(1, 2)
       and report.json_at("lines.0.to") == point(15, 2)
@@ -881,7 +878,7 @@ test "households count on a line, unless it turns people away" with scenarios {
     (ann, bo, city) = metro_city()
     order_together([ann, bo], city, east_end, [anns_trains, 1])
     set_tax(bo, city, bos_tax)
-    expect ann.post("{city}/nights", "").int_at("unhappy") == unhappy
+    expect call_night(ann, city).int_at("unhappy") == unhappy
   })
 }
 
@@ -890,7 +887,7 @@ test "a line is no way to a job that the roads don't reach" with scenarios {
     (ann, bo, city) = metro_city()
     order_together([ann, bo], city, east_end, [2, 1])
     _ = consent(bo, city, 1, false)
-    report = ann.post("{city}/nights", "")
+    report = call_night(ann, city)
     expect counts(report, ["revenue.trains", "population", "jobless"]) == [200, 41, 41]
     expect line_counts(ann, city) == [[30, 0, 0]]
   })
@@ -903,7 +900,7 @@ test "a borough that can't pay for all of its trains is left with its partner's"
     (ann, bo, city) = metro_city()
     expect zone(ann, city, "park", (0, 7), (7, 7)).int_at("treasury") == 800
     order_together([ann, bo], city, east_end, [trains, 1])
-    report = ann.post("{city}/nights", "")
+    report = call_night(ann, city)
     expect line_counts(ann, city) == [on_line] and cars_on_bridge(report) == cars
     expect counts(report, ["unhappy", "revenue.trains"]) == [unhappy, bill]
     expect bo.get("{city}/reports").int_at("reports.0.revenue.trains") == 100
@@ -923,7 +920,7 @@ test "a second line takes the rest, and the first only turns them away if it's q
     (ann, bo, city) = metro_city()
     build_station(bo, city, second_end)
     for to in [east_end, second_end] { order_together([ann, bo], city, to, [1, 1]) }
-    report = ann.post("{city}/nights", "")
+    report = call_night(ann, city)
     expect report.json_at("lines.0.to") == point(listed_first.0, listed_first.1)
     expect line_counts(ann, city) == on_lines.map(it => copy it[..])
       and cars_on_bridge(report) == 24
@@ -938,7 +935,7 @@ test "nobody walks to a station across a border" with scenarios {
     (ann, bo, city) = metro_city()
     build_station(bo, city, (8, 0))
     expect order(bo, city, (8, 0), east_end, 1).text_at("status") == "open"
-    expect cars_on_bridge(ann.post("{city}/nights", "")) == 48
+    expect cars_on_bridge(call_night(ann, city)) == 48
     expect line_counts(ann, city) == [] and line_counts(bo, city) == [[10, 0, 0]]
     expect bo.get("{city}/reports").int_at("reports.0.revenue.trains") == 100
   })
@@ -953,11 +950,11 @@ test "a tie goes to the car" with scenarios {
     _ = zone(ann, city, "shops", (7, 2), (7, 2))
     for at in [(1, 2), (6, 2)] { build_station(ann, city, at) }
     _ = order(ann, city, (1, 2), (6, 2), 1)
-    first = ann.post("{city}/nights", "")
+    first = call_night(ann, city)
     expect counts(first, ["newcomers", "lines.0.riders", "revenue.trains"]) == [8, 0, 100]
 
     // Both take 8 minutes, until 6 cars add a second to each street.
-    second = ann.post("{city}/nights", "")
+    second = call_night(ann, city)
     expect counts(second, ["lines.0.riders", "revenue.net", "traffic.size"]) == [2, 40, 8]
     for i in 0..8 { expect second.int_at("traffic.{i}.cars") == 6 }
   })
@@ -997,7 +994,7 @@ fn one_street_city() -> (TestClient, TestClient, Text) {
   expect zone(ann, city, "street", (0, 1), (7, 1)).status() == 200
   build(ann, city, "homes", (0, 0))
   build(ann, city, "shops", (7, 2))
-  expect ann.post("{city}/nights", "").int_at("newcomers") == 8
+  expect call_night(ann, city).int_at("newcomers") == 8
   set_newcomers(ann, city, 0)
   (ann, bo, city)
 }
@@ -1061,10 +1058,10 @@ test "no newcomer moves into a closed lot, until it's reopened" with scenarios {
     build(ann, city, "shops", (6, 2))
     close(ann, city, (1, 0))
     set_newcomers(ann, city, 20)
-    expect ann.post("{city}/nights", "").int_at("newcomers") == 0
+    expect call_night(ann, city).int_at("newcomers") == 0
 
     expect set_closed(ann, city, (1, 0), false).status() == 204
-    expect counts(ann.post("{city}/nights", ""), ["newcomers", "population"]) == [8, 16]
+    expect counts(call_night(ann, city), ["newcomers", "population"]) == [8, 16]
   })
 }
 
@@ -1076,7 +1073,7 @@ test "no unhappy resident moves into a closed lot" with scenarios {
     if is_closed { close(ann, city, (7, 0)) }
     set_tax(ann, city, 20)
     for movers_if_open in [1, 2, 2, 2, 1] {
-      report = ann.post("{city}/nights", "")
+      report = call_night(ann, city)
       if is_closed {
         expect counts(report, ["population", "unhappy", "moved_within"]) == [8, 8, 0]
       } else {
@@ -1091,7 +1088,7 @@ test "of a night and a closure at the same time, one comes wholly before the oth
     (ann, bo, city) = two_mayors()
     for i, use in ["homes", "street", "shops"] { build(bo, city, use, (8 + i, 0)) }
     statuses = simulate(only: [], () => tasks.map_index(3, i => match i {
-      0 => ann.post("{city}/nights", "").status()
+      0 => try_night(ann, city).status()
       1 => set_closed(bo, city, (8, 0), true).status()
       else => set_closed(ann, city, (8, 0), false).status()
     }))
@@ -1108,7 +1105,7 @@ test "closing a lot rehouses its happy tenants, and makes room for a station" wi
     (ann, _, city) = one_street_city()
     build(ann, city, "homes", (1, 0))
     if not is_closed {
-      expect ann.post("{city}/nights", "").int_at("moved_within") == 0
+      expect call_night(ann, city).int_at("moved_within") == 0
       return
     }
 
@@ -1116,7 +1113,7 @@ test "closing a lot rehouses its happy tenants, and makes room for a station" wi
     expect closed_lots(ann, city) == [(0, 0)] and ann.get("{city}/map.svg").contains(">closed<")
     expect refusal(zone(ann, city, "station", (0, 0), (0, 0))) == "409 people_live_there"
 
-    report = ann.post("{city}/nights", "")
+    report = call_night(ann, city)
     expect counts(report, ["moved_within", "population", "unhappy", "revenue.upkeep"])
       == [8, 8, 0, 140]
     expect report.json_at("departures") == "[]" and occupants(ann, city, [(1, 0)]) == [8]
@@ -1129,13 +1126,13 @@ test "tenants with nowhere to go stay, and look again every night" with scenario
     (ann, _, city) = one_street_city()
     close(ann, city, (0, 0))
     for _ in 0..2 {
-      report = ann.post("{city}/nights", "")
+      report = call_night(ann, city)
       expect counts(report, ["population", "unhappy", "moved_within", "revenue.net"])
         == [8, 0, 0, 240]
     }
 
     _ = zone(ann, city, "homes", (3, 0), (4, 0))
-    expect ann.post("{city}/nights", "").int_at("moved_within") == 8
+    expect call_night(ann, city).int_at("moved_within") == 8
     expect occupants(ann, city, [(4, 0)]) == [8]
   })
 }
@@ -1148,7 +1145,7 @@ test "tenants who are rehoused over the border left because their home was close
     for mayor in [ann, bo] { _ = consent(mayor, city, 1, true) }
     close(ann, city, (0, 0))
 
-    report = ann.post("{city}/nights", "")
+    report = call_night(ann, city)
     expect counts(report, ["population", "revenue.tax_on_residents"]) == [0, 80]
     expect report.json_at("departures")
       == `[{"reason":"home_closed","to_borough":1,"households":8}]`
@@ -1163,12 +1160,12 @@ test "when there are too few homes, the earlier arrivals are rehoused" with scen
     build(ann, city, "homes", (1, 0))
     build(ann, city, "shops", (6, 2))
     set_newcomers(ann, city, 20)
-    expect ann.post("{city}/nights", "").int_at("newcomers") == 8
+    expect call_night(ann, city).int_at("newcomers") == 8
     expect occupants(ann, city, [(1, 0)]) == [8]
 
     build(ann, city, "homes", (4, 0))
     for at in [(0, 0), (1, 0)] { close(ann, city, at) }
-    report = ann.post("{city}/nights", "")
+    report = call_night(ann, city)
     expect counts(report, ["moved_within", "population", "newcomers"]) == [8, 16, 0]
     expect occupants(ann, city, [(0, 0), (1, 0), (4, 0)]) == [0, 8, 8]
   })
@@ -1204,11 +1201,11 @@ test "households whose commute beats elsewhere's leave over the tax" with scenar
   with_server(() => {
     (ann, city) = winding_city()
     build(ann, city, "shops", (0, 6))
-    expect ann.post("{city}/nights", "").int_at("newcomers") == 8
+    expect call_night(ann, city).int_at("newcomers") == 8
     set_newcomers(ann, city, 0)
     set_tax(ann, city, 18)
     for night in 2..=28 {
-      expect ann.post("{city}/nights", "").json_at("departures") == match night {
+      expect call_night(ann, city).json_at("departures") == match night {
         4 | 9 | 10 | 11 | 14 | 28 => gone_over_tax(1)
         19 => gone_over_tax(2)
         else => "[]"
@@ -1224,11 +1221,11 @@ test "households leave over a 27-minute commute, unless the tax costs them more"
     lay_street(ann, city, [(0, 6), (0, 7), (6, 7)])
     build(ann, city, "shops", (7, 7))
     set_tax(ann, city, 0)
-    expect ann.post("{city}/nights", "").int_at("newcomers") == 8
+    expect call_night(ann, city).int_at("newcomers") == 8
     set_newcomers(ann, city, 0)
     set_tax(ann, city, tax)
     var given = List<Text>()
-    for _ in 2..=last_night { given.append(reasons(ann.post("{city}/nights", ""), "null")) }
+    for _ in 2..=last_night { given.append(reasons(call_night(ann, city), "null")) }
     expect given.size == 8 and given.count(it => it == "high_tax") == over_tax
     expect given.count(it => it == "long_commute") == 8 - over_tax
   })
@@ -1244,13 +1241,13 @@ test "those who move next door weigh their whole commute against the tax" with s
     expect zone(bo, city, "factory", (8, 2), (10, 2)).status() == 200
     for mayor in [ann, bo] { expect consent(mayor, city, 1, true).status() == 200 }
     set_newcomers(ann, city, 60)
-    expect ann.post("{city}/nights", "").int_at("newcomers") == 60
+    expect call_night(ann, city).int_at("newcomers") == 60
     set_newcomers(ann, city, 0)
     set_tax(ann, city, 20)
     if is_long_way_round { lay_street(bo, city, [(15, 2), (15, 4), (8, 4)]) }
     build(bo, city, "homes", if is_long_way_round { (8, 5) } else { (15, 0) })
 
-    report = ann.post("{city}/nights", "")
+    report = call_night(ann, city)
     expect counts(report, ["population", "moved_within"]) == [52, 4]
     given = reasons(report, "1")
     expect given.size == 8 and given.count(it => it == "high_tax") == over_tax
@@ -1271,7 +1268,7 @@ fn abandoned_city(nights: Int) -> (TestClient, Text) {
   (ann, bo, city) = two_mayors()
   expect zone(bo, city, "factory", (8, 0), (12, 1)).int_at("treasury") == 0
   expect bo.delete("{city}/mayors/me").status() == 204
-  for _ in 0..nights { expect ann.post("{city}/nights", "").status() == 201 }
+  call_nights(ann, city, nights)
   (ann, city)
 }
 
@@ -1310,7 +1307,7 @@ fn city_with_no_room() -> (TestClient, Text) {
   expect zone(bo, city, "factory", (8, 0), (12, 1)).status() == 200
   expect zone(di, city, "factory", (8, 8), (12, 9)).status() == 200
   for mayor in [bo, di, ed] { expect mayor.delete("{city}/mayors/me").status() == 204 }
-  expect ann.post("{city}/nights", "").status() == 201
+  call_nights(ann, city, 1)
   (ann, city)
 }
 
@@ -1363,7 +1360,7 @@ fn cut_off_residents(
       _ = zone(mayor, city, "street", (x + 5, 5), (x + 5, 5))
     }
 
-    expect host.post("{city}/nights", "").status() == 201
+    call_nights(host, city, 1)
   }
 
   mayor.get("{city}/reports?limit=30")
@@ -1442,7 +1439,7 @@ fn set_up_customer(name: Str) -> Customer {
 
   _ = consent(host, city, 1, true)
   _ = order(host, city, (4, 0), (8, 0), 1)
-  _ = host.post("{city}/nights", "")
+  call_nights(host, city, 1)
   close(host, city, (0, 0))
 
   // The tests can't guess a password, so this shows them a deletion that would work for the host.
