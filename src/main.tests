@@ -7,7 +7,11 @@ import server/access_test { Customer }
 import server/request_search
 import server/scenarios { Reply, TestClient, anonymous, as_user, day, kill, start, wait }
 import server/two_worlds
-import ./scenes/requests { call_night, call_nights, try_night }
+import ./scenes/requests {
+  At, build, build_station, call_night, call_nights, close, consent, lay_street, order, point,
+  reopen, set_newcomers, set_tax, try_build, try_consent, try_night, try_order, try_set_closed,
+  try_set_newcomers, try_set_tax,
+}
 
 fn with_server(scenario: fn()) { scenarios.run(main, scenario) }
 
@@ -215,21 +219,14 @@ test "whatever its session has been through, only an account's own password dele
 
 // ## Governing
 
-fn point(x: Int, y: Int) -> Text { "\{\"x\":{x},\"y\":{y}}" }
-
-fn zone(mayor: TestClient, city: Str, use: Str, from: (Int, Int), to: (Int, Int)) -> Reply {
-  corners = "\"from\":{point(from.0, from.1)},\"to\":{point(to.0, to.1)}"
-  mayor.post("{city}/zoning", "\{\"zone\":\"{use}\",{corners}}")
-}
-
 test "each mayor zones their own land, and all of them see it" with scenarios {
   with_server(() => {
     (ann, bo, city) = two_mayors()
-    expect zone(ann, city, "street", (0, 1), (7, 1)).body == `{"cost":800,"treasury":9200}`
+    expect try_build(ann, city, "street", (0, 1), (7, 1)).body == `{"cost":800,"treasury":9200}`
     expect bo.post("{city}/zoning", `{"zone":"park","from":{"x":9,"y":1}}`).status() == 200
-    expect zone(bo, city, "homes", (7, 1), (8, 1)).status() == 403
-    expect zone(bo, city, "homes", (8, 1), (24, 1)).status() == 400
-    expect zone(bo, city, "castle", (8, 1), (8, 1)).status() == 400
+    expect try_build(bo, city, "homes", (7, 1), (8, 1)).status() == 403
+    expect try_build(bo, city, "homes", (8, 1), (24, 1)).status() == 400
+    expect try_build(bo, city, "castle", (8, 1)).status() == 400
 
     kill()
     start([])
@@ -241,7 +238,7 @@ test "two plans at once can't spend the same money" with scenarios {
   with_server(() => {
     (ann, _, city) = two_mayors()
     statuses = simulate(only: [], () => {
-      tasks.map_index(2, y => zone(ann, city, "factory", (0, y), (7, y)).status())
+      tasks.map_index(2, y => try_build(ann, city, "factory", (0, y), (7, y)).status())
     })
 
     expect statuses.sorted() == [200, 409]
@@ -252,10 +249,10 @@ test "two plans at once can't spend the same money" with scenarios {
 test "each mayor sets their own tax, and only the host sets the pace" with scenarios {
   with_server(() => {
     (ann, bo, city) = two_mayors()
-    expect bo.put("{city}/tax", `{"percent":25}`).status() == 204
-    expect bo.put("{city}/tax", `{"percent":-1}`).status() == 400
-    expect ann.put("{city}/newcomers", `{"per_night":7}`).status() == 204
-    expect bo.put("{city}/newcomers", `{"per_night":500}`).status() == 403
+    expect try_set_tax(bo, city, 25).status() == 204
+    expect try_set_tax(bo, city, -1).status() == 400
+    expect try_set_newcomers(ann, city, 7).status() == 204
+    expect try_set_newcomers(bo, city, 500).status() == 403
 
     seen = ann.get(city)
     expect seen.int_at("boroughs.0.tax_percent") == 10
@@ -264,28 +261,22 @@ test "each mayor sets their own tax, and only the host sets the pace" with scena
   })
 }
 
-// Gives or takes back consent to a bridge between boroughs 0 and 1.
-fn consent(mayor: TestClient, city: Str, y: Int, is_given: Bool) -> Reply {
-  ends = "\"from\":{point(7, y)},\"to\":{point(8, y)}"
-  mayor.put("{city}/bridges", "\{{ends},\"consent\":{is_given}}")
-}
-
 test "a bridge opens when both sides agree, and either can close it" with scenarios {
   with_server(() => {
     (ann, bo, city) = two_mayors()
-    _ = zone(ann, city, "street", (7, 1), (7, 1))
+    build(ann, city, "street", (7, 1))
     for _ in 0..2 {
-      expect consent(ann, city, 1, true).text_at("status") == "needs_consent"
+      expect try_consent(ann, city, true).text_at("status") == "needs_consent"
     }
 
     expect bo.get(city).json_at("bridges.0.agreed_by") == "[0]"
-    expect consent(bo, city, 1, true).text_at("status") == "needs_streets"
-    _ = zone(bo, city, "street", (8, 1), (8, 1))
+    expect try_consent(bo, city, true).text_at("status") == "needs_streets"
+    build(bo, city, "street", (8, 1))
     expect ann.get(city).text_at("bridges.0.status") == "open"
-    expect consent(ann, city, 1, false).text_at("status") == "needs_consent"
+    expect try_consent(ann, city, false).text_at("status") == "needs_consent"
 
-    inland = `{"from":{"x":1,"y":1},"to":{"x":2,"y":1},"consent":true}`
-    expect ann.put("{city}/bridges", inland).text_at("error") == "not_a_crossing"
+    inland = ((1, 1), (2, 1))
+    expect try_consent(ann, city, true, inland).text_at("error") == "not_a_crossing"
   })
 }
 
@@ -295,10 +286,10 @@ test "a bridge opens when both sides agree, and either can close it" with scenar
 fn build_both_boroughs(ann: TestClient, bo: TestClient, city: Str) {
   for side, mayor in [ann, bo] {
     x = 8 * side
-    expect zone(mayor, city, "street", (x, 1), (x + 7, 1)).status() == 200
-    expect zone(mayor, city, "homes", (x, 0), (x + 1, 0)).status() == 200
-    expect zone(mayor, city, "factory", (x + 4, 0), (x + 4, 0)).status() == 200
-    expect consent(mayor, city, 1, true).status() == 200
+    lay_street(mayor, city, [(x, 1), (x + 7, 1)])
+    build(mayor, city, "homes", (x, 0), (x + 1, 0))
+    build(mayor, city, "factory", (x + 4, 0))
+    consent(mayor, city, true)
   }
 }
 
@@ -307,14 +298,14 @@ test "a mayor who raises the tax is told that people left over it, and only they
   with_server(() => {
     (ann, bo, city) = two_mayors()
     build_both_boroughs(ann, bo, city)
-    _ = ann.put("{city}/newcomers", `{"per_night":9}`)
+    set_newcomers(ann, city, 9)
     expect try_night(bo, city).status() == 403
 
     // Eight fill Ann's best lot, and the ninth takes its twin in Bo's borough.
     expect call_night(ann, city).int_at("population") == 8
 
-    _ = ann.put("{city}/newcomers", `{"per_night":0}`)
-    _ = ann.put("{city}/tax", `{"percent":90}`)
+    set_newcomers(ann, city, 0)
+    set_tax(ann, city, 90)
     expect call_night(ann, city).json_at("departures")
       == `[{"reason":"high_tax","to_borough":1,"households":8}]`
 
@@ -331,7 +322,7 @@ test "the city and its picture show how full each building is" with scenarios {
   with_server(() => {
     (ann, bo, city) = two_mayors()
     build_both_boroughs(ann, bo, city)
-    _ = ann.put("{city}/newcomers", `{"per_night":5}`)
+    set_newcomers(ann, city, 5)
     call_nights(ann, city, 1)
     expect bo.get(city).json_at("buildings.1")
       == `{"at":{"x":1,"y":0},"zone":"homes","occupants":5,"capacity":8,"closed":false}`
@@ -416,7 +407,7 @@ test "a night and a mayor's plan at the same time are both kept" with scenarios 
       _ = tasks.map_index(2, i => if i == 0 {
         try_night(ann, city)
       } else {
-        zone(bo, city, "park", (8, 0), (8, 0))
+        try_build(bo, city, "park", (8, 0))
       })
     })
 
@@ -548,28 +539,24 @@ fn reported(mayor: TestClient, city: Str, limit: Int) -> List<(Int, Int)> {
 // Sixteen households live in Ann's borough and work at Bo's factory, and no more will come.
 fn commuter_city() -> (TestClient, TestClient, Text) {
   (ann, bo, city) = two_mayors()
-  expect zone(ann, city, "street", (0, 1), (7, 1)).status() == 200
-  expect zone(ann, city, "homes", (6, 0), (7, 0)).status() == 200
-  expect zone(bo, city, "street", (8, 1), (10, 1)).status() == 200
-  expect zone(bo, city, "factory", (10, 2), (10, 2)).status() == 200
-  for mayor in [ann, bo] { expect consent(mayor, city, 1, true).status() == 200 }
+  lay_street(ann, city, [(0, 1), (7, 1)])
+  build(ann, city, "homes", (6, 0), (7, 0))
+  lay_street(bo, city, [(8, 1), (10, 1)])
+  build(bo, city, "factory", (10, 2))
+  for mayor in [ann, bo] { consent(mayor, city, true) }
   expect call_night(ann, city).int_at("newcomers") == 16
-  expect ann.put("{city}/newcomers", `{"per_night":0}`).status() == 204
+  set_newcomers(ann, city, 0)
   (ann, bo, city)
 }
 
-fn set_tax(mayor: TestClient, city: Str, percent: Int) {
-  expect mayor.put("{city}/tax", json.object().put("percent", percent).finish()).status() == 204
-}
-
 // Returns the occupants of the building at each of these points.
-fn occupants(mayor: TestClient, city: Str, points: [(Int, Int)]) -> List<Int> {
+fn occupants(mayor: TestClient, city: Str, points: [At]) -> List<Int> {
   seen = mayor.get(city)
   by_point = Map.of_pairs(List.filled_by(seen.int_at("buildings.size"), i => {
     (seen.json_at("buildings.{i}.at"), seen.int_at("buildings.{i}.occupants"))
   }))
 
-  points.map(((x, y)) => by_point[point(x, y)])
+  points.map(at => by_point[point(at)])
 }
 
 fn counts(report: Reply, fields: [Str]) -> List<Int> { fields.map(field => report.int_at(field)) }
@@ -587,7 +574,7 @@ fn gone_over_tax(households: Int) -> Text {
 test "free jobs keep the households that a neighbor's tax would drive out" with scenarios {
   with_server(() => {
     (ann, bo, city) = commuter_city()
-    _ = zone(ann, city, "shops", (4, 2), (5, 2))
+    build(ann, city, "shops", (4, 2), (5, 2))
     set_tax(bo, city, 100)
     second = call_night(ann, city)
     expect counts(second, ["population", "unhappy", "moved_within", "moved_in"]) == [16, 5, 0, 0]
@@ -609,7 +596,7 @@ test "free jobs keep the households that a neighbor's tax would drive out" with 
 test "when there are too few free jobs, the earlier arrivals get them" with scenarios {
   with_server(() => {
     (ann, bo, city) = commuter_city()
-    _ = zone(ann, city, "shops", (5, 2), (5, 2))
+    build(ann, city, "shops", (5, 2))
     set_tax(bo, city, 100)
     report = call_night(ann, city)
     expect counts(report, ["population", "moved_within"]) == [13, 0]
@@ -621,7 +608,7 @@ test "when there are too few free jobs, the earlier arrivals get them" with scen
 test "a free job that's worse than elsewhere keeps nobody" with scenarios {
   with_server(() => {
     (ann, bo, city) = commuter_city()
-    _ = zone(ann, city, "shops", (4, 2), (5, 2))
+    build(ann, city, "shops", (4, 2), (5, 2))
     set_tax(ann, city, 40)
     set_tax(bo, city, 100)
     report = call_night(ann, city)
@@ -633,7 +620,7 @@ test "a free job that's worse than elsewhere keeps nobody" with scenarios {
 test "a household that isn't about to leave waits for its night to change jobs" with scenarios {
   with_server(() => {
     (ann, bo, city) = commuter_city()
-    _ = zone(ann, city, "shops", (4, 2), (5, 2))
+    build(ann, city, "shops", (4, 2), (5, 2))
     set_tax(bo, city, 40)
     report = call_night(ann, city)
     expect counts(report, ["population", "unhappy"]) == [16, 13]
@@ -645,8 +632,8 @@ test "a household that isn't about to leave waits for its night to change jobs" 
 test "a better home wins over staying with another job" with scenarios {
   with_server(() => {
     (ann, bo, city) = commuter_city()
-    _ = zone(ann, city, "shops", (4, 2), (5, 2))
-    _ = zone(ann, city, "homes", (5, 0), (5, 0))
+    build(ann, city, "shops", (4, 2), (5, 2))
+    build(ann, city, "homes", (5, 0))
     set_tax(bo, city, 100)
     report = call_night(ann, city)
     expect counts(report, ["population", "moved_within"]) == [16, 8]
@@ -658,8 +645,8 @@ test "a better home wins over staying with another job" with scenarios {
 test "nobody moves house just to change jobs in their last look" with scenarios {
   with_server(() => {
     (ann, bo, city) = commuter_city()
-    _ = zone(ann, city, "shops", (5, 2), (7, 2))
-    _ = zone(ann, city, "homes", (5, 0), (5, 0))
+    build(ann, city, "shops", (5, 2), (7, 2))
+    build(ann, city, "homes", (5, 0))
     set_tax(bo, city, 100)
     report = call_night(ann, city)
     expect counts(report, ["population", "moved_within"]) == [16, 0]
@@ -670,10 +657,6 @@ test "nobody moves house just to change jobs in their last look" with scenarios 
 
 // ## The metro
 
-fn build_station(mayor: TestClient, city: Str, at: (Int, Int)) {
-  expect zone(mayor, city, "station", at, at).int_at("cost") == 2000
-}
-
 test "a station needs no street, and is on the map and in the picture" with scenarios {
   with_server(() => {
     (ann, bo, city) = two_mayors()
@@ -683,25 +666,17 @@ test "a station needs no street, and is on the map and in the picture" with scen
   })
 }
 
-fn ends(from: (Int, Int), to: (Int, Int)) -> Text {
-  "\"from\":{point(from.0, from.1)},\"to\":{point(to.0, to.1)}"
-}
-
-fn order(mayor: TestClient, city: Str, from: (Int, Int), to: (Int, Int), trains: Int) -> Reply {
-  mayor.put("{city}/lines", "\{{ends(from, to)},\"trains\":{trains}}")
-}
-
 test "a line opens once both boroughs have ordered trains and both ends are stations"
     with scenarios {
   with_server(() => {
     (ann, bo, city) = two_mayors()
-    expect order(bo, city, (15, 2), (1, 2), 1).text_at("status") == "needs_consent"
-    expect order(ann, city, (1, 2), (15, 2), 2).text_at("status") == "needs_stations"
+    expect try_order(bo, city, (15, 2), (1, 2), 1).text_at("status") == "needs_consent"
+    expect try_order(ann, city, (1, 2), (15, 2), 2).text_at("status") == "needs_stations"
     build_station(ann, city, (1, 2))
     expect ann.get(city).text_at("lines.0.status") == "needs_stations"
     build_station(bo, city, (15, 2))
 
-    told = order(bo, city, (15, 2), (1, 2), 1).body
+    told = try_order(bo, city, (15, 2), (1, 2), 1).body
     expect told
       == `{"from":{"x":1,"y":2},"to":{"x":15,"y":2},`
         + `"orders":[{"borough":0,"trains":2},{"borough":1,"trains":1}],"status":"open"}`
@@ -713,7 +688,7 @@ test "a line opens once both boroughs have ordered trains and both ends are stat
     expect ann.get(city).json_at("lines") == "[{told}]"
     cy = sign_up("cy")
     _ = join(cy, city, invite(ann, city))
-    withdrawn = order(cy, city, (1, 2), (15, 2), 0)
+    withdrawn = try_order(cy, city, (1, 2), (15, 2), 0)
     expect withdrawn.json_at("orders") == `[{"borough":0,"trains":2}]`
     expect withdrawn.text_at("status") == "needs_consent"
     expect ann.get(city).int_at("boroughs.0.treasury") == 8000  // Ordering is free.
@@ -723,8 +698,8 @@ test "a line opens once both boroughs have ordered trains and both ends are stat
 test "lines and their ends are in order of borough, then north, then west" with scenarios {
   with_server(() => {
     (ann, bo, city) = two_mayors()
-    _ = order(bo, city, (8, 0), (7, 7), 1)
-    for to in [(8, 0), (0, 7), (6, 1), (5, 1)] { _ = order(ann, city, to, (7, 0), 1) }
+    order(bo, city, (8, 0), (7, 7), 1)
+    for to in [(8, 0), (0, 7), (6, 1), (5, 1)] { order(ann, city, to, (7, 0), 1) }
     seen = ann.get(city)
     listed = List.filled_by(seen.int_at("lines.size"), i => {
       ["from.x", "from.y", "to.x", "to.y"].map(field => seen.int_at("lines.{i}.{field}"))
@@ -738,32 +713,32 @@ test "an order is refused for its ends, its size or a ninth line" with scenarios
   with_server(() => {
     (ann, bo, city) = two_mayors()
     for trains in [11, -1] {
-      expect order(ann, city, (0, 0), (0, 1), trains).status() == 400
+      expect try_order(ann, city, (0, 0), (0, 1), trains).status() == 400
     }
 
-    expect order(sign_up("eve"), city, (0, 0), (0, 1), 1).status() == 404
+    expect try_order(sign_up("eve"), city, (0, 0), (0, 1), 1).status() == 404
     for x in 0..8 {
-      expect order(ann, city, (0, 0), (x, 1), 1).text_at("status") == "needs_stations"
+      expect try_order(ann, city, (0, 0), (x, 1), 1).text_at("status") == "needs_stations"
     }
 
     // Each of these would also be a ninth line.
-    expect refusal(order(ann, city, (9, 1), (9, 1), 1)) == "400 not_a_line"
-    expect refusal(order(ann, city, (9, 1), (16, 1), 1)) == "403 not_your_land"
-    expect refusal(order(ann, city, (1, 1), (16, 1), 1)) == "409 no_neighbor"
-    expect refusal(order(ann, city, (0, 0), (0, 2), 1)) == "409 too_many_lines"
+    expect refusal(try_order(ann, city, (9, 1), (9, 1), 1)) == "400 not_a_line"
+    expect refusal(try_order(ann, city, (9, 1), (16, 1), 1)) == "403 not_your_land"
+    expect refusal(try_order(ann, city, (1, 1), (16, 1), 1)) == "409 no_neighbor"
+    expect refusal(try_order(ann, city, (0, 0), (0, 2), 1)) == "409 too_many_lines"
 
     // A neighbor's order doesn't use up a line, and agreeing to it would.
-    expect order(bo, city, (7, 7), (8, 7), 1).status() == 200
-    expect refusal(order(ann, city, (7, 7), (8, 7), 1)) == "409 too_many_lines"
-    expect order(bo, city, (7, 7), (8, 7), 0).status() == 200
+    expect try_order(bo, city, (7, 7), (8, 7), 1).status() == 200
+    expect refusal(try_order(ann, city, (7, 7), (8, 7), 1)) == "409 too_many_lines"
+    expect try_order(bo, city, (7, 7), (8, 7), 0).status() == 200
 
-    expect order(ann, city, (0, 0), (0, 2), 0).status() == 200
-    expect order(ann, city, (0, 0), (0, 1), 5).int_at("orders.0.trains") == 5
-    withdrawn = order(ann, city, (0, 0), (0, 1), 0)
+    expect try_order(ann, city, (0, 0), (0, 2), 0).status() == 200
+    expect try_order(ann, city, (0, 0), (0, 1), 5).int_at("orders.0.trains") == 5
+    withdrawn = try_order(ann, city, (0, 0), (0, 1), 0)
     expect withdrawn.json_at("orders") == "[]" and withdrawn.text_at("status") == "needs_consent"
     seen = ann.get(city)
-    expect seen.int_at("lines.size") == 7 and seen.json_at("lines.0.to") == point(1, 1)
-    expect order(ann, city, (0, 0), (0, 2), 1).status() == 200
+    expect seen.int_at("lines.size") == 7 and seen.json_at("lines.0.to") == point((1, 1))
+    expect try_order(ann, city, (0, 0), (0, 2), 1).status() == 200
   })
 }
 
@@ -771,11 +746,11 @@ test "of orders at once, both neighbors' are kept, and only one gets the eighth 
     with scenarios {
   with_server(() => {
     (ann, bo, city) = two_mayors()
-    for x in 0..7 { _ = order(ann, city, (x, 0), (8, 0), 1) }
+    for x in 0..7 { order(ann, city, (x, 0), (8, 0), 1) }
     statuses = simulate(only: [], () => tasks.map_index(4, i => match i {
-      0 => order(ann, city, (0, 0), (8, 0), 3).status()
-      1 => order(bo, city, (0, 0), (8, 0), 4).status()
-      else => order(ann, city, (i, 1), (8, 0), 1).status()
+      0 => try_order(ann, city, (0, 0), (8, 0), 3).status()
+      1 => try_order(bo, city, (0, 0), (8, 0), 4).status()
+      else => try_order(ann, city, (i, 1), (8, 0), 1).status()
     }))
 
     expect statuses.sorted() == [200, 200, 200, 409]
@@ -793,24 +768,22 @@ const east_end = (15, 2)
 // 24 of the households can walk to Ann's.
 fn metro_city() -> (TestClient, TestClient, Text) {
   (ann, bo, city) = two_mayors()
-  expect zone(ann, city, "street", (0, 1), (7, 1)).status() == 200
-  expect zone(ann, city, "homes", (0, 0), (5, 0)).status() == 200
-  expect zone(bo, city, "street", (8, 1), (15, 1)).status() == 200
-  expect zone(bo, city, "factory", (12, 2), (14, 2)).status() == 200
-  for mayor in [ann, bo] { expect consent(mayor, city, 1, true).status() == 200 }
-  expect ann.put("{city}/newcomers", `{"per_night":48}`).status() == 204
+  lay_street(ann, city, [(0, 1), (7, 1)])
+  build(ann, city, "homes", (0, 0), (5, 0))
+  lay_street(bo, city, [(8, 1), (15, 1)])
+  build(bo, city, "factory", (12, 2), (14, 2))
+  for mayor in [ann, bo] { consent(mayor, city, true) }
+  set_newcomers(ann, city, 48)
   expect call_night(ann, city).int_at("newcomers") == 48
-  expect ann.put("{city}/newcomers", `{"per_night":0}`).status() == 204
+  set_newcomers(ann, city, 0)
   build_station(ann, city, west_end)
   build_station(bo, city, east_end)
   (ann, bo, city)
 }
 
 // Each mayor orders their number of trains from `west_end` to `to`.
-fn order_together(mayors: [TestClient], city: Str, to: (Int, Int), trains: [Int]) {
-  for side, mayor in mayors {
-    expect order(mayor, city, west_end, to, trains[side]).status() == 200
-  }
+fn order_together(mayors: [TestClient], city: Str, to: At, trains: [Int]) {
+  for side, mayor in mayors { order(mayor, city, west_end, to, trains[side]) }
 }
 
 test "a line that isn't open costs nothing, and changes nothing" with scenarios {
@@ -819,7 +792,7 @@ test "a line that isn't open costs nothing, and changes nothing" with scenarios 
   with_server(() => {
     (ann, bo, city) = metro_city()
     order_together([ann, bo], city, east_end, trains)
-    if status == "needs_stations" { _ = zone(bo, city, "empty", east_end, east_end) }
+    if status == "needs_stations" { build(bo, city, "empty", east_end) }
     if status is some(expected) {
       seen = ann.get(city)
       expect seen.text_at("lines.0.status") == expected
@@ -864,8 +837,8 @@ test "riders leave their cars at home, until the seats run out" with scenarios {
     order_together([ann, bo], city, east_end, [anns_trains, 1])
     report = call_night(ann, city)
     expect cars_on_bridge(report) == cars
-    expect report.json_at("lines.0.from") == point(1, 2)
-      and report.json_at("lines.0.to") == point(15, 2)
+    expect report.json_at("lines.0.from") == point(west_end)
+      and report.json_at("lines.0.to") == point(east_end)
     for mayor in [ann, bo] {
       expect line_counts(mayor, city) == [[seats, riders, turned_away]]
     }
@@ -886,7 +859,7 @@ test "a line is no way to a job that the roads don't reach" with scenarios {
   with_server(() => {
     (ann, bo, city) = metro_city()
     order_together([ann, bo], city, east_end, [2, 1])
-    _ = consent(bo, city, 1, false)
+    consent(bo, city, false)
     report = call_night(ann, city)
     expect counts(report, ["revenue.trains", "population", "jobless"]) == [200, 41, 41]
     expect line_counts(ann, city) == [[30, 0, 0]]
@@ -898,7 +871,7 @@ test "a borough that can't pay for all of its trains is left with its partner's"
     each((8, [90, 24, 0], 24, 0, 800, 286), (9, [10, 10, 14], 38, 17, 0, 1086))
   with_server(() => {
     (ann, bo, city) = metro_city()
-    expect zone(ann, city, "park", (0, 7), (7, 7)).int_at("treasury") == 800
+    expect try_build(ann, city, "park", (0, 7), (7, 7)).int_at("treasury") == 800
     order_together([ann, bo], city, east_end, [trains, 1])
     report = call_night(ann, city)
     expect line_counts(ann, city) == [on_line] and cars_on_bridge(report) == cars
@@ -921,7 +894,7 @@ test "a second line takes the rest, and the first only turns them away if it's q
     build_station(bo, city, second_end)
     for to in [east_end, second_end] { order_together([ann, bo], city, to, [1, 1]) }
     report = call_night(ann, city)
-    expect report.json_at("lines.0.to") == point(listed_first.0, listed_first.1)
+    expect report.json_at("lines.0.to") == point(listed_first)
     expect line_counts(ann, city) == on_lines.map(it => copy it[..])
       and cars_on_bridge(report) == 24
     for mayor in [ann, bo] {
@@ -934,7 +907,7 @@ test "nobody walks to a station across a border" with scenarios {
   with_server(() => {
     (ann, bo, city) = metro_city()
     build_station(bo, city, (8, 0))
-    expect order(bo, city, (8, 0), east_end, 1).text_at("status") == "open"
+    expect try_order(bo, city, (8, 0), east_end, 1).text_at("status") == "open"
     expect cars_on_bridge(call_night(ann, city)) == 48
     expect line_counts(ann, city) == [] and line_counts(bo, city) == [[10, 0, 0]]
     expect bo.get("{city}/reports").int_at("reports.0.revenue.trains") == 100
@@ -945,11 +918,11 @@ test "a tie goes to the car" with scenarios {
   with_server(() => {
     ann = sign_up("ann")
     city = found_city(ann)
-    _ = zone(ann, city, "street", (0, 1), (7, 1))
-    _ = zone(ann, city, "homes", (0, 0), (0, 0))
-    _ = zone(ann, city, "shops", (7, 2), (7, 2))
+    lay_street(ann, city, [(0, 1), (7, 1)])
+    build(ann, city, "homes", (0, 0))
+    build(ann, city, "shops", (7, 2))
     for at in [(1, 2), (6, 2)] { build_station(ann, city, at) }
-    _ = order(ann, city, (1, 2), (6, 2), 1)
+    order(ann, city, (1, 2), (6, 2), 1)
     first = call_night(ann, city)
     expect counts(first, ["newcomers", "lines.0.riders", "revenue.trains"]) == [8, 0, 100]
 
@@ -962,16 +935,8 @@ test "a tie goes to the car" with scenarios {
 
 // ## Closed homes
 
-fn set_closed(mayor: TestClient, city: Str, at: (Int, Int), is_closed: Bool) -> Reply {
-  mayor.put("{city}/closures", "\{\"at\":{point(at.0, at.1)},\"closed\":{is_closed}}")
-}
-
-fn close(mayor: TestClient, city: Str, at: (Int, Int)) {
-  expect set_closed(mayor, city, at, true).status() == 204
-}
-
 // Returns the points of the buildings that the mayor sees as closed. The others have to say false.
-fn closed_lots(mayor: TestClient, city: Str) -> List<(Int, Int)> {
+fn closed_lots(mayor: TestClient, city: Str) -> List<At> {
   seen = mayor.get(city)
   List
     .filled_by(seen.int_at("buildings.size"), i => "buildings.{i}")
@@ -979,19 +944,10 @@ fn closed_lots(mayor: TestClient, city: Str) -> List<(Int, Int)> {
     .map(building => (seen.int_at("{building}.at.x"), seen.int_at("{building}.at.y")))
 }
 
-fn build(mayor: TestClient, city: Str, use: Str, at: (Int, Int)) {
-  expect zone(mayor, city, use, at, at).status() == 200
-}
-
-fn set_newcomers(host: TestClient, city: Str, per_night: Int) {
-  body = json.object().put("per_night", per_night).finish()
-  expect host.put("{city}/newcomers", body).status() == 204
-}
-
 // Eight households live at (0, 0) and work at the far end of Ann's street, and no more will come.
 fn one_street_city() -> (TestClient, TestClient, Text) {
   (ann, bo, city) = two_mayors()
-  expect zone(ann, city, "street", (0, 1), (7, 1)).status() == 200
+  lay_street(ann, city, [(0, 1), (7, 1)])
   build(ann, city, "homes", (0, 0))
   build(ann, city, "shops", (7, 2))
   expect call_night(ann, city).int_at("newcomers") == 8
@@ -1003,18 +959,18 @@ test "a mayor can only close or reopen their own homes" with scenarios {
   is_closed = each(true, false)
   with_server(() => {
     (ann, bo, city) = one_street_city()
-    expect set_closed(ann, city, (0, 0), not is_closed).status() == 204
+    expect try_set_closed(ann, city, (0, 0), not is_closed).status() == 204
     before = ann.get(city).body
     for at in [(8, 0), (23, 15)] {
-      expect refusal(set_closed(ann, city, at, is_closed)) == "403 not_your_land"
+      expect refusal(try_set_closed(ann, city, at, is_closed)) == "403 not_your_land"
     }
 
-    expect refusal(set_closed(bo, city, (0, 0), is_closed)) == "403 not_your_land"
+    expect refusal(try_set_closed(bo, city, (0, 0), is_closed)) == "403 not_your_land"
     for at in [(0, 1), (7, 2), (5, 5)] {
-      expect refusal(set_closed(ann, city, at, is_closed)) == "409 not_homes"
+      expect refusal(try_set_closed(ann, city, at, is_closed)) == "409 not_homes"
     }
 
-    expect set_closed(sign_up("eve"), city, (0, 0), is_closed).status() == 404
+    expect try_set_closed(sign_up("eve"), city, (0, 0), is_closed).status() == 404
     expect ann.put("{city}/closures", `{"at":{"x":0,"y":0}}`).status() == 400
     expect ann.get(city).body == before
   })
@@ -1028,14 +984,15 @@ test "closing is free, and lasts until the lot is reopened or given another zone
     for _ in 0..2 { close(ann, city, (1, 0)) }
     expect closed_lots(ann, city) == [(1, 0)]
     for _ in 0..2 {
-      expect set_closed(ann, city, (1, 0), false).status() == 204 and ann.get(city).body == open
+      reopen(ann, city, (1, 0))
+      expect ann.get(city).body == open
     }
 
     close(ann, city, (1, 0))
     kill()
     start([])
-    expect zone(ann, city, "homes", (1, 0), (1, 0)).int_at("cost") == 0
-    expect refusal(zone(ann, city, "park", (1, 0), (0, 0))) == "409 people_live_there"
+    expect try_build(ann, city, "homes", (1, 0)).int_at("cost") == 0
+    expect refusal(try_build(ann, city, "park", (1, 0), (0, 0))) == "409 people_live_there"
     expect closed_lots(ann, city) == [(1, 0)]
 
     for use in ["park", "homes"] { build(ann, city, use, (1, 0)) }
@@ -1047,7 +1004,8 @@ test "closing is free, and lasts until the lot is reopened or given another zone
     cy = sign_up("cy")
     _ = join(cy, city, invite(bo, city))
     expect closed_lots(cy, city) == [(1, 0)]
-    expect set_closed(cy, city, (1, 0), false).status() == 204 and closed_lots(bo, city) == []
+    reopen(cy, city, (1, 0))
+    expect closed_lots(bo, city) == []
   })
 }
 
@@ -1060,7 +1018,7 @@ test "no newcomer moves into a closed lot, until it's reopened" with scenarios {
     set_newcomers(ann, city, 20)
     expect call_night(ann, city).int_at("newcomers") == 0
 
-    expect set_closed(ann, city, (1, 0), false).status() == 204
+    reopen(ann, city, (1, 0))
     expect counts(call_night(ann, city), ["newcomers", "population"]) == [8, 16]
   })
 }
@@ -1089,8 +1047,8 @@ test "of a night and a closure at the same time, one comes wholly before the oth
     for i, use in ["homes", "street", "shops"] { build(bo, city, use, (8 + i, 0)) }
     statuses = simulate(only: [], () => tasks.map_index(3, i => match i {
       0 => try_night(ann, city).status()
-      1 => set_closed(bo, city, (8, 0), true).status()
-      else => set_closed(ann, city, (8, 0), false).status()
+      1 => try_set_closed(bo, city, (8, 0), true).status()
+      else => try_set_closed(ann, city, (8, 0), false).status()
     }))
 
     expect statuses == [201, 204, 403] and closed_lots(ann, city) == [(8, 0)]
@@ -1111,7 +1069,7 @@ test "closing a lot rehouses its happy tenants, and makes room for a station" wi
 
     close(ann, city, (0, 0))
     expect closed_lots(ann, city) == [(0, 0)] and ann.get("{city}/map.svg").contains(">closed<")
-    expect refusal(zone(ann, city, "station", (0, 0), (0, 0))) == "409 people_live_there"
+    expect refusal(try_build(ann, city, "station", (0, 0))) == "409 people_live_there"
 
     report = call_night(ann, city)
     expect counts(report, ["moved_within", "population", "unhappy", "revenue.upkeep"])
@@ -1131,7 +1089,7 @@ test "tenants with nowhere to go stay, and look again every night" with scenario
         == [8, 0, 0, 240]
     }
 
-    _ = zone(ann, city, "homes", (3, 0), (4, 0))
+    build(ann, city, "homes", (3, 0), (4, 0))
     expect call_night(ann, city).int_at("moved_within") == 8
     expect occupants(ann, city, [(4, 0)]) == [8]
   })
@@ -1142,7 +1100,7 @@ test "tenants who are rehoused over the border left because their home was close
     (ann, bo, city) = one_street_city()
     build(bo, city, "street", (8, 1))
     build(bo, city, "homes", (8, 0))
-    for mayor in [ann, bo] { _ = consent(mayor, city, 1, true) }
+    for mayor in [ann, bo] { consent(mayor, city, true) }
     close(ann, city, (0, 0))
 
     report = call_night(ann, city)
@@ -1172,13 +1130,6 @@ test "when there are too few homes, the earlier arrivals are rehoused" with scen
 }
 
 // ## Reasons for leaving
-
-// Zones a street from each of these corners to the next.
-fn lay_street(mayor: TestClient, city: Str, corners: [(Int, Int)]) {
-  for i in 1..corners.size {
-    expect zone(mayor, city, "street", corners[i - 1], corners[i]).status() == 200
-  }
-}
 
 // Ann's only homes are at the start of a street that takes 19 minutes to reach (0, 5).
 fn winding_city() -> (TestClient, Text) {
@@ -1236,10 +1187,10 @@ test "those who move next door weigh their whole commute against the tax" with s
   with_server(() => {
     (ann, bo, city) = two_mayors()
     lay_street(ann, city, [(0, 1), (7, 1)])
-    expect zone(ann, city, "homes", (0, 0), (7, 0)).status() == 200
+    build(ann, city, "homes", (0, 0), (7, 0))
     lay_street(bo, city, [(8, 1), (15, 1)])
-    expect zone(bo, city, "factory", (8, 2), (10, 2)).status() == 200
-    for mayor in [ann, bo] { expect consent(mayor, city, 1, true).status() == 200 }
+    build(bo, city, "factory", (8, 2), (10, 2))
+    for mayor in [ann, bo] { consent(mayor, city, true) }
     set_newcomers(ann, city, 60)
     expect call_night(ann, city).int_at("newcomers") == 60
     set_newcomers(ann, city, 0)
@@ -1266,7 +1217,7 @@ fn seat_of(joined: Reply, host: TestClient, city: Str) -> (Int, Int) {
 // Bo spends his last coin on factories and resigns, and then Ann calls this many nights.
 fn abandoned_city(nights: Int) -> (TestClient, Text) {
   (ann, bo, city) = two_mayors()
-  expect zone(bo, city, "factory", (8, 0), (12, 1)).int_at("treasury") == 0
+  expect try_build(bo, city, "factory", (8, 0), (12, 1)).int_at("treasury") == 0
   expect bo.delete("{city}/mayors/me").status() == 204
   call_nights(ann, city, nights)
   (ann, city)
@@ -1304,8 +1255,8 @@ fn city_with_no_room() -> (TestClient, Text) {
   code = invite(ann, city)
   (cy, di, ed, flo) = (sign_up("cy"), sign_up("di"), sign_up("ed"), sign_up("flo"))
   for friend in [cy, di, ed, flo] { expect join(friend, city, code).status() == 201 }
-  expect zone(bo, city, "factory", (8, 0), (12, 1)).status() == 200
-  expect zone(di, city, "factory", (8, 8), (12, 9)).status() == 200
+  build(bo, city, "factory", (8, 0), (12, 1))
+  build(di, city, "factory", (8, 8), (12, 9))
   for mayor in [bo, di, ed] { expect mayor.delete("{city}/mayors/me").status() == 204 }
   call_nights(ann, city, 1)
   (ann, city)
@@ -1356,8 +1307,8 @@ fn cut_off_residents(
 ) -> Reply {
   for night in 0..10 {
     if night == on_night {
-      _ = zone(mayor, city, "empty", (x + 1, 0), (x + 1, 0))
-      _ = zone(mayor, city, "street", (x + 5, 5), (x + 5, 5))
+      build(mayor, city, "empty", (x + 1, 0))
+      build(mayor, city, "street", (x + 5, 5))
     }
 
     call_nights(host, city, 1)
@@ -1373,20 +1324,18 @@ test "no route tells a mayor what's in their neighbor's reports" with scenarios 
     (ann, bo, city) = two_mayors()
     (owner, neighbor) = if side == 0 { (ann, bo) } else { (bo, ann) }
     x = 8 * side
-    for i, use in ["homes", "street", "shops"] {
-      _ = zone(owner, city, use, (x + i, 0), (x + i, 0))
-    }
+    for i, use in ["homes", "street", "shops"] { build(owner, city, use, (x + i, 0)) }
 
-    _ = owner.put("{city}/tax", `{"percent":0}`)
+    set_tax(owner, city, 0)
     _ = worlds.secretly_either(
       owner,
       outsiders: [neighbor],
       () => cut_off_residents(ann, owner, city, x, on_night: 1),
       () => cut_off_residents(ann, owner, city, x, on_night: 3),
     )
-    _ = consent(neighbor, city, 1, true)  // two_worlds can't make up a crossing, or a line.
-    _ = order(neighbor, city, (0, 0), (8, 0), 1)
-    _ = set_closed(neighbor, city, (x, 0), true)
+    _ = try_consent(neighbor, city, true)  // two_worlds can't make up a crossing, or a line.
+    _ = try_order(neighbor, city, (0, 0), (8, 0), 1)
+    _ = try_set_closed(neighbor, city, (x, 0), true)
     worlds.also_get(["{city}/reports?limit=30"])
   })
 }
@@ -1417,9 +1366,9 @@ test "no route tells an outsider that a city exists" with scenarios {
     })
 
     for outsider in [eve, anonymous()] {
-      _ = consent(outsider, "/cities/{founded.text_at("id")}", 1, true)
-      _ = order(outsider, "/cities/{founded.text_at("id")}", (0, 0), (1, 0), 1)
-      _ = set_closed(outsider, "/cities/{founded.text_at("id")}", (0, 0), true)
+      _ = try_consent(outsider, "/cities/{founded.text_at("id")}", true)
+      _ = try_order(outsider, "/cities/{founded.text_at("id")}", (0, 0), (1, 0), 1)
+      _ = try_set_closed(outsider, "/cities/{founded.text_at("id")}", (0, 0), true)
     }
   })
 }
@@ -1432,13 +1381,11 @@ fn set_up_customer(name: Str) -> Customer {
   city = found_city(host)
   code = invite(host, city)
   for friend in [leaver, neighbor] { _ = join(friend, city, code) }
-  _ = zone(host, city, "street", (0, 1), (7, 1))
-  for x, use in ["homes", "shops", "factory", "park", "station"] {
-    _ = zone(host, city, use, (x, 0), (x, 0))
-  }
+  lay_street(host, city, [(0, 1), (7, 1)])
+  for x, use in ["homes", "shops", "factory", "park", "station"] { build(host, city, use, (x, 0)) }
 
-  _ = consent(host, city, 1, true)
-  _ = order(host, city, (4, 0), (8, 0), 1)
+  consent(host, city, true)
+  order(host, city, (4, 0), (8, 0), 1)
   call_nights(host, city, 1)
   close(host, city, (0, 0))
 

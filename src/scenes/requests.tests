@@ -1,8 +1,89 @@
 // The requests that scenes send. Each helper fails its test if the server refuses, apart from those
 // named `try_`, which leave the reply to the test.
+import json
 import server/scenarios { Reply, TestClient }
 
+// ## Governing
+
+// A lot's x and y.
+pub type At = (Int, Int)
+
+// Returns the lot as JSON.
+pub fn point(at: At) -> Text { "\{\"x\":{at.0},\"y\":{at.1}}" }
+
+fn ends(from: At, to: At) -> Text { "\"from\":{point(from)},\"to\":{point(to)}" }
+
+// Zones one lot, or a rectangle.
+pub fn try_build(mayor: TestClient, city: Str, zone: Str, from: At, to: At? = none) -> Reply {
+  mayor.post("{city}/zoning", "\{\"zone\":\"{zone}\",{ends(from, to else from)}}")
+}
+
+pub fn build(mayor: TestClient, city: Str, zone: Str, from: At, to: At? = none) {
+  expect try_build(mayor, city, zone, from, to).status() == 200
+}
+
+pub fn build_station(mayor: TestClient, city: Str, at: At) {
+  expect try_build(mayor, city, "station", at).int_at("cost") == 2000
+}
+
+// Zones a street from each of these corners to the next.
+pub fn lay_street(mayor: TestClient, city: Str, corners: [At]) {
+  for i in 1..corners.size { build(mayor, city, "street", corners[i - 1], corners[i]) }
+}
+
+pub fn try_set_tax(mayor: TestClient, city: Str, percent: Int) -> Reply {
+  mayor.put("{city}/tax", json.object().put("percent", percent).finish())
+}
+
+pub fn set_tax(mayor: TestClient, city: Str, percent: Int) {
+  expect try_set_tax(mayor, city, percent).status() == 204
+}
+
+// Most scenes have just this bridge, between boroughs 0 and 1.
+const usual_bridge: (At, At) = ((7, 1), (8, 1))
+
+pub fn try_consent(
+  mayor: TestClient,
+  city: Str,
+  is_given: Bool,
+  bridge: (At, At) = usual_bridge,
+) -> Reply {
+  mayor.put("{city}/bridges", "\{{ends(bridge.0, bridge.1)},\"consent\":{is_given}}")
+}
+
+pub fn consent(mayor: TestClient, city: Str, is_given: Bool, bridge: (At, At) = usual_bridge) {
+  expect try_consent(mayor, city, is_given, bridge).status() == 200
+}
+
+pub fn try_order(mayor: TestClient, city: Str, from: At, to: At, trains: Int) -> Reply {
+  mayor.put("{city}/lines", "\{{ends(from, to)},\"trains\":{trains}}")
+}
+
+pub fn order(mayor: TestClient, city: Str, from: At, to: At, trains: Int) {
+  expect try_order(mayor, city, from, to, trains).status() == 200
+}
+
+pub fn try_set_closed(mayor: TestClient, city: Str, at: At, is_closed: Bool) -> Reply {
+  mayor.put("{city}/closures", "\{\"at\":{point(at)},\"closed\":{is_closed}}")
+}
+
+pub fn close(mayor: TestClient, city: Str, at: At) {
+  expect try_set_closed(mayor, city, at, true).status() == 204
+}
+
+pub fn reopen(mayor: TestClient, city: Str, at: At) {
+  expect try_set_closed(mayor, city, at, false).status() == 204
+}
+
 // ## Nights
+
+pub fn try_set_newcomers(mayor: TestClient, city: Str, per_night: Int) -> Reply {
+  mayor.put("{city}/newcomers", json.object().put("per_night", per_night).finish())
+}
+
+pub fn set_newcomers(host: TestClient, city: Str, per_night: Int) {
+  expect try_set_newcomers(host, city, per_night).status() == 204
+}
 
 pub fn try_night(mayor: TestClient, city: Str) -> Reply { mayor.post("{city}/nights", "") }
 
