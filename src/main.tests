@@ -7,52 +7,15 @@ import server/access_test { Customer }
 import server/request_search
 import server/scenarios { Reply, TestClient, anonymous, as_user, day, kill, start, wait }
 import server/two_worlds
+import ./scenes/readings { cars_on_bridge, counts, gone_over_tax, occupants, refusal }
 import ./scenes/requests {
-  At, build, build_station, call_night, call_nights, close, consent, lay_street, order, point,
-  reopen, set_newcomers, set_tax, try_build, try_consent, try_night, try_order, try_set_closed,
-  try_set_newcomers, try_set_tax,
+  delete_account, found_city, invite, join, log_in, one_mayor, resign, sign_up, try_join,
+  try_log_in, two_mayors, At, build, build_station, call_night, call_nights, close, consent,
+  lay_street, order, point, reopen, set_newcomers, set_tax, try_build, try_consent, try_night,
+  try_order, try_set_closed, try_set_newcomers, try_set_tax,
 }
 
 fn with_server(scenario: fn()) { scenarios.run(main, scenario) }
-
-fn sign_up(name: Str) -> TestClient {
-  as_user(name).with_login(anonymous().post("/join", "name={name}&password={name}+password", :form))
-}
-
-fn log_in(name: Str) -> TestClient {
-  as_user(name)
-    .with_login(anonymous().post("/login", "name={name}&password={name}+password", :form))
-}
-
-fn delete_account(member: TestClient) -> Reply {
-  member.call("DELETE", "/me", json.object().put("password", "{member.name} password").finish())
-}
-
-// Returns the new city's path.
-fn found_city(host: TestClient) -> Text {
-  body = json.object().put("name", "{host.name} city").put("borough_name", "{host.name} docks")
-  "/cities/{host.post("/cities", body.finish()).text_at("id")}"
-}
-
-fn invite(host: TestClient, city: Str) -> Text {
-  host.post("{city}/invitation", "").text_at("code")
-}
-
-fn join(friend: TestClient, city: Str, code: Str, accept_debt: Bool? = none) -> Reply {
-  var body = json.object().put("code", code).put("borough_name", "{friend.name} hill")
-  if accept_debt is some(answer) { body = body.put("accept_debt", answer) }
-  friend.post("{city}/mayors", body.finish())
-}
-
-fn refusal(reply: Reply) -> Text { "{reply.status()} {reply.text_at("error")}" }
-
-// Ann hosts the city, and Bo governs the borough to the east of hers.
-fn two_mayors() -> (TestClient, TestClient, Text) {
-  (ann, bo) = (sign_up("ann"), sign_up("bo"))
-  city = found_city(ann)
-  expect join(bo, city, invite(ann, city)).int_at("your_borough") == 1
-  (ann, bo, city)
-}
 
 // ## Mayors
 
@@ -73,12 +36,12 @@ test "only the host's latest code lets someone in" with scenarios {
     cy = sign_up("cy")
     expect bo.post("{city}/invitation", "").status() == 403
     (replaced, latest) = (invite(ann, city), invite(ann, city))
-    expect join(cy, city, replaced).status() == 404 and cy.get(city).status() == 404
-    expect join(bo, city, latest).text_at("error") == "already_a_mayor"
+    expect try_join(cy, city, replaced).status() == 404 and cy.get(city).status() == 404
+    expect try_join(bo, city, latest).text_at("error") == "already_a_mayor"
 
     expect ann.delete("{city}/invitation").status() == 204
-    expect join(cy, city, latest).status() == 404
-    expect join(cy, city, invite(ann, city)).status() == 201
+    expect try_join(cy, city, latest).status() == 404
+    expect try_join(cy, city, invite(ann, city)).status() == 201
     expect cy.get(city).text_at("boroughs.2.mayor") == "cy"
     expect cy.get("/cities").text_at("cities.0.name") == "ann city"
   })
@@ -89,7 +52,7 @@ test "another mayor can't end the host's invitation" with scenarios {
     (ann, bo, city) = two_mayors()
     code = invite(ann, city)
     expect bo.delete("{city}/invitation").text_at("error") == "not_host"
-    expect join(sign_up("cy"), city, code).status() == 201
+    expect try_join(sign_up("cy"), city, code).status() == 201
   })
 }
 
@@ -97,9 +60,10 @@ test "when two friends race for the last borough, one gets it" with scenarios {
   with_server(() => {
     (ann, _, city) = two_mayors()
     code = invite(ann, city)
-    for name in ["cy", "di", "ed"] { expect join(sign_up(name), city, code).status() == 201 }
+    for name in ["cy", "di", "ed"] { join(sign_up(name), city, code) }
     late = [sign_up("flo"), sign_up("gus")]
-    statuses = simulate(only: [], () => tasks.map_index(2, i => join(late[i], city, code).status()))
+    statuses =
+      simulate(only: [], () => tasks.map_index(2, i => try_join(late[i], city, code).status()))
     expect statuses.sorted() == [201, 409]
     expect ann.get(city).int_at("boroughs.size") == 6
   })
@@ -110,12 +74,12 @@ test "a host who leaves hands the city on, and the next to join takes their boro
   with_server(() => {
     (ann, bo, city) = two_mayors()
     old_code = invite(ann, city)
-    expect ann.delete("{city}/mayors/me").status() == 204
-    expect ann.get(city).status() == 404 and join(ann, city, old_code).status() == 404
+    resign(ann, city)
+    expect ann.get(city).status() == 404 and try_join(ann, city, old_code).status() == 404
     expect bo.get(city).int_at("host_borough") == 1
-    expect join(sign_up("cy"), city, invite(bo, city)).int_at("your_borough") == 0
+    expect try_join(sign_up("cy"), city, invite(bo, city)).int_at("your_borough") == 0
 
-    expect delete_account(bo).status() == 204
+    delete_account(bo)
     wait(1m)
     seen = log_in("cy").get(city)
     expect seen.json_at("boroughs.1.mayor") == "null" and seen.int_at("host_borough") == 0
@@ -128,8 +92,8 @@ test "nobody can take over a city as its last mayor's account is deleted" with s
     city = found_city(ann)
     code = invite(ann, city)
     status = simulate(only: [], () => {
-      expect delete_account(ann).status() == 204
-      join(eve, city, code).status()
+      delete_account(ann)
+      try_join(eve, city, code).status()
     })
 
     expect status == 404
@@ -143,35 +107,28 @@ test "however a mayor leaves, the code stops working at once, and a new one work
     (leaver, stayer) = if side == 0 { (ann, bo) } else { (bo, ann) }
     (cy, code) = (sign_up("cy"), invite(ann, city))
     status = simulate(only: [], () => {
-      left = if deletes_account {
-        delete_account(leaver)
-      } else {
-        leaver.delete("{city}/mayors/me")
-      }
-
-      expect left.status() == 204
-      join(cy, city, code).status()
+      if deletes_account { delete_account(leaver) } else { resign(leaver, city) }
+      try_join(cy, city, code).status()
     })
 
     expect status == 404
     wait(1m)
-    expect join(cy, city, invite(stayer, city)).int_at("your_borough") == side
+    expect try_join(cy, city, invite(stayer, city)).int_at("your_borough") == side
   })
 }
 
-test "an old session needs the password to delete the account" with scenarios {
+test "deleting an account takes its password, in a session that's a day old" with scenarios {
   with_server(() => {
     ann = sign_up("ann")
     wait(day)
     expect ann.delete("/me").status() == 403
-    expect delete_account(ann).status() == 204
+    delete_account(ann)
   })
 }
 
-test "a member who has only just signed up or logged in needs the password too" with scenarios {
+test "deleting an account takes its password, just after signing up or logging in" with scenarios {
   with_server(() => {
-    ann = sign_up("ann")
-    city = found_city(ann)
+    (ann, city) = one_mayor()
     wrong = `{"password":"not my password"}`
     for body in [wrong, ""] {
       expect refusal(ann.call("DELETE", "/me", body)) == "403 bad_password"
@@ -180,8 +137,8 @@ test "a member who has only just signed up or logged in needs the password too" 
 
     again = log_in("ann")
     expect refusal(again.call("DELETE", "/me", wrong)) == "403 bad_password"
-    expect delete_account(again).status() == 204
-    expect anonymous().post("/login", "name=ann&password=ann+password", :form).status() == 401
+    delete_account(again)
+    expect try_log_in("ann").status() == 401
   })
 }
 
@@ -212,7 +169,7 @@ test "whatever its session has been through, only an account's own password dele
     wait(1m)
     expect ann.get(city).status() == 200 and bo.get(city).text_at("boroughs.0.mayor") == "ann"
 
-    expect delete_account(ann).status() == 204
+    delete_account(ann)
     expect ann.get(city).status() == 401
   })
 }
@@ -327,7 +284,7 @@ test "the city and its picture show how full each building is" with scenarios {
     expect bo.get(city).json_at("buildings.1")
       == `{"at":{"x":1,"y":0},"zone":"homes","occupants":5,"capacity":8,"closed":false}`
 
-    _ = join(sign_up("<cy>"), city, invite(ann, city))
+    join(sign_up("<cy>"), city, invite(ann, city))
     svg = bo.get("{city}/map.svg").body
     expect svg.contains(">5/8<") and svg.contains(">5/20<") and svg.contains("&lt;cy&gt; hill")
   })
@@ -508,18 +465,17 @@ test "nights that are called at once can't pass the limit" with scenarios {
 test "a borough's reports begin when it's founded, and pass to whoever takes it over"
     with scenarios {
   with_server(() => {
-    ann = sign_up("ann")
-    city = found_city(ann)
+    (ann, city) = one_mayor()
     expect ann.get("{city}/reports").json_at("reports") == "[]"
     call_nights(ann, city, 1)
     (bo, cy) = (sign_up("bo"), sign_up("cy"))
-    _ = join(bo, city, invite(ann, city))
+    join(bo, city, invite(ann, city))
     call_nights(ann, city, 3)
     expect reported(bo, city, 30) == [(1, 4), (1, 3), (1, 2)]
     expect reported(ann, city, 2) == [(0, 4), (0, 3)]
 
-    _ = bo.delete("{city}/mayors/me")
-    _ = join(cy, city, invite(ann, city))
+    resign(bo, city)
+    join(cy, city, invite(ann, city))
     expect reported(cy, city, 30) == [(1, 4), (1, 3), (1, 2)]
     expect bo.get("{city}/reports").status() == 404
   })
@@ -547,28 +503,6 @@ fn commuter_city() -> (TestClient, TestClient, Text) {
   expect call_night(ann, city).int_at("newcomers") == 16
   set_newcomers(ann, city, 0)
   (ann, bo, city)
-}
-
-// Returns the occupants of the building at each of these points.
-fn occupants(mayor: TestClient, city: Str, points: [At]) -> List<Int> {
-  seen = mayor.get(city)
-  by_point = Map.of_pairs(List.filled_by(seen.int_at("buildings.size"), i => {
-    (seen.json_at("buildings.{i}.at"), seen.int_at("buildings.{i}.occupants"))
-  }))
-
-  points.map(at => by_point[point(at)])
-}
-
-fn counts(report: Reply, fields: [Str]) -> List<Int> { fields.map(field => report.int_at(field)) }
-
-fn cars_on_bridge(report: Reply) -> Int {
-  roads = List.filled_by(report.int_at("traffic.size"), i => "traffic.{i}")
-  bridge = roads.first_where(road => report.json_at(road).contains("bridge_to")) else return 0
-  report.int_at("{bridge}.cars")
-}
-
-fn gone_over_tax(households: Int) -> Text {
-  "[\{\"reason\":\"high_tax\",\"to_borough\":null,\"households\":{households}}]"
 }
 
 test "free jobs keep the households that a neighbor's tax would drive out" with scenarios {
@@ -682,12 +616,12 @@ test "a line opens once both boroughs have ordered trains and both ends are stat
         + `"orders":[{"borough":0,"trains":2},{"borough":1,"trains":1}],"status":"open"}`
 
     // Orders outlast a resignation and a restart, and pass to whoever takes the borough over.
-    expect bo.delete("{city}/mayors/me").status() == 204
+    resign(bo, city)
     kill()
     start([])
     expect ann.get(city).json_at("lines") == "[{told}]"
     cy = sign_up("cy")
-    _ = join(cy, city, invite(ann, city))
+    join(cy, city, invite(ann, city))
     withdrawn = try_order(cy, city, (1, 2), (15, 2), 0)
     expect withdrawn.json_at("orders") == `[{"borough":0,"trains":2}]`
     expect withdrawn.text_at("status") == "needs_consent"
@@ -916,8 +850,7 @@ test "nobody walks to a station across a border" with scenarios {
 
 test "a tie goes to the car" with scenarios {
   with_server(() => {
-    ann = sign_up("ann")
-    city = found_city(ann)
+    (ann, city) = one_mayor()
     lay_street(ann, city, [(0, 1), (7, 1)])
     build(ann, city, "homes", (0, 0))
     build(ann, city, "shops", (7, 2))
@@ -999,10 +932,10 @@ test "closing is free, and lasts until the lot is reopened or given another zone
     expect closed_lots(ann, city) == []
 
     close(ann, city, (1, 0))
-    expect ann.delete("{city}/mayors/me").status() == 204
+    resign(ann, city)
     expect closed_lots(bo, city) == [(1, 0)]
     cy = sign_up("cy")
-    _ = join(cy, city, invite(bo, city))
+    join(cy, city, invite(bo, city))
     expect closed_lots(cy, city) == [(1, 0)]
     reopen(cy, city, (1, 0))
     expect closed_lots(bo, city) == []
@@ -1133,8 +1066,7 @@ test "when there are too few homes, the earlier arrivals are rehoused" with scen
 
 // Ann's only homes are at the start of a street that takes 19 minutes to reach (0, 5).
 fn winding_city() -> (TestClient, Text) {
-  ann = sign_up("ann")
-  city = found_city(ann)
+  (ann, city) = one_mayor()
   lay_street(ann, city, [(0, 1), (7, 1), (7, 4), (0, 4), (0, 5)])
   build(ann, city, "homes", (0, 0))
   (ann, city)
@@ -1218,7 +1150,7 @@ fn seat_of(joined: Reply, host: TestClient, city: Str) -> (Int, Int) {
 fn abandoned_city(nights: Int) -> (TestClient, Text) {
   (ann, bo, city) = two_mayors()
   expect try_build(bo, city, "factory", (8, 0), (12, 1)).int_at("treasury") == 0
-  expect bo.delete("{city}/mayors/me").status() == 204
+  resign(bo, city)
   call_nights(ann, city, nights)
   (ann, city)
 }
@@ -1229,14 +1161,15 @@ test "a new friend founds a borough, and one that's in debt is left for a rescue
     (ann, city) = abandoned_city(nights: 60)
     code = invite(ann, city)
     before = ann.get(city)
-    expect seat_of(join(sign_up("cy"), city, code, accept_debt), ann, city) == (2, 10_000)
+    expect seat_of(try_join(sign_up("cy"), city, code, accept_debt), ann, city) == (2, 10_000)
 
     seen = ann.get(city)
     expect seen.json_at("boroughs.1") == before.json_at("boroughs.1")
     expect seen.json_at("boroughs.1.mayor") == "null"
       and seen.text_at("boroughs.1.name") == "bo hill"
     expect seen.int_at("boroughs.1.treasury") == -18_000 and seen.int_at("buildings.size") == 10
-    expect seat_of(join(sign_up("di"), city, code, accept_debt: true), ann, city) == (1, -18_000)
+    expect seat_of(try_join(sign_up("di"), city, code, accept_debt: true), ann, city)
+      == (1, -18_000)
   })
 }
 
@@ -1244,8 +1177,8 @@ test "a treasury of 0 isn't debt" with scenarios {
   with_server(() => {
     (ann, city) = abandoned_city(nights: 0)
     code = invite(ann, city)
-    expect seat_of(join(sign_up("cy"), city, code), ann, city) == (1, 0)
-    expect seat_of(join(sign_up("di"), city, code, accept_debt: true), ann, city) == (2, 10_000)
+    expect seat_of(try_join(sign_up("cy"), city, code), ann, city) == (1, 0)
+    expect seat_of(try_join(sign_up("di"), city, code, accept_debt: true), ann, city) == (2, 10_000)
   })
 }
 
@@ -1254,10 +1187,10 @@ fn city_with_no_room() -> (TestClient, Text) {
   (ann, bo, city) = two_mayors()
   code = invite(ann, city)
   (cy, di, ed, flo) = (sign_up("cy"), sign_up("di"), sign_up("ed"), sign_up("flo"))
-  for friend in [cy, di, ed, flo] { expect join(friend, city, code).status() == 201 }
+  for friend in [cy, di, ed, flo] { join(friend, city, code) }
   build(bo, city, "factory", (8, 0), (12, 1))
   build(di, city, "factory", (8, 8), (12, 9))
-  for mayor in [bo, di, ed] { expect mayor.delete("{city}/mayors/me").status() == 204 }
+  for mayor in [bo, di, ed] { resign(mayor, city) }
   call_nights(ann, city, 1)
   (ann, city)
 }
@@ -1266,9 +1199,10 @@ test "with no room for a new borough, those in debt are taken over last" with sc
   with_server(() => {
     (ann, city) = city_with_no_room()
     code = invite(ann, city)
-    expect ["gus", "hal", "ivy"].map(name => seat_of(join(sign_up(name), city, code), ann, city))
-      == [(4, 10_200), (1, -300), (3, -300)]
-    expect refusal(join(sign_up("jo"), city, code)) == "409 city_full"
+    expect ["gus", "hal", "ivy"].map(
+      name => seat_of(try_join(sign_up(name), city, code), ann, city)
+    ) == [(4, 10_200), (1, -300), (3, -300)]
+    expect refusal(try_join(sign_up("jo"), city, code)) == "409 city_full"
   })
 }
 
@@ -1276,7 +1210,7 @@ test "someone who accepts a debt gets the first vacant borough, though another h
     with scenarios {
   with_server(() => {
     (ann, city) = city_with_no_room()
-    joined = join(sign_up("gus"), city, invite(ann, city), accept_debt: true)
+    joined = try_join(sign_up("gus"), city, invite(ann, city), accept_debt: true)
     expect seat_of(joined, ann, city) == (1, -300)
   })
 }
@@ -1287,10 +1221,10 @@ test "friends who join at once each get their own borough, and only the last get
     (ann, city) = abandoned_city(nights: 1)
     code = invite(ann, city)
     friends = ["cy", "di", "ed", "flo", "gus"].map(name => sign_up(name))
-    joined = simulate(only: [], () => tasks.map_index(4, i => join(friends[i], city, code)))
+    joined = simulate(only: [], () => tasks.map_index(4, i => try_join(friends[i], city, code)))
     expect joined.map(it => seat_of(it, ann, city)).sorted()
       == [(2, 10_000), (3, 10_000), (4, 10_000), (5, 10_000)]
-    expect seat_of(join(friends[4], city, code), ann, city) == (1, -300)
+    expect seat_of(try_join(friends[4], city, code), ann, city) == (1, -300)
   })
 }
 
@@ -1348,7 +1282,7 @@ test "a mayor who has resigned can't get a report or a treasury by repeating a w
     repeating = ann.with_header("idempotency-key", "k")
     expect repeating.post("{city}/{route}", body).status() < 300
     resigning = ann.with_header("idempotency-key", "bye")
-    for _ in 0..2 { expect resigning.delete("{city}/mayors/me").status() == 204 }
+    for _ in 0..2 { resign(resigning, city) }
 
     before = bo.get(city).body
     expect repeating.post("{city}/{route}", body).text_at("error") == "already_done"
@@ -1365,10 +1299,11 @@ test "no route tells an outsider that a city exists" with scenarios {
       ann.post("/cities", `{"name":"Eastwick","borough_name":"Docks"}`)
     })
 
+    city = "/cities/{founded.text_at("id")}"
     for outsider in [eve, anonymous()] {
-      _ = try_consent(outsider, "/cities/{founded.text_at("id")}", true)
-      _ = try_order(outsider, "/cities/{founded.text_at("id")}", (0, 0), (1, 0), 1)
-      _ = try_set_closed(outsider, "/cities/{founded.text_at("id")}", (0, 0), true)
+      _ = try_consent(outsider, city, true)
+      _ = try_order(outsider, city, (0, 0), (1, 0), 1)
+      _ = try_set_closed(outsider, city, (0, 0), true)
     }
   })
 }
@@ -1380,7 +1315,7 @@ fn set_up_customer(name: Str) -> Customer {
   (host, neighbor, leaver) = (sign_up(name), sign_up("{name}-neighbor"), sign_up("{name}-leaver"))
   city = found_city(host)
   code = invite(host, city)
-  for friend in [leaver, neighbor] { _ = join(friend, city, code) }
+  for friend in [leaver, neighbor] { join(friend, city, code) }
   lay_street(host, city, [(0, 1), (7, 1)])
   for x, use in ["homes", "shops", "factory", "park", "station"] { build(host, city, use, (x, 0)) }
 
@@ -1393,7 +1328,7 @@ fn set_up_customer(name: Str) -> Customer {
   password = json.object().put("password", "{name} password")
   spare = as_user("{name}-spare")
     .with_login(anonymous().post("/join", password.put("name", "{name}-spare").finish()))
-  _ = spare.call("DELETE", "/me", password.finish())
+  expect spare.call("DELETE", "/me", password.finish()).status() == 204
   Customer {
     people: [host, neighbor, leaver],
     leavers: [(leaver, leaver.new_request("DELETE", "{city}/mayors/me", ""))],

@@ -1,7 +1,66 @@
 // The requests that scenes send. Each helper fails its test if the server refuses, apart from those
 // named `try_`, which leave the reply to the test.
 import json
-import server/scenarios { Reply, TestClient }
+import server/scenarios { Reply, TestClient, anonymous, as_user }
+
+// ## Accounts
+
+fn credentials(name: Str) -> Text { "name={name}&password={name}+password" }
+
+pub fn sign_up(name: Str) -> TestClient {
+  as_user(name).with_login(anonymous().post("/join", credentials(name), :form))
+}
+
+pub fn try_log_in(name: Str) -> Reply { anonymous().post("/login", credentials(name), :form) }
+
+pub fn log_in(name: Str) -> TestClient { as_user(name).with_login(try_log_in(name)) }
+
+pub fn delete_account(member: TestClient) {
+  body = json.object().put("password", "{member.name} password").finish()
+  expect member.call("DELETE", "/me", body).status() == 204
+}
+
+// ## Founding, joining and resigning
+
+// Returns the new city's path, which the other helpers take as `city`.
+pub fn found_city(host: TestClient) -> Text {
+  body = json.object().put("name", "{host.name} city").put("borough_name", "{host.name} docks")
+  "/cities/{host.post("/cities", body.finish()).text_at("id")}"
+}
+
+// Returns the code.
+pub fn invite(host: TestClient, city: Str) -> Text {
+  host.post("{city}/invitation", "").text_at("code")
+}
+
+pub fn try_join(friend: TestClient, city: Str, code: Str, accept_debt: Bool? = none) -> Reply {
+  var body = json.object().put("code", code).put("borough_name", "{friend.name} hill")
+  if accept_debt is some(answer) { body = body.put("accept_debt", answer) }
+  friend.post("{city}/mayors", body.finish())
+}
+
+pub fn join(friend: TestClient, city: Str, code: Str) {
+  expect try_join(friend, city, code).status() == 201
+}
+
+pub fn resign(mayor: TestClient, city: Str) {
+  expect mayor.delete("{city}/mayors/me").status() == 204
+}
+
+// Ann hosts a city of one borough.
+pub fn one_mayor() -> (TestClient, Text) {
+  ann = sign_up("ann")
+  city = found_city(ann)
+  (ann, city)
+}
+
+// Ann hosts the city, and Bo governs the borough to the east of hers.
+pub fn two_mayors() -> (TestClient, TestClient, Text) {
+  (ann, city) = one_mayor()
+  bo = sign_up("bo")
+  expect try_join(bo, city, invite(ann, city)).int_at("your_borough") == 1
+  (ann, bo, city)
+}
 
 // ## Governing
 
