@@ -6,6 +6,14 @@ import ../main { with_server }
 import ./readings { refusal }
 import ./requests { delete_account, log_in, one_mayor, sign_up, try_log_in, two_mayors }
 
+test "logging out ends just that session" with scenarios {
+  with_server(() => {
+    (first, second) = (sign_up("ann"), log_in("ann"))
+    expect first.post("/logout", "").status() == 204
+    expect first.get("/cities").status() == 401 and second.get("/cities").status() == 200
+  })
+}
+
 test "deleting an account takes its password, in a session that's a day old" with scenarios {
   with_server(() => {
     ann = sign_up("ann")

@@ -3,7 +3,7 @@ import json
 import tasks
 import server/scenarios { TestClient, kill, start }
 import ../main { with_server }
-import ./readings { counts, occupants, refusal }
+import ./readings { counts, lot_at, occupants, refusal }
 import ./requests {
   At, build, build_station, call_night, close, consent, invite, join, lay_street, reopen, resign,
   set_newcomers, set_tax, sign_up, try_build, try_night, try_set_closed, two_mayors,
@@ -15,7 +15,7 @@ fn closed_lots(mayor: TestClient, city: Str) -> List<At> {
   List
     .filled_by(seen.int_at("buildings.size"), i => "buildings.{i}")
     .filter(building => json.decode<Bool>(seen.json_at("{building}.closed")))
-    .map(building => (seen.int_at("{building}.at.x"), seen.int_at("{building}.at.y")))
+    .map(building => lot_at(seen, "{building}.at"))
 }
 
 // Eight households live at (0, 0) and work at the far end of Ann's street, and no more will come.

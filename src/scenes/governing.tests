@@ -2,7 +2,10 @@
 import tasks
 import server/scenarios { kill, start }
 import ../main { with_server }
-import ./requests { build, try_build, try_consent, try_set_newcomers, try_set_tax, two_mayors }
+import ./readings { refusal }
+import ./requests {
+  build, one_mayor, try_build, try_consent, try_set_newcomers, try_set_tax, two_mayors,
+}
 
 test "each mayor zones their own land, and all of them see it" with scenarios {
   with_server(() => {
@@ -16,6 +19,15 @@ test "each mayor zones their own land, and all of them see it" with scenarios {
     kill()
     start([])
     expect bo.get(city).text_at("map.1") == "########.P......"
+  })
+}
+
+test "a plan with a misspelled field is refused, and costs nothing" with scenarios {
+  with_server(() => {
+    (ann, city) = one_mayor()
+    plan = `{"zone":"street","from":{"x":0,"y":1},"too":{"x":7,"y":1}}`
+    expect refusal(ann.post("{city}/zoning", plan)) == "400 unknown_name"
+    expect ann.get(city).int_at("boroughs.0.treasury") == 10_000
   })
 }
 

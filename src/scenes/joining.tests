@@ -1,11 +1,12 @@
 // Founding a city, joining it and resigning from it.
+import json
 import tasks
 import server/scenarios { Reply, TestClient, anonymous, wait }
 import ../main { with_server }
 import ./readings { refusal }
 import ./requests {
-  build, call_nights, delete_account, found_city, invite, join, log_in, resign, sign_up, try_build,
-  try_join, two_mayors,
+  build, call_nights, delete_account, found_city, invite, join, log_in, one_mayor, resign, sign_up,
+  try_build, try_found_city, try_join, two_mayors,
 }
 
 test "founding a city takes an account and two names" with scenarios {
@@ -106,6 +107,20 @@ test "however a mayor leaves, the code stops working at once, and a new one work
   })
 }
 
+test "a mayor of 20 cities has to resign from one to found or join another" with scenarios {
+  with_server(() => {
+    (ann, city) = one_mayor()
+    (bo, code) = (sign_up("bo"), invite(ann, city))
+    bos_cities = List.filled_by(20, _ => found_city(bo))
+    expect try_found_city(bo).status() == 409 and try_join(bo, city, code).status() == 409
+    expect ann.get(city).int_at("boroughs.size") == 1
+
+    resign(bo, bos_cities[0])
+    expect bo.get(bos_cities[0]).status() == 404 and bo.get("/cities").int_at("cities.size") == 19
+    expect try_join(bo, city, code).int_at("your_borough") == 1
+  })
+}
+
 // ## Vacant boroughs
 
 // Returns the borough that a new member was given, and its treasury.
@@ -147,6 +162,23 @@ test "a treasury of 0 isn't debt" with scenarios {
     code = invite(ann, city)
     expect seat_of(try_join(sign_up("cy"), city, code), ann, city) == (1, 0)
     expect seat_of(try_join(sign_up("di"), city, code, accept_debt: true), ann, city) == (2, 10_000)
+  })
+}
+
+test "a mayor who's invited back leaves their debt behind" with scenarios {
+  with_server(() => {
+    (ann, bo, city) = two_mayors()
+    build(bo, city, "factory", (8, 0), (12, 1))
+    call_nights(ann, city, 1)
+    resign(bo, city)
+    code = invite(ann, city)
+    body = json.object().put("code", code).put("borough_name", "Hill").put("accept_debt", "yes")
+    expect refusal(bo.post("{city}/mayors", body.finish())) == "400 bad_request"
+
+    expect seat_of(try_join(bo, city, code), ann, city) == (2, 10_000)
+    expect bo.get("{city}/reports").json_at("reports") == "[]"
+    seen = ann.get(city)
+    expect seen.json_at("boroughs.1.mayor") == "null" and seen.int_at("boroughs.1.treasury") == -300
   })
 }
 

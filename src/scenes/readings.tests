@@ -8,6 +8,10 @@ pub fn counts(report: Reply, fields: [Str]) -> List<Int> {
   fields.map(field => report.int_at(field))
 }
 
+pub fn lot_at(reply: Reply, path: Str) -> At {
+  (reply.int_at("{path}.x"), reply.int_at("{path}.y"))
+}
+
 // Returns the occupants of the building at each of these points.
 pub fn occupants(mayor: TestClient, city: Str, points: [At]) -> List<Int> {
   seen = mayor.get(city)

@@ -79,3 +79,43 @@ test "those who move next door weigh their whole commute against the tax" with s
     expect given.count(it => it == "traffic") == 8 - over_tax
   })
 }
+
+test "factories that no street reaches still smoke households out" with scenarios {
+  with_server(() => {
+    (ann, city) = one_mayor()
+    lay_street(ann, city, [(0, 4), (7, 4)])
+    build(ann, city, "homes", (0, 3))
+    build(ann, city, "shops", (7, 5))
+    expect call_night(ann, city).int_at("newcomers") == 8
+    set_newcomers(ann, city, 0)
+    for at in [(0, 1), (0, 2), (1, 2)] { build(ann, city, "factory", at) }
+    for night in 2..=10 {
+      report = call_night(ann, city)
+      expect reasons(report, "null") == if night is 4 | 5 { ["smoke"] } else { [] }
+      if night == 10 { expect counts(report, ["population", "unhappy"]) == [6, 6] }
+    }
+  })
+}
+
+test "households move next door for its parks, or for its pay" with scenarios {
+  reason = each("few_parks", "low_pay")
+  with_server(() => {
+    (ann, bo, city) = two_mayors()
+    for x, use in ["homes", "street", "shops"] { build(ann, city, use, (x, 0)) }
+    expect call_night(ann, city).int_at("newcomers") == 8
+    set_newcomers(ann, city, 0)
+    for mayor in [ann, bo] { set_tax(mayor, city, 22) }
+    build(bo, city, "homes", (8, 0))
+    lay_street(bo, city, [(9, 0), (11, 0)])
+    if reason == "few_parks" {
+      build(bo, city, "shops", (9, 1))
+      build(bo, city, "park", (8, 1), (8, 2))
+    } else {
+      build(bo, city, "factory", (12, 0))
+    }
+
+    for households in [1, 1, 1, 2, 0] {
+      expect reasons(call_night(ann, city), "1") == List<Text>.filled(households, reason)
+    }
+  })
+}

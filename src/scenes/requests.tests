@@ -22,11 +22,13 @@ pub fn delete_account(member: TestClient) {
 
 // ## Founding, joining and resigning
 
-// Returns the new city's path, which the other helpers take as `city`.
-pub fn found_city(host: TestClient) -> Text {
+pub fn try_found_city(host: TestClient) -> Reply {
   body = json.object().put("name", "{host.name} city").put("borough_name", "{host.name} docks")
-  "/cities/{host.post("/cities", body.finish()).text_at("id")}"
+  host.post("/cities", body.finish())
 }
+
+// Returns the new city's path, which the other helpers take as `city`.
+pub fn found_city(host: TestClient) -> Text { "/cities/{try_found_city(host).text_at("id")}" }
 
 // Returns the code.
 pub fn invite(host: TestClient, city: Str) -> Text {
