@@ -1,17 +1,10 @@
 import random
 import ./grid { Point }
 import ./model
-import ./sketches { at, crossing_in_row }
-
-// Ann governs borough 0, and Bo borough 1, to the east.
-fn two_boroughs() -> City {
-  var city = City("Eastwick", "Docks", Mayor { id: "ann", name: "ann" }, Moment.epoch())
-  _ = city.add_mayor(Mayor { id: "bo", name: "bo" }, "Hill")
-  city
-}
+import ./sketches { at, city_of, crossing_in_row, mayor }
 
 test "a mayor pays only for the lots that change" {
-  var city = two_boroughs()
+  var city = city_of(2)
   expect city.rezone(0, [0, 1], :street) == 200
   expect city.rezone(0, [0, 1, 2], :street) == 100
   expect city.rezone(0, [0], :empty) == 0
@@ -21,15 +14,15 @@ test "a mayor pays only for the lots that change" {
 }
 
 test "a plan that crosses a border or costs too much changes nothing" {
-  var city = two_boroughs()
+  var city = city_of(2)
   expect city.rezone(0, [at(7, 0), at(8, 0)], :street) fails :not_your_land
   expect city.rezone(0, [at(0, 8)], :street) fails :not_your_land
   expect city.rezone(0, grid.lots_of(0), :factory) fails :cannot_afford
-  expect city == two_boroughs()
+  expect city == city_of(2)
 }
 
 test "homes that people live in can't be rezoned" {
-  var city = two_boroughs()
+  var city = city_of(2)
   _ = city.rezone(0, [0, 1], :homes)
   city.town.admit(town.Household {
     id: 0,
@@ -42,13 +35,13 @@ test "homes that people live in can't be rezoned" {
 }
 
 test "the last coin can be spent" {
-  var city = two_boroughs()
+  var city = city_of(2)
   expect city.rezone(0, grid.lots_of(0)[..10], :factory) == starting_treasury
   expect city.rezone(0, [10], :street) fails :cannot_afford
 }
 
 test "a bridge is open only with both sides' consent and a street at each end" {
-  var city = two_boroughs(), count = 0
+  var city = city_of(2), count = 0
   crossing = crossing_in_row(3)
   for side, lot in [crossing.low, crossing.high] {
     (agrees, zone) = (each(true, false), each(Zone.street, Zone.park))
@@ -61,17 +54,17 @@ test "a bridge is open only with both sides' consent and a street at each end" {
 }
 
 test "consent is only given at a borough's own border with a neighbor" {
-  var city = two_boroughs()
+  var city = city_of(2)
   to_the_south = Crossing { low: at(3, 7), high: at(3, 8) }
   expect city.set_consent(0, to_the_south, true) fails :no_neighbor
-  _ = city.add_mayor(Mayor { id: "cy", name: "cy" }, "Marsh")
+  _ = city.add_mayor(mayor("cy"), "Marsh")
   expect city.set_consent(1, to_the_south, true) fails :not_your_land
   expect city.proposed_bridges() == []
 }
 
 // Ann has the homes and Bo the factory, with one bridge between them. Eight households live there.
-fn commuter_city() -> City {
-  var city = two_boroughs()
+fn city_with_one_bridge() -> City {
+  var city = city_of(2)
   for lot, zone in sketches.sketch(["......H##F"]) {
     _ = city.rezone(grid.borough_of(lot), [lot], zone)
   }
@@ -83,7 +76,7 @@ fn commuter_city() -> City {
 }
 
 test "each side taxes its half of a commuter's wage, and counts the cars on the bridge" {
-  var city = commuter_city()
+  var city = city_with_one_bridge()
   treasury = city.boroughs[1].treasury
   [ann, bo] = city.pass_night() else panic("there are two boroughs")
   expect ann.revenue
@@ -103,7 +96,7 @@ test "each side taxes its half of a commuter's wage, and counts the cars on the 
 }
 
 test "a borough gets both halves of the tax on someone who lives and works in it" {
-  var city = two_boroughs()
+  var city = city_of(2)
   for lot, zone in [Zone.homes, :street, :shops] { _ = city.rezone(0, [lot], zone) }
   _ = city.pass_night()
   expect city.pass_night().map(it => (it.revenue.tax_on_residents, it.revenue.tax_on_workers))
@@ -120,14 +113,14 @@ test "each zone has the price and the upkeep that README.md gives" {
     (Zone.station, 2000, 50),
     (Zone.empty, 0, 0),
   )
-  var city = two_boroughs()
+  var city = city_of(2)
   expect city.rezone(1, [at(15, 7)], zone) == price
   expect city.pass_night().map(it => it.revenue.upkeep) == [0, upkeep]
   expect city.boroughs.map(it => it.treasury) == [10_200, 10_200 - price - upkeep]
 }
 
 test "closing the only bridge stops the traffic at once, and drives the commuters away" {
-  var city = commuter_city()
+  var city = city_with_one_bridge()
   city.set_consent(1, crossing_in_row(0), false)
   first = city.pass_night()[0]
   expect first.traffic == [] and first.revenue.tax_on_residents == 0
@@ -140,7 +133,7 @@ test "closing the only bridge stops the traffic at once, and drives the commuter
 }
 
 test "a household that's about to leave stays with another job, if no home is as good" {
-  var city = two_boroughs()
+  var city = city_of(2)
   for lot, zone in sketches.sketch(["HH..F", "#####", "S"]) { city.town.rezone(lot, zone) }
   city.set_tax(0, 22)
   city.set_newcomers(0)
@@ -154,7 +147,7 @@ test "a household that's about to leave stays with another job, if no home is as
 }
 
 test "a borough in debt can't build, but can clear land" {
-  var city = two_boroughs()
+  var city = city_of(2)
   _ = city.rezone(0, grid.lots_of(0)[..10], :factory)
   _ = city.pass_night()
   expect city.boroughs[0].treasury == -300
@@ -163,11 +156,7 @@ test "a borough in debt can't build, but can clear land" {
 }
 
 test "whichever boroughs are vacant or in debt, a joiner gets the first of their choices" {
-  var city = two_boroughs()
-  for id in 2..each(2..=6) {
-    _ = city.add_mayor(Mayor { id: "{id}", name: "{id}" }, "Hill")
-  }
-
+  var city = city_of(each(2..=6))
   var vacant = List<Int>(), out_of_debt = List<Int>()
   for id in 0..city.boroughs.size {
     // The last borough keeps its mayor, since a city always has one.
@@ -181,7 +170,7 @@ test "whichever boroughs are vacant or in debt, a joiner gets the first of their
   accepts_debt = each(true, false)
   new: List<Int> = if city.boroughs.size < 6 { [city.boroughs.size] } else { [] }
   choices = if accepts_debt { vacant + new } else { out_of_debt + new + vacant }
-  joiner = Mayor { id: "cy", name: "cy" }
+  joiner = mayor("gus")
   match choices.first() {
     some(first) => expect city.add_mayor(joiner, "Marsh", accepts_debt) == first
     none => expect city.add_mayor(joiner, "Marsh", accepts_debt) fails :city_full
@@ -192,8 +181,8 @@ test "whichever boroughs are vacant or in debt, a joiner gets the first of their
 
 // Ann has 3 trains to Bo's borough, 2 within her own, and 10 on a line that he hasn't agreed to. Bo
 // has 1 train.
-fn metro_city() -> City {
-  var city = two_boroughs()
+fn city_with_three_lines() -> City {
+  var city = city_of(2)
   for lot in [0, 7, 64] { city.town.rezone(lot, :station) }
   for (low, high, trains) in [(0, 64, 3), (0, 7, 2), (7, 64, 10)] {
     city.set_order(0, Line { low, high }, trains)
@@ -206,7 +195,7 @@ fn metro_city() -> City {
 test "a borough runs all of its trains on open lines, or none" {
   (treasury, bill, seats): (Int, Int, List<Int>) =
     each((500, 500, [20, 40]), (499, 0, [0, 10]), (0, 0, [0, 10]), (-1, 0, [0, 10]))
-  var city = metro_city()
+  var city = city_with_three_lines()
   city.boroughs[0].treasury = treasury
   [ann, bo] = city.pass_night() else panic("there are two boroughs")
   expect (ann.revenue.trains, bo.revenue.trains) == (bill, 100)
@@ -215,14 +204,14 @@ test "a borough runs all of its trains on open lines, or none" {
 }
 
 test "a borough whose mayor has resigned still runs its trains" {
-  var city = metro_city()
+  var city = city_with_three_lines()
   city.resign(1)
   bo = city.pass_night()[1]
   expect bo.revenue.trains == 100 and bo.lines.map(it => it.seats) == [40]
 }
 
 test "in step 1, a worker counts on a line that runs tonight and wasn't crowded last night" {
-  var city = two_boroughs()
+  var city = city_of(2)
   for lot, zone in sketches.sketch(["H##############S", "T.........S....T"]) {
     city.town.rezone(lot, zone)
   }
@@ -258,11 +247,7 @@ test "in step 1, a worker counts on a line that runs tonight and wasn't crowded 
 
 // The boroughs have streets along every third row and at both edges, and the rest at random.
 fn random_city(edit rng: random.Rng, boroughs: Int) -> City {
-  var city = City("Eastwick", "Docks", Mayor { id: "0", name: "0" }, Moment.epoch())
-  for id in 1..boroughs {
-    _ = city.add_mayor(Mayor { id: "{id}", name: "{id}" }, "Hill")
-  }
-
+  var city = city_of(boroughs)
   for lot in 0..city.town.zones.size {
     Point { x, y } = grid.point_of(lot)
     is_street = y % 3 == 1 or x % 8 == 0 or x % 8 == 7

@@ -1,9 +1,8 @@
-import ./sketches { at, crossing_in_row, sketch }
+import ./sketches { at, clear_outlook, crossing_in_row, sketch }
 
 // Borough 0 taxes at 10%, and borough 1 at 25%.
 fn outlook_of(rows: [Str], bridges: [grid.Crossing]) -> Outlook {
-  zones = sketch(rows)
-  Outlook(zones, [10, 25], Network(zones, bridges), Traffic())
+  clear_outlook(sketch(rows), [10, 25], bridges)
 }
 
 test "a commuter pays half of each borough's rate, and has no job without the bridge" {

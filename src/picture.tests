@@ -1,13 +1,5 @@
-import ./city { Mayor, Name }
-
-fn city_of(name: Name, borough_name: Name, boroughs: Int) -> City {
-  var city = City(name, borough_name, Mayor { id: "0", name: "0" }, Moment.epoch())
-  for id in 1..boroughs {
-    _ = city.add_mayor(Mayor { id: "{id}", name: "{id}" }, borough_name)
-  }
-
-  city
-}
+import ./city { Name }
+import ./sketches { city_of }
 
 fn attribute(tag: Str, name: Str) -> Int? { (try tag.cut_text(" {name}=\"").1).cut('"').0.to_int() }
 
@@ -28,7 +20,7 @@ fn headings_in(svg: Str) -> List<Heading> {
 
 test "a long name doesn't run into the next borough's caption" {
   name: Name = "The Royal Borough of Kensington, Chelsea and Hammersmith"
-  [_, west, east] = headings_in(draw(city_of("Eastwick", name, 2)).xml())
+  [_, west, east] = headings_in(draw(city_of(2, borough_name: name)).xml())
     else panic("there's a title and two captions")
   expect west.left >= 0 and west.right < east.left
 }
@@ -38,7 +30,7 @@ test "whatever the names, each heading has a place of its own" (
   borough_name: Name,
   last_borough: BoroughId,
 ) {
-  svg = draw(city_of(name, borough_name, last_borough + 1)).xml()
+  svg = draw(city_of(last_borough + 1, name, borough_name)).xml()
   width = svg.cut_text(`viewBox="0 0 `).1?.cut(' ').0.to_int() else panic("it has a width")
   headings = headings_in(svg)
   expect headings.size == last_borough + 2
@@ -52,7 +44,7 @@ test "whatever the names, each heading has a place of its own" (
 }
 
 test "each open line is drawn from one of its stations to the other, and no other line is" {
-  var city = city_of("Eastwick", "Docks", 2)
+  var city = city_of(2)
   for lot in [9, 15, 127] { _ = city.rezone(grid.borough_of(lot), [lot], :station) }
   for (low, high) in [(9, 127), (15, 127), (9, 10)] { city.set_order(0, Line { low, high }, 1) }
   city.set_order(1, Line { low: 9, high: 127 }, 1)
@@ -71,7 +63,7 @@ test "each open line is drawn from one of its stations to the other, and no othe
 }
 
 test "each closed lot is marked inside its own square, and no other lot is" {
-  var city = city_of("Eastwick", "Docks", 2)
+  var city = city_of(2)
   for lot in [9, 10, 127] { _ = city.rezone(grid.borough_of(lot), [lot], :homes) }
   all_open = draw(city).xml()
   expect not all_open.contains("closed")

@@ -1,7 +1,7 @@
-import ./outlook { Outlook, Place }
+import ./outlook { Place }
 import ./residents { Move }
-import ./roads { Network, Traffic }
-import ./sketches { at, town_of }
+import ./roads { Traffic }
+import ./sketches { at, clear_outlook, town_of }
 import ./town { Household }
 
 // A home in each of boroughs 0 and 1.
@@ -10,7 +10,7 @@ const east = 64
 
 // Returns both boroughs' reports on a night with these moves. Borough 1 has a crushing tax.
 fn reports_on(town: Town, moves: [Move]) -> List<Report> {
-  outlook = Outlook(town.zones, [10, 90], Network(town.zones, []), Traffic())
+  outlook = clear_outlook(town.zones, [10, 90])
   night = Night {
     number: 1,
     commutes: [],

@@ -1,9 +1,8 @@
-import ./roads { Network, Traffic }
-import ./sketches { at, crossing_in_row, town_of }
+import ./sketches { at, clear_outlook, crossing_in_row, town_of }
 
 // The roads are clear, and both boroughs have this tax rate.
 fn outlook_at(town: Town, tax_percent: Int) -> Outlook {
-  Outlook(town.zones, [tax_percent, tax_percent], Network(town.zones, []), Traffic())
+  clear_outlook(town.zones, [tax_percent, tax_percent])
 }
 
 fn welcome(edit town: Town, count: Size, tax_percent: Int) -> Int {
@@ -87,7 +86,7 @@ test "only an unhappy household moves, and only to somewhere clearly better" {
     ([90, 50], false),  // better, but worse than elsewhere
   )
   var town = town_with_one_household()
-  outlook = Outlook(town.zones, taxes, Network(town.zones, []), Traffic())
+  outlook = clear_outlook(town.zones, taxes)
   moves = move_unhappy(edit town, outlook, Market(town, outlook), 5)
   if does_move {
     expect moves == [Move { from: at(0, 0), to: at(8, 0), reason: :high_tax }]
@@ -100,7 +99,7 @@ test "only an unhappy household moves, and only to somewhere clearly better" {
 test "an unhappy household waits for its turn to search, unless it's about to leave" {
   (tax_percent, moves) = each((25, 0), (40, 1))
   var town = town_with_one_household()
-  outlook = Outlook(town.zones, [tax_percent, 10], Network(town.zones, []), Traffic())
+  outlook = clear_outlook(town.zones, [tax_percent, 10])
   expect move_unhappy(edit town, outlook, Market(town, outlook), each(1..5)).size == moves
 }
 
@@ -139,7 +138,7 @@ fn at_wits_end(id: Int, home: Lot, job: Lot?) -> Household {
 
 // The roads are clear, and a bridge in the top row joins the two boroughs.
 fn bridged_outlook(town: Town, tax_percents: [Int]) -> Outlook {
-  Outlook(town.zones, tax_percents, Network(town.zones, [crossing_in_row(0)]), Traffic())
+  clear_outlook(town.zones, tax_percents, [crossing_in_row(0)])
 }
 
 // Runs step 3 of a night, and returns its moves, including those out of the city.
@@ -212,7 +211,7 @@ test "a closed lot's tenant takes any better home on any night, unless elsewhere
   var town = town_with_one_household()
   town.set_closed(at(0, 0), true)
   before = copy town
-  outlook = Outlook(town.zones, taxes, Network(town.zones, []), Traffic())
+  outlook = clear_outlook(town.zones, taxes)
   moves = move_unhappy(edit town, outlook, Market(town, outlook), each(1..=5))
   if does_move {
     expect moves == [Move { from: at(0, 0), to: at(8, 0), reason: :home_closed }]

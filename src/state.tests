@@ -1,16 +1,13 @@
 // These tests break each rule in `State.rules` on purpose. The routes never do, so nothing else
 // would notice if a rule were weakened or removed.
-import ./city { Mayor }
-import ./zones { Zone }
 import ./metro
-
-fn mayor(name: Str) -> Mayor { Mayor { id: name, name } }
+import ./sketches { city_of, mayor }
+import ./zones { Zone }
 
 // Ann hosts the city, Bo and Cy govern boroughs 1 and 2, and the invitation is open. It has had one
 // night.
 fn three_mayors() -> State {
-  var state = State {}, city = City("Eastwick", "Docks", mayor("ann"), Moment.epoch())
-  for name in ["bo", "cy"] { _ = city.add_mayor(mayor(name), "Hill") }
+  var state = State {}, city = city_of(3)
   city.set_invitation("open sesame")
   _ = state.pass_night("c", city)
   state
@@ -126,10 +123,7 @@ test "the host only changes by resigning" {
   expect broken_rule(three_mayors(), "ann", state => state.edit_city(city => {
     city.resign(1)
     city.resign(0)
-    for name in ["ann", "bo"] {
-      _ = city.add_mayor(mayor(name), if name == "ann" { "Docks" } else { "Hill" })
-    }
-
+    for name in ["ann", "bo"] { _ = city.add_mayor(mayor(name), "Docks") }
     city.resign(0)
   })) == "the host only changes by resigning"
 }
@@ -230,7 +224,7 @@ test "nights pass one at a time, and no midnight is early or skipped" {
 test "households only come, move and go at night" {
   // Two versions of a city differ only in which of its homes the newcomers took.
   cities = [0, 2].map(first_home => {
-    var city = City("Eastwick", "Docks", mayor("ann"), Moment.epoch())
+    var city = city_of(1)
     city.set_newcomers(3)
     for (lot, zone) in [(1, Zone.street), (9, Zone.shops), (first_home, Zone.homes)] {
       _ = city.rezone(0, [lot], zone)
@@ -284,7 +278,7 @@ test "a report is only written by its own night, for its own borough" {
 
   // Founding a city isn't a night.
   expect broken_rule(three_mayors(), "ann", state => {
-    state.cities.put("d", City("Westwick", "Hill", mayor("ann"), Moment.epoch()))
+    state.cities.put("d", city_of(1))
     state.reports.put(("d", 0, 0), Report { ..copy first, night: 0 })
   }) == rule
 
@@ -307,7 +301,7 @@ test "a report is kept for 30 nights, unless its city is deleted" {
 
 test "older reports are dropped" {
   var state = State {}
-  state.cities.put("c", City("Eastwick", "Docks", mayor("ann"), Moment.epoch()))
+  state.cities.put("c", city_of(1))
   for _ in 0..35 { pass_midnight(edit state) }
   expect state.reports.size() == 30 and state.reports.has(("c", 0, 6))
 }
@@ -319,7 +313,7 @@ test "a report is never rewritten" {
 }
 
 test "a member is a mayor in at most 20 cities" {
-  city = City("Westwick", "Hill", mayor("ann"), Moment.epoch())
+  city = city_of(1)
   expect is_allowed("ann", state => for i in 1..20 { state.cities.put("{i}", city) })
   expect not is_allowed("ann", state => for i in 1..21 { state.cities.put("{i}", city) })
 }

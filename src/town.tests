@@ -1,5 +1,4 @@
-import ./roads { Network, Traffic }
-import ./sketches { at, town_of }
+import ./sketches { at, clear_outlook, town_of }
 
 fn household(id: Int, home: Lot, job: Lot?) -> Household {
   Household { id, taste: :thrifty, place: Place { home, job } }
@@ -18,7 +17,7 @@ test "a lot takes as many people as it holds, and has room again when one goes" 
 
   town.set_job(0, none)
   expect town.has_free_job(shops) and not town.has_free_home(home)
-  town.move_away(0, Outlook(town.zones, [10, 10], Network(town.zones, []), Traffic()))
+  town.move_away(0, clear_outlook(town.zones, [10, 10]))
   town.admit(household(8, at(8, 0), none))
   expect town.has_free_home(home) and town.populations() == [7, 1]
 }
