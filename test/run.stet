@@ -65,6 +65,8 @@ fn sign_up(name: Str) -> web.Client {
   api
 }
 
+fn look_at(mayor: web.Client, id: Str) -> City { mayor.get_json<City>("/cities/{id}") }
+
 fn put(api: web.Client, id: Str, setting: Str, body: json.Whole) {
   _ = api.request("/cities/{id}/{setting}", web.Request { method: "PUT", body: :json(body) })
 }
@@ -132,7 +134,8 @@ fn build_metro(mayor: web.Client, id: Str, corner: Point) {
 }
 
 // Closes the homes that `is_closed` picks, and reopens the others.
-fn close_homes(mayors: [web.Client], id: Str, city: City, is_closed: fn(Point) -> Bool) {
+fn close_homes(mayors: [web.Client], id: Str, is_closed: fn(Point) -> Bool) {
+  city = look_at(mayors[0], id)
   for home in city.buildings.filter(it => it.zone == "homes") {
     side = city.boroughs.find_where(it => it.has(home.at)) else panic("a home is in a borough")
     put(mayors[side], id, "closures", json.encode(Closure {
@@ -151,7 +154,7 @@ fn pass_night(host: web.Client, id: Str) -> City {
   _ = host.request("/cities/{id}/nights", web.Request { method: "POST" })
   took = Clock.monotonic() - began
 
-  city = host.get_json<City>("/cities/{id}")
+  city = look_at(host, id)
   Console.print("{city.population} households, in {took}")
   if city.boroughs.sum(it => it.population) != city.population {
     panic("the boroughs don't add up")
@@ -161,20 +164,22 @@ fn pass_night(host: web.Client, id: Str) -> City {
   city
 }
 
-fn main() {
-  var server = start()
-  mayors = ["ann", "bo", "cy", "di", "ed", "flo"].map(name => sign_up(name))
+// ## The scenes, each of which starts where the last one left the city
+
+// The first mayor is the host. Returns the city's id.
+fn found_city(mayors: [web.Client]) -> Text {
   host = mayors[0]
   id = host.post_json<Seated>("/cities", `{"name":"Eastwick","borough_name":"Docks"}`).id
   code = host.post_json<Invitation>("/cities/{id}/invitation", `{}`).code
-  for friend in mayors[1..] {
-    _ = friend.post_json<Seated>("/cities/{id}/mayors", json.encode(NewMayor {
-      code,
-      borough_name: "Hill",
-    }))
-  }
+  body = json.encode(NewMayor { code, borough_name: "Hill" })
+  for friend in mayors[1..] { _ = friend.post_json<Seated>("/cities/{id}/mayors", body) }
+  id
+}
 
-  boroughs = host.get_json<City>("/cities/{id}").boroughs
+// Each mayor builds the plan as their taxes come in. Returns the full city.
+fn fill_city(mayors: [web.Client], id: Str) -> City {
+  host = mayors[0]
+  boroughs = look_at(host, id).boroughs
   agree_to_every_bridge(mayors, id, boroughs)
   put(host, id, "newcomers", `{"per_night":5000}`)
   set_taxes(mayors, id, 15)
@@ -191,56 +196,83 @@ fn main() {
   full = pass_night(host, id)
   if built.any(lots => lots < 64) or full.population != 6 * 184 { panic("the city didn't fill up") }
   _ = host.get("/cities/{id}/map.svg")
+  full
+}
 
-  // The city is really on the disk.
+// The city is really on the disk.
+fn kill_and_restart(edit server: exec.Child, host: web.Client, id: Str, city: City) {
   _ = exec.stop(server, :kill, 0s)
   server = start()
-  if host.get_json<City>("/cities/{id}") != full { panic("the city is lost") }
+  if look_at(host, id) != city { panic("the city is lost") }
+}
 
-  // This is the most work for a night, since every household searches before it leaves.
+// This is the most work for a night, since every household searches before it leaves.
+fn drive_everyone_out(mayors: [web.Client], id: Str) {
   set_taxes(mayors, id, 100)
-  _ = pass_night(host, id)  // The most patient last one night.
-  if pass_night(host, id).population != 0 { panic("someone put up with a tax of 100%") }
+  _ = pass_night(mayors[0], id)  // The most patient last one night.
+  if pass_night(mayors[0], id).population != 0 { panic("someone put up with a tax of 100%") }
+}
 
-  // Those taxes pay for the most lines that a city can have, and it fills up again.
+// Those taxes pay for the most lines that a city can have, and it fills up again.
+fn refill_with_metro(mayors: [web.Client], id: Str) {
+  host = mayors[0]
+  boroughs = look_at(host, id).boroughs
   for side, mayor in mayors { build_metro(mayor, id, boroughs[side].from) }
   set_taxes(mayors, id, 0)
   for _ in 0..2 { _ = pass_night(host, id) }
-  with_metro = pass_night(host, id)
-  if with_metro.lines.count(it => it.status == "open") != 6 * 8
-      or with_metro.population != 6 * 160 {
+  city = pass_night(host, id)
+  if city.lines.count(it => it.status == "open") != 6 * 8 or city.population != 6 * 160 {
     panic("the city with a metro didn't fill up")
   }
+}
 
-  // With every lot closed, every household searches, and none has anywhere to go.
-  close_homes(mayors, id, with_metro, _ => true)
-  if pass_night(host, id).tenants_of_closed_lots() != 6 * 160 {
+// Every household searches, and none has anywhere to go.
+fn close_every_home(mayors: [web.Client], id: Str) {
+  close_homes(mayors, id, _ => true)
+  if pass_night(mayors[0], id).tenants_of_closed_lots() != 6 * 160 {
     panic("a closure drove someone out")
   }
 
-  _ = host.get("/cities/{id}/map.svg")
+  _ = mayors[0].get("/cities/{id}/map.svg")
+}
 
-  // The city is emptied, and newcomers fill just its western homes. Those are then closed instead.
-  set_taxes(mayors, id, 100)
-  for _ in 0..2 { _ = pass_night(host, id) }
+// Newcomers fill just the empty city's western homes. Those are then closed instead.
+fn rehouse_the_west(mayors: [web.Client], id: Str) {
+  host = mayors[0]
   set_taxes(mayors, id, 0)
-  close_homes(mayors, id, with_metro, at => at.x >= 12)
+  close_homes(mayors, id, at => at.x >= 12)
   west = pass_night(host, id)
   if west.population == 0 or west.tenants_of_closed_lots() > 0 {
     panic("newcomers took the wrong lots")
   }
 
   put(host, id, "newcomers", `{"per_night":0}`)
-  close_homes(mayors, id, with_metro, at => at.x < 12)
+  close_homes(mayors, id, at => at.x < 12)
   rehoused = pass_night(host, id)
   if rehoused.population != west.population
       or rehoused.tenants_of_closed_lots() == west.population {
     panic("the tenants weren't rehoused")
   }
+}
 
-  // On Windows, :term is a kill.
+// On Windows, :term is a kill.
+fn stop_cleanly(server: exec.Child) {
   stopped = exec.stop(server, :term, 10s)
   if stopped is not :exited(0) and Process.system() is not :windows {
     panic("the server didn't stop cleanly")
   }
+}
+
+fn main() {
+  var server = start()
+  mayors = ["ann", "bo", "cy", "di", "ed", "flo"].map(name => sign_up(name))
+  id = found_city(mayors)
+  full = fill_city(mayors, id)
+  kill_and_restart(edit server, mayors[0], id, full)
+  drive_everyone_out(mayors, id)
+  refill_with_metro(mayors, id)
+  close_every_home(mayors, id)
+  drive_everyone_out(mayors, id)
+  rehouse_the_west(mayors, id)
+  stop_cleanly(server)
 }
