@@ -7,7 +7,7 @@
 //   and `State.rules` that nothing else changes a home.
 // - A household leaves the city, or moves house in its last look, when a free job would have done.
 //   `City.pass_night` claims that none does.
-// - A household's reason for leaving isn't true of its move. `Taste.reason_to_leave` claims that it
+// - A household's reason for leaving isn't true of its move. `reason_to_leave` claims that it
 //   is, and so do the two functions in residents.stet that record a move.
 // - Someone moves into a closed lot. `Town.admit` and `Town.move` need a free home, which it never
 //   has, and `City.pass_night` claims that nobody does. `State.rules` lets only its mayor close or

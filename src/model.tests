@@ -8,9 +8,10 @@ import ./city { City }
 import ./grid { BoroughId, Lot }
 import ./metro { Line }
 import ./outlook { Place }
+import ./reasons { Reason }
 import ./reports { Departures, LineCount, Report, Revenue, TrafficCount }
 import ./roads { Network, Road, Traffic, Trip }
-import ./scores { Reason, Taste }
+import ./scores { Taste }
 import ./town { Household }
 import ./zones { Zone }
 

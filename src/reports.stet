@@ -5,8 +5,8 @@ import ./residents
 import ./grid { BoroughId, Point }
 import ./metro { Service }
 import ./night { Night }
+import ./reasons { Reason }
 import ./roads { Road }
-import ./scores { Reason }
 import ./town { Town }
 
 // Every borough gets this each night, so one that has spent everything can start again.

@@ -2,7 +2,8 @@
 import ./grid { Lot }
 import ./market { Market }
 import ./outlook { Outlook, Place }
-import ./scores { Reason, Taste, elsewhere }
+import ./reasons { Reason, reason_to_leave }
+import ./scores { Taste, elsewhere }
 import ./town { Household, Town, has_same_homes }
 
 // Households don't change home or job for fewer points than this, or they'd chase every shift in
@@ -248,7 +249,7 @@ pub fn move_unhappy(edit town: Town, outlook: Outlook, market: Market, night: Si
       reason = if is_closed {
         Reason.home_closed
       } else {
-        taste.reason_to_leave(outlook.conditions(place), outlook.conditions(to))
+        reason_to_leave(taste, outlook.conditions(place), outlook.conditions(to))
       }
 
       moves.push(Move { from: place.home, to: to.home, reason })
@@ -360,7 +361,7 @@ pub fn lose_the_fed_up(edit town: Town, outlook: Outlook) -> List<Move> {
     Household { taste, place, .. } = household
     if is_fed_up(household, outlook) {
       town.move_away(at, outlook)
-      reason = taste.reason_to_leave(outlook.conditions(place), elsewhere)
+      reason = reason_to_leave(taste, outlook.conditions(place), elsewhere)
       moves.push(Move { from: place.home, to: none, reason })
     } else {
       town.set_grievance(at, max(household.grievance + shortfall(household, outlook), 0))
