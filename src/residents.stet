@@ -1,4 +1,7 @@
-// What households decide each night. They take turns in order of arrival.
+// What households decide each night. They take turns in order of arrival. The steps are those of
+// README.md.
+part residents_spec
+
 import ./grid { Lot }
 import ./market { Market }
 import ./outlook { Outlook, Place }
@@ -14,8 +17,29 @@ const worthwhile_gain = 10
 // place that it scores higher.
 const rehousing_gain = 1
 
+// ## How a household feels
+
 // A household is unhappy unless its place beats living elsewhere by this many points.
 const contentment = 40
+
+pub fn is_unhappy(household: Household, outlook: Outlook) -> Bool {
+  outlook.score(household.taste, household.place) < household.taste.score(elsewhere) + contentment
+}
+
+// How many points more the household would score elsewhere.
+fn shortfall(household: Household, outlook: Outlook) -> Int {
+  household.taste.score(elsewhere) - outlook.score(household.taste, household.place)
+}
+
+// The grievance that a household puts up with. It varies, so that a jam clears when the first few
+// leave, before it has driven everyone out.
+fn patience(household: Household) -> Int { 50 + 25 * (household.id % 10) }
+
+// Whether the household is about to leave the city.
+fn is_fed_up(household: Household, outlook: Outlook) -> Bool {
+  tonight = shortfall(household, outlook)
+  tonight > 0 and household.grievance + tonight > patience(household)
+}
 
 // A household looks for something better on one night in this many. If all of them looked at once,
 // they'd all flee the same jam, make another, and flee back the next night.
@@ -24,6 +48,8 @@ const nights_between_searches = 5
 fn is_searching(household: Household, night: Size) -> Bool {
   (household.id + night) % nights_between_searches == 0
 }
+
+// ## Step 1: jobs
 
 // The jobless look for work every night. Afterward everyone who has a job can reach it.
 pub fn match_jobs(edit town: Town, outlook: Outlook, night: Size) {
@@ -64,125 +90,10 @@ pub fn match_jobs(edit town: Town, outlook: Outlook, night: Size) {
   }
 }
 
-// The town that `match_jobs` leaves, for claims to speak of.
-pub fn with_jobs_matched(town: Town, outlook: Outlook, night: Size) -> Town {
-  var matched = copy town
-  match_jobs(edit matched, outlook, night)
-  matched
-}
-
-// Whether it's the same household, in the same place or in one that it scores higher.
-pub spec fn stayed_or_gained(was: Household, now: Household, outlook: Outlook) -> Bool {
-  now.id == was.id
-    and now.taste == was.taste
-    and (now.place == was.place
-      or outlook.score(was.taste, now.place) > outlook.score(was.taste, was.place))
-}
-
-// The rule on moves. Each household has stayed, moved to a place that it scores higher, or left for
-// an elsewhere that it scores higher. Anyone else is a newcomer, who prefers the city to elsewhere.
-pub spec fn all_chose_freely(
-  before: [Household],
-  after: [Household],
-  outlook: Outlook,
-  first_new_id: Int,
-) -> Bool {
-  nobody_is_driven_out = every was in before {
-    was.taste.score(elsewhere) > outlook.score(was.taste, was.place)
-      or any now in after { stayed_or_gained(was, now, outlook) }
-  }
-
-  nobody_is_worse_off = every now in after {
-    is_willing_newcomer(now, outlook, first_new_id)
-      or any was in before { stayed_or_gained(was, now, outlook) }
-  }
-
-  nobody_is_driven_out and nobody_is_worse_off
-}
-
-pub spec fn is_willing_newcomer(household: Household, outlook: Outlook, first_id: Int) -> Bool {
-  household.id >= first_id
-    and outlook.score(household.taste, household.place) > household.taste.score(elsewhere)
-}
-
-// The rule on last looks. A household that had a job offer at its turn is still in the city, and
-// hasn't moved house for nothing. `turned` is the households after their turns, before any leave.
-pub spec fn missed_no_job(
-  before: Town,
-  turned: [Household],
-  after: [Household],
-  outlook: Outlook,
-) -> Bool {
-  turned.size == before.households.size and every turn, was in before.households {
-    every job: Lot {
-      if had_job_offer(before, turned, turn, job, outlook) {
-        any now in after {
-          now.id == was.id and did_as_well(was, now.place, job, outlook)
-        }
-      }
-    }
-  }
-}
-
-// Whether the job was free at the household's turn, within reach of its home, and worth taking. If
-// the household moved house, every such job counts, whatever it would have gained. This doesn't use
-// `worthwhile_gain`, so that raising that breaks the rule.
-pub spec fn had_job_offer(
-  before: Town,
-  turned: [Household],
-  turn: Int,
-  job: Lot,
-  outlook: Outlook,
-) -> Bool {
-  was = before.households[turn]
-  workers = (turned[..turn] + before.households[turn..]).count(it => it.place.job == job)
-  score = outlook.score(was.taste, Place { ..was.place, job })
-  is_worth_taking =
-    score >= outlook.score(was.taste, was.place) + 10 and score >= was.taste.score(elsewhere)
-  job < before.zones.size
-    and workers < before.zones[job].jobs
-    and outlook.can_commute(was.place.home, job)
-    and (is_worth_taking or turned[turn].place.home != was.place.home)
-}
-
-// A household that was about to leave has to do as well as it would at home with this job, and
-// better if it moves house. Others don't weigh the job.
-pub spec fn did_as_well(was: Household, chosen: Place, job: Lot, outlook: Outlook) -> Bool {
-  staying = outlook.score(was.taste, Place { ..was.place, job })
-  score = outlook.score(was.taste, chosen)
-  not is_fed_up(was, outlook)
-    or score > staying
-    or (score == staying and chosen.home == was.place.home)
-}
-
-// Whether any job offer that the household had at its turn has been enough to keep it.
-pub spec fn used_its_turn(before: Town, turned: [Household], turn: Int, outlook: Outlook) -> Bool {
-  every job: Lot {
-    if had_job_offer(before, turned, turn, job, outlook) {
-      not is_fed_up(turned[turn], outlook)
-        and did_as_well(before.households[turn], turned[turn].place, job, outlook)
-    }
-  }
-}
+// ## Step 3: each household has a turn
 
 // `to` is none for a household that has left the city.
 pub data Move { from: Lot, to: Lot?, reason: Reason }
-
-// Whether the move is this household's, and its reason is true of where the household went.
-spec fn Move.is_true_of(self, was: Household, to: Place?, town: Town, outlook: Outlook) -> Bool {
-  there = if to is some(place) { outlook.conditions(place) } else { elsewhere }
-  @from == was.place.home
-    and @to == to?.home
-    and if @reason == :home_closed {
-      town.closed.has(@from)
-    } else {
-      @reason.is_true_of(outlook.conditions(was.place), there)
-    }
-}
-
-pub fn is_unhappy(household: Household, outlook: Outlook) -> Bool {
-  outlook.score(household.taste, household.place) < household.taste.score(elsewhere) + contentment
-}
 
 // Moves unhappy households to the best free home, if that's clearly better than their own and no
 // worse than elsewhere. Those on closed lots look every night, happy or not, for any better home.
@@ -304,30 +215,7 @@ fn best_choice(household: Household, town: Town, outlook: Outlook, market: Marke
   if is_worth_it(household, staying, worthwhile_gain, outlook) { staying } else { none }
 }
 
-// The town that `move_unhappy` leaves, for claims to speak of.
-pub fn with_unhappy_moved(town: Town, outlook: Outlook, night: Size) -> Town {
-  var moved = copy town
-  _ = move_unhappy(edit moved, outlook, Market(town, outlook), night)
-  moved
-}
-
-// The grievance that a household puts up with. It varies, so that a jam clears when the first few
-// leave, before it has driven everyone out.
-fn patience(household: Household) -> Int { 50 + 25 * (household.id % 10) }
-
-// How many points more the household would score elsewhere.
-fn shortfall(household: Household, outlook: Outlook) -> Int {
-  household.taste.score(elsewhere) - outlook.score(household.taste, household.place)
-}
-
-fn is_fed_up(household: Household, outlook: Outlook) -> Bool {
-  tonight = shortfall(household, outlook)
-  tonight > 0 and household.grievance + tonight > patience(household)
-}
-
-pub spec fn is_unmoved(was: Household, now: Household) -> Bool {
-  now.id == was.id and now.taste == was.taste and now.place == was.place
-}
+// ## The end of step 3: the fed up leave
 
 // Each night adds its shortfall to a grievance, and a good night takes some off. So a mayor can't
 // wipe out a crushing tax with one mild night.
@@ -370,6 +258,8 @@ pub fn lose_the_fed_up(edit town: Town, outlook: Outlook) -> List<Move> {
 
   moves
 }
+
+// ## Step 4: newcomers
 
 // Lets `count` households look at the city, with ids from `first_id`. Each stays if the best free
 // home and job beat living elsewhere. Returns the homes that they took.
