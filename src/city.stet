@@ -415,7 +415,7 @@ pub fn City.pass_night(edit self) -> List<Report> {
       @nights,
     )
     seen = (old self).outlook_in(@traffic, @crowded_lines)
-    turned = residents.with_unhappy_moved(matched, seen, @nights)
+    turned = residents.with_turns_taken(matched, seen, @nights)
     residents.missed_no_job(matched, turned.households, @town.households, seen)
   }
 

@@ -13,7 +13,7 @@
 //   has, and `City.pass_night` claims that nobody does. `State.rules` lets only its mayor close or
 //   reopen it.
 // - Closures change a city that has none. city.tests compares such games with the model, and
-//   `residents.move_unhappy` claims that only the unhappy move from an open lot, for 10 points.
+//   `residents.take_turns` claims that only the unhappy move from an open lot, for 10 points.
 // - The populations don't add up. They're counted from one list of households, and
 //   `views.city_view` and `City.pass_night` claim that they do.
 // - A car crosses a border without consent. `commutes.drive` only takes an unbroken way, and

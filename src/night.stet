@@ -62,7 +62,7 @@ pub fn run(
   lines = metro.dependable_lines(policies.services, metro.crowded_lines(services))
   outlook = Outlook(town.zones, policies.tax_percents, network, traffic, lines)
   market = Market(town, outlook)
-  var moves = residents.move_unhappy(edit town, outlook, market, number)
+  var moves = residents.take_turns(edit town, outlook, market, number)
   moves.append(residents.lose_the_fed_up(edit town, outlook))
   newcomers_homes =
     residents.welcome_newcomers(edit town, outlook, market, next_household_id, policies.newcomers)

@@ -13,10 +13,6 @@ import ./town { Household, Town, has_same_homes }
 // the traffic.
 const worthwhile_gain = 10
 
-// This is enough to move out of a closed lot. It isn't 0, since a household only ever moves to a
-// place that it scores higher.
-const rehousing_gain = 1
-
 // ## How a household feels
 
 // A household is unhappy unless its place beats living elsewhere by this many points.
@@ -95,11 +91,25 @@ pub fn match_jobs(edit town: Town, outlook: Outlook, night: Size) {
 // `to` is none for a household that has left the city.
 pub data Move { from: Lot, to: Lot?, reason: Reason }
 
-// Moves unhappy households to the best free home, if that's clearly better than their own and no
-// worse than elsewhere. Those on closed lots look every night, happy or not, for any better home.
-// One that's about to leave the city always has a last look, in which it may change just its job
-// instead. That isn't a move, so it's left out of the result.
-pub fn move_unhappy(edit town: Town, outlook: Outlook, market: Market, night: Size) -> List<Move> {
+// Why a household looks for another home. `least_gain` is how many points better that has to be,
+// and is never 0, since a household only moves to a place that it scores higher. With no `reason`,
+// it names whatever the move improves most.
+table Motive  | least_gain: Int | reason: Reason? {
+  unhappy     | worthwhile_gain | none
+  home_closed | 1               | :home_closed
+}
+
+// Returns none if the household isn't looking tonight. A closed lot's tenants always are, happy or
+// not, and so is anyone who's about to leave the city.
+fn motive_to_look(household: Household, town: Town, outlook: Outlook, night: Size) -> Motive? {
+  if town.closed.has(household.place.home) { return :home_closed }
+  if not is_unhappy(household, outlook) { return none }
+  if is_searching(household, night) or is_fed_up(household, outlook) { :unhappy } else { none }
+}
+
+// Each household that's looking takes its best choice. Changing just a job isn't a move, so it's
+// left out of the result.
+pub fn take_turns(edit town: Town, outlook: Outlook, market: Market, night: Size) -> List<Move> {
   proved require market.is_complete(town.zones, outlook)
   claim town.households.size == (old town).households.size
   claim every at in 0..town.households.size {
@@ -148,21 +158,15 @@ pub fn move_unhappy(edit town: Town, outlook: Outlook, market: Market, night: Si
     prove town.households == town.households[..at] + (old town).households[at..]
     household = town.households[at]
     Household { taste, place, .. } = household
-    is_closed = town.closed.has(place.home)
-    if not is_closed and not wants_to_move(household, outlook, night) { continue }
-
-    to = best_choice(household, town, outlook, market) else continue
+    motive = motive_to_look(household, town, outlook, night) else continue
+    to = best_choice(household, motive, town, outlook, market) else continue
     spec earlier = town.households
     if to.home == place.home {
       town.set_job(at, to.job)
     } else {
       town.move(at, to, outlook)
-      reason = if is_closed {
-        Reason.home_closed
-      } else {
-        reason_to_leave(taste, outlook.conditions(place), outlook.conditions(to))
-      }
-
+      reason =
+        motive.reason else reason_to_leave(taste, outlook.conditions(place), outlook.conditions(to))
       moves.push(Move { from: place.home, to: to.home, reason })
       prove moves[moves.size - 1].is_true_of(household, to, old town, outlook)
     }
@@ -174,20 +178,14 @@ pub fn move_unhappy(edit town: Town, outlook: Outlook, market: Market, night: Si
   moves
 }
 
-fn wants_to_move(household: Household, outlook: Outlook, night: Size) -> Bool {
-  is_unhappy(household, outlook)
-    and (is_searching(household, night) or is_fed_up(household, outlook))
-}
-
-fn is_worth_it(household: Household, to: Place, least_gain: Int, outlook: Outlook) -> Bool {
-  Household { taste, place, .. } = household
-  outlook.score(taste, to) >= max(outlook.score(taste, place) + least_gain, taste.score(elsewhere))
-}
-
-// Returns the place that a household takes at its turn, if any is worth it. One that's about to
-// leave also weighs staying in its home with another job, and that wins a tie, even on a closed
-// lot.
-fn best_choice(household: Household, town: Town, outlook: Outlook, market: Market) -> Place? {
+// Returns the place that a household takes at its turn, if any is worth it.
+fn best_choice(
+  household: Household,
+  motive: Motive,
+  town: Town,
+  outlook: Outlook,
+  market: Market,
+) -> Place? {
   proved require market.is_complete(town.zones, outlook)
   proved require household.place.home < town.zones.size
     and town.zones[household.place.home].dwellings > 0
@@ -201,18 +199,47 @@ fn best_choice(household: Household, town: Town, outlook: Outlook, market: Marke
     }
   }
 
-  Household { taste, place, .. } = household
-  least_gain = if town.closed.has(place.home) { rehousing_gain } else { worthwhile_gain }
-  var moving = market.best_place(town, taste, place)
-  if moving is some(to) and not is_worth_it(household, to, least_gain, outlook) { moving = none }
-  if not is_fed_up(household, outlook) { return moving }
+  moving = better_home(household, motive, town, outlook, market)
+  if is_fed_up(household, outlook) {
+    last_look(household, moving, town, outlook, market)
+  } else {
+    moving
+  }
+}
 
+// Returns the best free home and job, if they're worth moving for.
+fn better_home(
+  household: Household,
+  motive: Motive,
+  town: Town,
+  outlook: Outlook,
+  market: Market,
+) -> Place? {
+  best = try market.best_place(town, household.taste, household.place)
+  if is_worth_it(household, best, motive.least_gain, outlook) { best } else { none }
+}
+
+// A household that's about to leave also weighs staying in its home with another job. That wins a
+// tie with `moving`, and if there's no move to replace, it has to be worth it by itself.
+fn last_look(
+  household: Household,
+  moving: Place?,
+  town: Town,
+  outlook: Outlook,
+  market: Market,
+) -> Place? {
+  Household { taste, place, .. } = household
   staying = Place { ..place, job: market.best_job(town, taste, place) }
   if moving is some(to) {
     return if outlook.score(taste, to) > outlook.score(taste, staying) { to } else { staying }
   }
 
   if is_worth_it(household, staying, worthwhile_gain, outlook) { staying } else { none }
+}
+
+fn is_worth_it(household: Household, to: Place, least_gain: Int, outlook: Outlook) -> Bool {
+  Household { taste, place, .. } = household
+  outlook.score(taste, to) >= max(outlook.score(taste, place) + least_gain, taste.score(elsewhere))
 }
 
 // ## The end of step 3: the fed up leave

@@ -87,7 +87,7 @@ test "only an unhappy household moves, and only to somewhere clearly better" {
   )
   var town = town_with_one_household()
   outlook = clear_outlook(town.zones, taxes)
-  moves = move_unhappy(edit town, outlook, Market(town, outlook), 5)
+  moves = take_turns(edit town, outlook, Market(town, outlook), 5)
   if does_move {
     expect moves == [Move { from: at(0, 0), to: at(8, 0), reason: :high_tax }]
     expect town.households[0].place == Place { home: at(8, 0), job: at(10, 0) }
@@ -100,7 +100,7 @@ test "an unhappy household waits for its turn to search, unless it's about to le
   (tax_percent, moves) = each((25, 0), (40, 1))
   var town = town_with_one_household()
   outlook = clear_outlook(town.zones, [tax_percent, 10])
-  expect move_unhappy(edit town, outlook, Market(town, outlook), each(1..5)).size == moves
+  expect take_turns(edit town, outlook, Market(town, outlook), each(1..5)).size == moves
 }
 
 test "an unhappy household takes a better home, even if its own lot has room" {
@@ -109,7 +109,7 @@ test "an unhappy household takes a better home, even if its own lot has room" {
   var town = town_of(["HH..F", "#####", "S"])
   town.admit(Household { id: 0, taste: :thrifty, place: Place { home: at(1, 0), job: at(0, 2) } })
   outlook = outlook_at(town, 22)
-  expect move_unhappy(edit town, outlook, Market(town, outlook), 5).size == 1
+  expect take_turns(edit town, outlook, Market(town, outlook), 5).size == 1
   expect town.households[0].place == Place { home: at(0, 0), job: at(4, 0) }
 }
 
@@ -142,8 +142,8 @@ fn bridged_outlook(town: Town, tax_percents: [Int]) -> Outlook {
 }
 
 // Runs step 3 of a night, and returns its moves, including those out of the city.
-fn take_turns(edit town: Town, outlook: Outlook, night: Size) -> List<Move> {
-  moves = move_unhappy(edit town, outlook, Market(town, outlook), night)
+fn run_step_3(edit town: Town, outlook: Outlook, night: Size) -> List<Move> {
+  moves = take_turns(edit town, outlook, Market(town, outlook), night)
   moves + lose_the_fed_up(edit town, outlook)
 }
 
@@ -157,7 +157,7 @@ test "a last look takes a job in any borough, on the same terms as a move" {
   )
   var town = town_of(["S####H###S"])
   town.admit(at_wits_end(0, at(5, 0), at(0, 0)))
-  moves = take_turns(edit town, bridged_outlook(town, taxes), each(1..=5))
+  moves = run_step_3(edit town, bridged_outlook(town, taxes), each(1..=5))
   if stays {
     expect moves == [] and town.households[0].place == Place { home: at(5, 0), job: at(9, 0) }
   } else {
@@ -173,7 +173,7 @@ test "a last look breaks a tie between jobs as step 1 does, and the grievance go
   expect with_jobs_matched(town, outlook, 1).households[0].place.job == first
 
   // It scores 138 there, so 68 points come off.
-  expect take_turns(edit town, outlook, 1) == []
+  expect run_step_3(edit town, outlook, 1) == []
   expect town.households[0].place.job == first and town.households[0].grievance == 207
 }
 
@@ -192,7 +192,7 @@ test "a job that's given up in a last look is free for later households, and for
 
   // The first household's turn came too soon.
   outlook = outlook_at(town, 21)
-  expect take_turns(edit town, outlook, 1) == [Move { from: at(0, 0), to: none, reason: :no_job }]
+  expect run_step_3(edit town, outlook, 1) == [Move { from: at(0, 0), to: none, reason: :no_job }]
   expect town.households.map(it => it.place.job)
     == List<Lot?>.filled(8, at(6, 3)) + [some(at(2, 0))]
   expect welcome(edit town, 30, 21) == 7 and town.workers[at(2, 0)] == 8
@@ -212,7 +212,7 @@ test "a closed lot's tenant takes any better home on any night, unless elsewhere
   town.set_closed(at(0, 0), true)
   before = copy town
   outlook = clear_outlook(town.zones, taxes)
-  moves = move_unhappy(edit town, outlook, Market(town, outlook), each(1..=5))
+  moves = take_turns(edit town, outlook, Market(town, outlook), each(1..=5))
   if does_move {
     expect moves == [Move { from: at(0, 0), to: at(8, 0), reason: :home_closed }]
     expect town.households[0].place == Place { home: at(8, 0), job: at(10, 0) }
@@ -233,14 +233,14 @@ test "one point is enough to move out of a closed lot" {
   outlook = bridged_outlook(town, [10, 11])
   (before, after) = (town.households[0].place, Place { home: at(9, 0), job: at(7, 1) })
   expect outlook.score(:thrifty, after) == outlook.score(:thrifty, before) + 1
-  expect take_turns(edit town, outlook, 1).size == 1 and town.households[0].place == after
+  expect run_step_3(edit town, outlook, 1).size == 1 and town.households[0].place == after
 }
 
 test "a closed lot's tenant who leaves the city has the usual reason" {
   var town = town_of(["H#S"])
   town.admit(at_wits_end(0, at(0, 0), at(2, 0)))
   town.set_closed(at(0, 0), true)
-  expect take_turns(edit town, outlook_at(town, 30), 1)
+  expect run_step_3(edit town, outlook_at(town, 30), 1)
     == [Move { from: at(0, 0), to: none, reason: :high_tax }]
 }
 
@@ -256,6 +256,6 @@ test "a last look from a closed lot only moves house if that beats staying with 
   var town = town_of([top_row, "#######", bottom_row])
   town.admit(at_wits_end(0, at(1, 0), at(0, 2)))
   town.set_closed(at(1, 0), true)
-  _ = take_turns(edit town, outlook_at(town, 22), each(1..=5))
+  _ = run_step_3(edit town, outlook_at(town, 22), each(1..=5))
   expect town.households.first()?.place == chosen
 }

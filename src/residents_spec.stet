@@ -10,11 +10,11 @@ pub fn with_jobs_matched(town: Town, outlook: Outlook, night: Size) -> Town {
   matched
 }
 
-// The town that `move_unhappy` leaves, for claims to speak of.
-pub fn with_unhappy_moved(town: Town, outlook: Outlook, night: Size) -> Town {
-  var moved = copy town
-  _ = move_unhappy(edit moved, outlook, Market(town, outlook), night)
-  moved
+// The town that `take_turns` leaves, for claims to speak of.
+pub fn with_turns_taken(town: Town, outlook: Outlook, night: Size) -> Town {
+  var turned = copy town
+  _ = take_turns(edit turned, outlook, Market(town, outlook), night)
+  turned
 }
 
 // ## Moves
