@@ -8,11 +8,21 @@ pub fn City.set_consent(edit self, borough: BoroughId, crossing: Crossing, is_gi
   if is_given { consents.push_unique(crossing) } else { consents.retain(it => it != crossing) }
 }
 
+// Whether each end is a street, in a borough that consents to the bridge.
+pub spec fn City.is_bridge_open(self, bridge: Crossing) -> Bool {
+  @is_ready_at(bridge.low, bridge) and @is_ready_at(bridge.high, bridge)
+}
+
+spec fn City.is_ready_at(self, end: Lot, bridge: Crossing) -> Bool {
+  end < @town.zones.size
+    and @town.zones[end] == :street
+    and @boroughs[grid.borough_of(end)].consents.has(bridge)
+}
+
 pub type BridgeStatus = needs_consent | needs_streets | open
 
 pub fn City.bridge_status(self, crossing: Crossing) -> BridgeStatus {
-  claim (result == :open)
-    == (@is_ready_at(crossing.low, crossing) and @is_ready_at(crossing.high, crossing))
+  claim (result == :open) == @is_bridge_open(crossing)
 
   ends = [crossing.low, crossing.high]
   if not ends.all(lot => @boroughs[grid.borough_of(lot)].consents.has(crossing)) {
@@ -31,18 +41,8 @@ pub fn City.proposed_bridges(self) -> List<Crossing> {
   Set.of(@boroughs.flat_map(borough => borough.consents)).keys()
 }
 
-// Whether this end of a bridge is a street, in a borough that consents to the bridge.
-pub spec fn City.is_ready_at(self, end: Lot, bridge: Crossing) -> Bool {
-  end < @town.zones.size
-    and @town.zones[end] == :street
-    and @boroughs[grid.borough_of(end)].consents.has(bridge)
-}
-
 pub fn City.open_bridges(self) -> List<Crossing> {
-  claim every crossing: Crossing {
-    result.has(crossing)
-      == (@is_ready_at(crossing.low, crossing) and @is_ready_at(crossing.high, crossing))
-  }
+  claim every crossing: Crossing { result.has(crossing) == @is_bridge_open(crossing) }
 
   @proposed_bridges().filter(crossing => @bridge_status(crossing) == :open)
 }

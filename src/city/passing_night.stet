@@ -12,9 +12,10 @@ fn City.policies(self) -> Policies {
 }
 
 // Only `outlook_in` uses this. Its claim checks the two functions that it shares with a night.
-fn City.dependable_lines(self, crowded: [Line]) -> List<Line> {
+fn City.lines_in_outlook(self, crowded: [Line]) -> List<Line> {
   claim every line: Line {
-    result.has(line) == (@is_open(line) and @seats_paid_for(line) > 0 and not crowded.has(line))
+    result.has(line)
+      == (@is_line_open(line) and @seats_paid_for(line) > 0 and not crowded.has(line))
   }
 
   metro.dependable_lines(@services(), crowded)
@@ -24,7 +25,7 @@ fn City.dependable_lines(self, crowded: [Line]) -> List<Line> {
 // so keep it apart from `policies`, which it checks.
 pub fn City.outlook_in(self, traffic: Traffic, crowded: [Line]) -> Outlook {
   tax_percents = @boroughs.map(borough => Int(borough.tax_percent))
-  lines = @dependable_lines(crowded)
+  lines = @lines_in_outlook(crowded)
   Outlook(@town.zones, tax_percents, Network(@town.zones, @open_bridges()), traffic, lines)
 }
 
@@ -71,9 +72,7 @@ pub fn City.pass_night(edit self) -> List<Report> {
 
   // No car is on a bridge unless both of its boroughs had agreed to it.
   claim every road, _ in @traffic {
-    if road is :bridge(bridge) {
-      (old self).is_ready_at(bridge.low, bridge) and (old self).is_ready_at(bridge.high, bridge)
-    }
+    if road is :bridge(bridge) { (old self).is_bridge_open(bridge) }
   }
 
   // Only open lines carry anyone, and no more than their paid trains have seats.

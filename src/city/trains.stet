@@ -34,7 +34,7 @@ pub fn City.set_order(edit self, borough: BoroughId, line: Line, trains: Trains)
 }
 
 // Whether each end is a station, in a borough that has ordered trains on the line.
-pub spec fn City.is_open(self, line: Line) -> Bool {
+pub spec fn City.is_line_open(self, line: Line) -> Bool {
   line.high < @town.zones.size and every end in [line.low, line.high] {
     @town.zones[end] == :station and @boroughs[grid.borough_of(end)].trains_on(line) > 0
   }
@@ -43,7 +43,7 @@ pub spec fn City.is_open(self, line: Line) -> Bool {
 pub type LineStatus = needs_consent | needs_stations | open
 
 pub fn City.line_status(self, line: Line) -> LineStatus {
-  claim (result == :open) == @is_open(line)
+  claim (result == :open) == @is_line_open(line)
 
   ends = [line.low, line.high]
   if not ends.all(lot => @boroughs[grid.borough_of(lot)].trains_on(line) > 0) {
@@ -66,7 +66,7 @@ pub fn City.ordered_lines(self) -> List<Line> {
 
 pub fn City.open_lines(self) -> List<Line> {
   claim result.all_distinct(line => line)
-  claim every line: Line { result.has(line) == @is_open(line) }
+  claim every line: Line { result.has(line) == @is_line_open(line) }
 
   @ordered_lines().filter(line => @line_status(line) == :open)
 }
@@ -96,11 +96,11 @@ fn City.seats_on(self, line: Line) -> Size {
 // Returns each open line with tonight's seats.
 fn City.services(self) -> List<Service> {
   claim every service in result {
-    @is_open(service.line) and service.seats == @seats_paid_for(service.line)
+    @is_line_open(service.line) and service.seats == @seats_paid_for(service.line)
   }
 
   claim every line: Line {
-    if @is_open(line) {
+    if @is_line_open(line) {
       any service in result { service.line == line }
     }
   }
@@ -113,7 +113,7 @@ fn City.services(self) -> List<Service> {
 
 // These two have their own numbers, so that changing a train's price or seats breaks the claims.
 pub spec fn City.owed_by(self, borough: Borough) -> Int {
-  100 * borough.orders.filter(order => @is_open(order.line)).sum(order => order.trains)
+  100 * borough.orders.filter(order => @is_line_open(order.line)).sum(order => order.trains)
 }
 
 pub spec fn City.seats_paid_for(self, line: Line) -> Int {
