@@ -21,20 +21,25 @@ pub fn City.has_invitation_of(self, other: City) -> Bool { @invitation == other.
 
 pub fn City.accepts_code(self, code: Str) -> Bool { @invitation == sha256.sha256(code) }
 
+// README.md's limit. The claims don't use `grid.max_boroughs`, so that changing that breaks them.
+const boroughs_in_a_full_city = 6
+
 // Whether the city has all six boroughs, and every vacant one is in debt.
 pub spec fn City.has_only_debts_left(self) -> Bool {
-  @boroughs.size == 6
+  @boroughs.size == boroughs_in_a_full_city
     and every borough in @boroughs { borough.mayor is not none or borough.treasury < 0 }
 }
 
-// Returns the vacant borough that a new mayor is given. With none, they found the next one.
-fn City.borough_to_take_over(self, accepts_debt: Bool) -> Size? {
-  if not accepts_debt {
-    out_of_debt = @boroughs.find_where(borough => borough.mayor is none and borough.treasury >= 0)
-    if out_of_debt is not none or @boroughs.size < grid.max_boroughs { return out_of_debt }
+// Returns the first of a joiner's choices that exists, or none if the city is full.
+fn City.borough_for_joiner(self, accepts_debt: Bool) -> Size? {
+  vacant_without_debt = @boroughs.find_where(it => it.mayor is none and it.treasury >= 0)
+  next_new: Size? = if @boroughs.size < grid.max_boroughs { @boroughs.size } else { none }
+  any_vacant = @boroughs.find_where(it => it.mayor is none)
+  if accepts_debt {
+    any_vacant else next_new
+  } else {
+    vacant_without_debt else next_new else any_vacant
   }
-
-  @boroughs.find_where(borough => borough.mayor is none)
 }
 
 pub fn City.add_mayor(
@@ -59,19 +64,19 @@ pub fn City.add_mayor(
   // Nobody is turned away while there's a borough for them, even one in debt.
   claim fails
     == ((old @boroughs).any(it => it.mayor?.id == mayor.id)
-      or (old @boroughs).count(it => it.mayor is not none) == 6)
+      or (old @boroughs).count(it => it.mayor is not none) == boroughs_in_a_full_city)
 
   if @borough_of_mayor(mayor.id) is not none { fail Refusal.already_a_mayor }
-  if @borough_to_take_over(accepts_debt) is some(vacant) {
-    @boroughs[vacant].name = borough_name
-    @boroughs[vacant].mayor = mayor
-    return BoroughId(vacant)
+  id = @borough_for_joiner(accepts_debt) else fail Refusal.city_full
+  if id < @boroughs.size {
+    @boroughs[id].name = borough_name
+    @boroughs[id].mayor = mayor
+  } else {
+    @boroughs.push(Borough { name: borough_name, mayor })
+    @town.add_borough()
   }
 
-  id = BoroughId.of(@boroughs.size) else fail Refusal.city_full
-  @boroughs.push(Borough { name: borough_name, mayor })
-  @town.add_borough()
-  id
+  BoroughId(id)
 }
 
 // A host who resigns is followed by the mayor of the first borough that has one. Any resignation
