@@ -1,5 +1,5 @@
 // One game: a city, its boroughs and their mayors. What can happen to it is in city/.
-part city/bridges, city/passing_night, city/seating, city/trains, city/zoning
+part city/bridges, city/night_spec, city/passing_night, city/seating, city/trains, city/zoning
 
 import sha256
 import server/store
