@@ -9,4 +9,4 @@ limits src/main.stet
   // Otherwise a change could opt out of the proofs of `State.rules`.
   nobody may use saved_state.Tx.skip_proof
   // This asks for no password, so only call it through `members.delete_account`.
-  only src/accounts may use members.remove_account
+  only src/routes/accounts may use members.remove_account

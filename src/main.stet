@@ -42,10 +42,11 @@ import server/config
 import server/http
 import server/members
 import server/saved_state
-import ./accounts
-import ./cities
-import ./mayors
-import ./nights
+import ./routes/accounts
+import ./routes/boroughs
+import ./routes/cities
+import ./routes/mayors
+import ./routes/nights
 import ./state { database }
 
 // No session is so new that it can delete its account without the password.
@@ -55,6 +56,7 @@ fn add_routes(edit router: http.Router<Text>) {
   accounts.add_routes(edit router)
   cities.add_routes(edit router)
   mayors.add_routes(edit router)
+  boroughs.add_routes(edit router)
   nights.add_routes(edit router)
   router.health("/healthz", () => true)
 }

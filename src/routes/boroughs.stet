@@ -1,14 +1,14 @@
-// The routes by which a mayor governs their borough, and the host sets the pace.
+// The routes by which a mayor governs their borough.
 import json { Json }
 import server/http { Request, Response, SignedIn }
 import server/verbs { Verbs }
-import ./city { Newcomers, TaxPercent }
-import ./grid { Point }
-import ./metro { Trains }
-import ./refusals { Refusal }
-import ./views
-import ./state { database }
-import ./zones { Zone }
+import ../city { TaxPercent }
+import ../grid { Point }
+import ../metro { Trains }
+import ../refusals { Refusal }
+import ../views
+import ../state { database }
+import ../zones { Zone }
 
 pub fn add_routes(edit router: http.Router<Text>) {
   router.write("POST /cities/:city_id/zoning", zone)
@@ -16,7 +16,6 @@ pub fn add_routes(edit router: http.Router<Text>) {
   router.write("PUT /cities/:city_id/bridges", set_consent)
   router.write("PUT /cities/:city_id/lines", set_order)
   router.write("PUT /cities/:city_id/tax", set_tax)
-  router.write("PUT /cities/:city_id/newcomers", set_newcomers)
 }
 
 // `from` and `to` are opposite corners of a rectangle. Without `to`, it's one lot.
@@ -74,15 +73,6 @@ data Tax is Json { percent: TaxPercent }
 fn set_tax(caller: SignedIn<Text>, request: Request, city_id: Str, tax: Tax) -> Response {
   database.write(request, caller, (state, tx) => {
     state.as_mayor(tx, city_id, (city, borough) => city.set_tax(borough, tax.percent))
-    http.empty(204)
-  })
-}
-
-data Pace is Json { per_night: Newcomers }
-
-fn set_newcomers(caller: SignedIn<Text>, request: Request, city_id: Str, pace: Pace) -> Response {
-  database.write(request, caller, (state, tx) => {
-    state.as_host(tx, city_id, city => city.set_newcomers(pace.per_night))
     http.empty(204)
   })
 }

@@ -1,14 +1,17 @@
-// Runs each city's nights, and gives mayors their reports.
+// The routes for extra nights, the pace of newcomers and reports, and the job that runs midnights.
 import error
+import json { Json }
 import server/http { Created, Reply, Request, Response, SignedIn }
 import server/jobs
 import server/rate
 import server/verbs { Verbs }
-import ./replies { ReportList }
-import ./state { State, database, nights_of_reports }
+import ../city { Newcomers }
+import ../replies { ReportList }
+import ../state { State, database, nights_of_reports }
 
 pub fn add_routes(edit router: http.Router<Text>) {
   router.write("POST /cities/:city_id/nights", call_night)
+  router.write("PUT /cities/:city_id/newcomers", set_newcomers)
   router.read("GET /cities/:city_id/reports", list_reports)
   router.background(() => jobs.when_due(database, state => state.midnights(), State.pass_midnight))
 }
@@ -44,6 +47,15 @@ fn call_night(caller: SignedIn<Text>, request: Request, city_id: Str) -> Respons
 fn refuse_new_night(caller: SignedIn<Text>, request: Request) -> Response {
   database.write(request, caller, (_, _) => {
     fail error.new(429, "You can call 60 nights a minute.", code: "too_many_nights")
+  })
+}
+
+data Pace is Json { per_night: Newcomers }
+
+fn set_newcomers(caller: SignedIn<Text>, request: Request, city_id: Str, pace: Pace) -> Response {
+  database.write(request, caller, (state, tx) => {
+    state.as_host(tx, city_id, city => city.set_newcomers(pace.per_night))
+    http.empty(204)
   })
 }
 

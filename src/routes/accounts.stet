@@ -1,25 +1,25 @@
-// Signing up, logging in and leaving.
+// The routes for signing up, logging in and out, and deleting an account.
 import server/account
 import server/http { Anyone, NoLimit, Request, Response, SignedIn }
 import server/members
 import server/verbs { Verbs }
-import ./state { database, State }
+import ../state { database, State }
 
 pub fn add_routes(edit router: http.Router<Text>) {
   router.write("POST /logout", log_out)
 
   // These hash a password, so they get a longer time limit.
   router.with(members.slow, group => {
-    group.write("POST /join", join)
+    group.write("POST /join", sign_up)
     group.write("POST /login", log_in)
-    group.write("DELETE /me", leave)
+    group.write("DELETE /me", delete_account)
   })
 
   members.on_removed(edit router, database, State.remove_member)
 }
 
 // server/members limits these two itself.
-fn join(_: Anyone<NoLimit>, request: Request) -> Response {
+fn sign_up(_: Anyone<NoLimit>, request: Request) -> Response {
   members.sign_up_by_name(request, database)
 }
 
@@ -32,7 +32,7 @@ fn log_out(caller: SignedIn<Text>, request: Request) -> Response {
 }
 
 // This takes the member's password, however recently they logged in.
-fn leave(caller: SignedIn<Text>, request: Request) -> Response {
+fn delete_account(caller: SignedIn<Text>, request: Request) -> Response {
   password = account.password_if_sent(request)
   members.delete_account(request, caller, password, database, password_grace: 0s)
 }
