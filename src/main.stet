@@ -1,38 +1,33 @@
 // Boroughs of One City: a shared city game, served over HTTP. README.md has the game and its
 // routes.
 //
-// What must never happen, and what stops it. NOTES.md has these rules in a player's words.
-// - A home or a job is overfull. The claims on `Town` rule that out, in town.stet.
-// - A household moves to somewhere that it doesn't prefer. `City.pass_night` claims that none does,
-//   and `State.rules` that nothing else changes a home.
-// - A household leaves the city, or moves house in its last look, when a free job would have done.
-//   `City.pass_night` claims that none does.
-// - A household's reason for leaving isn't true of its move. `reason_to_leave` claims that it
-//   is, and so do the two functions in residents.stet that record a move.
-// - Someone moves into a closed lot. `Town.admit` and `Town.move` need a free home, which it never
-//   has, and `City.pass_night` claims that nobody does. `State.rules` lets only its mayor close or
-//   reopen it.
-// - Closures change a city that has none. city.tests compares such games with the model, and
-//   `residents.take_turns` claims that only the unhappy move from an open lot, for 10 points.
-// - The populations don't add up. They're counted from one list of households, and
-//   `views.city_view` and `City.pass_night` claim that they do.
-// - A car crosses a border without consent. `commutes.drive` only takes an unbroken way, and
-//   `City.pass_night` claims that both sides agreed to each bridge that has any traffic.
-// - A line carries more riders than it has seats, or carries anyone without both boroughs' orders.
-//   The claims on `metro.Service` limit its riders, and `City.pass_night` claims that each line is
-//   open and has just the seats that were paid for.
-// - A borough pays for trains that it didn't order, or can't afford. `City.pass_night` claims what
-//   each pays, and `State.rules` that only its mayor changes its orders.
-// - Someone governs a borough that isn't theirs, or does what's for the host. Every route is proved
-//   to keep `State.rules`, which refuses that.
-// - Someone who joins is handed a debt. `City.add_mayor` is the only way to seat them, and claims
-//   that it never does that while there's anywhere else, unless they accept it.
-// - Someone outside a city sees it, or a mayor sees another's reports. The tables are private to
-//   state.stet and its parts, and privacy.stet proves that replies.stet gives neither away.
-// - A night is lost or repeated. `State.pass_midnight` saves it and schedules the next in one
-//   change, and `State.rules` lets nothing else move a midnight.
-// - An account is deleted without its password. package.stet only lets accounts.stet delete one,
-//   and the claim below has `members.delete_account` ask every time.
+// What keeps each of the rules that must always hold, by its number in NOTES.md:
+// 1. No home or job is overfull. The claims on `Town` rule that out.
+// 2. A household only moves to a place that it scores higher. `City.pass_night` claims that of a
+//    night, and `residents.match_jobs` of new jobs. `State.rules` lets nothing else change a home.
+// 3. The populations add up. They're counted from one list of households, and `views.city_view` and
+//    `City.pass_night` claim that they do.
+// 4. A last look misses no job. `City.pass_night` claims that.
+// 5. Nobody moves into a closed lot. `Town.admit` and `Town.move` need a free home, which it never
+//    has, and `City.pass_night` claims that nobody does.
+// 6. A reason for leaving is true of the move. `reasons.reason_to_leave` claims that, and so do the
+//    two functions in residents.stet that record a move.
+// 7. Nobody crosses a border unless both sides agree. `commutes.drive` only takes an unbroken way,
+//    and `metro.Service` only takes riders between its ends' boroughs. `City.pass_night` claims
+//    that each bridge and line in use is open.
+// 8. No line has more riders than seats. `metro.Service` claims that, and `City.pass_night` that
+//    each has just the seats that were paid for.
+// 9. A borough only pays for its own trains, when it can. `City.pass_night` claims what each pays.
+// 10. Only its mayor governs a borough, and only the host sets the pace. Every route is proved to
+//     keep `State.rules`, which refuses anyone else.
+// 11. Nobody is handed a debt that they could avoid. `City.add_mayor` is the only way to seat a
+//     joiner, and claims that.
+// 12. A city is only seen by its mayors, and a report by its own. The tables are private to
+//     state.stet and its parts, and privacy.stet proves that replies.stet gives neither away.
+// 13. Every night happens once. `State.pass_midnight` saves it and schedules the next in one
+//     change, and `State.rules` lets nothing else move a midnight.
+// 14. Deleting an account takes its password. package.stet only lets routes/accounts.stet delete
+//     one, and the claim below has `members.delete_account` ask every time.
 
 import cores
 import settings
