@@ -1,8 +1,10 @@
 # Boroughs of One City
 
-A shared city game, served over HTTP. Each player zones one borough, and residents choose homes, jobs and congested roads across all of them.
+This is a city-building game for up to six friends, who play it by sending HTTP requests to one server. Each is the mayor of one borough, where they zone land, lay streets and set a tax. Every night, the city's households choose their homes, jobs and roads from all of the boroughs, so what one mayor does changes things for the others. Each mayor then gets a report of their revenue, their traffic and the reasons why people left.
 
 ## Run it
+
+Build the server and start it:
 
     stet build
     tmp/main
@@ -11,21 +13,63 @@ It listens on 127.0.0.1:8080 and keeps its data in data/. The settings `HOST`, `
 
 **The server is for friends, so don't offer it to strangers.** Anyone who can reach it may sign up, and only cities and extra nights are limited for each account. Every write waits while any city's night runs, so many accounts together can slow it for everyone.
 
-This founds a city, builds a street with homes and shops, and calls the first night:
+### A first game for two
+
+Run these commands in a second terminal, with a server that has no accounts yet. They need `curl` and `python3`. First Ann and Bo sign up, and Ann founds a city and invites Bo to it.
 
 ```sh
 api=http://127.0.0.1:8080
 field() { python3 -c "import json, sys; print(json.load(sys.stdin)['$1'])"; }
-token=$(curl -s $api/join --json '{"name": "ann", "password": "a long password"}' | field token)
-ann() { curl -s -H "Authorization: Bearer $token" "$@"; }
+ann_token=$(curl -s $api/join --json '{"name": "ann", "password": "a long password"}' | field token)
+bo_token=$(curl -s $api/join --json '{"name": "bo", "password": "another password"}' | field token)
+ann() { curl -s -w '\n' -H "Authorization: Bearer $ann_token" "$@"; }
+bo() { curl -s -w '\n' -H "Authorization: Bearer $bo_token" "$@"; }
 
 city=$api/cities/$(ann $api/cities --json '{"name": "Eastwick", "borough_name": "Docks"}' | field id)
-ann $city/zoning --json '{"zone": "street", "from": {"x": 0, "y": 1}, "to": {"x": 7, "y": 1}}'
-ann $city/zoning --json '{"zone": "homes", "from": {"x": 0, "y": 0}, "to": {"x": 3, "y": 0}}'
-ann $city/zoning --json '{"zone": "shops", "from": {"x": 4, "y": 2}, "to": {"x": 7, "y": 2}}'
-ann -X POST $city/nights
-ann $city/map.svg > map.svg
+code=$(ann -X POST $city/invitation | field code)
+bo $city/mayors --json '{"code": "'$code'", "borough_name": "Hill"}' | field your_borough
 ```
+
+That prints `1`, which is Bo's borough, just east of Ann's. Now Ann builds homes and Bo builds a factory. Each lays a street at the border, and agrees to a bridge between the two.
+
+```sh
+ann $city/zoning --json '{"zone": "homes", "from": {"x": 6, "y": 1}}'
+ann $city/zoning --json '{"zone": "street", "from": {"x": 7, "y": 1}}'
+bo $city/zoning --json '{"zone": "street", "from": {"x": 8, "y": 1}}'
+bo $city/zoning --json '{"zone": "factory", "from": {"x": 9, "y": 1}}'
+
+bridge='{"from": {"x": 7, "y": 1}, "to": {"x": 8, "y": 1}, "consent": true}'
+ann -X PUT $city/bridges --json "$bridge" | field status
+bo -X PUT $city/bridges --json "$bridge" | field status
+```
+
+They see what each lot cost, and that the bridge opens once both have agreed:
+
+```
+{"cost":400,"treasury":9600}
+{"cost":100,"treasury":9500}
+{"cost":100,"treasury":9900}
+{"cost":1000,"treasury":8900}
+needs_consent
+open
+```
+
+Ann founded the city, so she's its host, and can call a night without waiting for midnight. Households arrive on the first night, and commute and pay tax on the second. Then Bo reads his report.
+
+```sh
+ann -X POST $city/nights | field newcomers
+ann -X POST $city/nights | field revenue
+bo $city/reports | python3 -m json.tool
+bo $city/map.svg > map.svg
+```
+
+The first line prints `8`, the households that moved into Ann's homes. The second prints her revenue, with a `tax_on_residents` of 96 and a `net` of 266. Bo's report on night 2 has:
+
+- a `population` of 0, since nobody lives in his borough;
+- a `revenue` with a `tax_on_workers` of 96, a `grant` of 200 and an `upkeep` of 60, for a `net` of 236;
+- two roads under `traffic`, with 8 `cars` on each. One is his street, and the other is the bridge, where they're delayed by 8 seconds.
+
+The last line saves a picture of the city in map.svg.
 
 ## The game
 
@@ -139,59 +183,100 @@ Bodies are JSON, and a point is `{"x": 7, "y": 1}`. Apart from the first two row
 
 ## What's proved, and what's tested
 
+A rule that's **proved** holds for every city and every input, and `stet prove --thorough` checks that. One that's **only tested** has held in the cases that `stet test --thorough --scripts` tries.
+
+| | Proved | Only tested |
+|-|-|-|
+| Households | No lot is overfull, every move is to a higher score, and the populations add up | Working out scores, and finding the best home |
+| Travel | Borders are only crossed by consent, and no line is overfull | Routes, counts of cars, and who gets a seat |
+| Money | A treasury changes at night by just its report's net | Taxes, prices and upkeep |
+| Control | Only its mayor governs a borough | That a request is saved as it was asked |
+| Nights | No midnight is repeated or skipped | That each one does get run |
+| Privacy | Reading a city, its map or its reports tells an outsider nothing | The other routes, and passwords |
+
+The lists below give each in full. The proofs go by the saved city. They trust the server about who's calling and the store about what it saves, and they don't rule out a crash.
+
 ### Proved
 
-Each rule below is proved, apart from what it calls only tested. All of them share these gaps:
-- **The proofs go by the saved city. That a request saves what was asked for is only tested,** such as closing a lot, taking back consent to a bridge, or setting the pace of newcomers.
-- **Working out a score is only tested,** and so is who's happy, who's about to leave, which jobs are within reach and which lines are crowded. It is proved that less pay, more tax, a longer trip, fewer parks or more smoke never raises a score.
-- **A report's numbers are only tested,** apart from those named below.
-- The proofs trust the server about who's calling, and the store about what it saves. They don't rule out a crash.
-
 **Households**
-- **No lot is overfull.** None ever has more households or workers than its zone holds.
-- **A household only moves to a place that it scores higher,** and only leaves the city if it scores elsewhere higher. Its present place is its home and the job that it has after step 1. Both places are scored by the city's own land, taxes, bridges and lines, in that night's traffic. Nobody changes home between nights. That a household does move when there's a better home, even from a closed lot, is only tested.
-- **Step 1 lowers nobody's score,** and any new job raises it, going by the last night's traffic.
-- **In step 3, a new home or job gains at least 10 points,** or 1 for the tenant of a closed lot, and is no worse than elsewhere. A happy household on an open lot keeps its home and its job.
-- **Nobody leaves the city if a free job would have kept them.** That means a job within reach of their home that's free at their turn, gains them 10 points and is no worse than elsewhere. A household that was about to leave does at least as well as with that job. It only moves house if that beats staying with any free job within reach.
-- **A household's reason for leaving is something that its move improves,** or else `home_closed`, which only a closed lot's tenant gives. Nobody leaves for `long_commute` or `traffic` unless their whole commute gets shorter. That relies on a trip's time on empty roads being whole minutes, which is checked as each trip is worked out. Working out each place's tax and commute, picking what the move improves most, and counting the reasons in a report are only tested.
-- **Nobody moves into a closed lot.** Whoever ends a night on one began the night there. Only homes are ever closed, and a night closes and reopens nothing. Zoning reopens a lot only by giving it another zone.
-- **A city grows no faster than its host allows,** and a newcomer only stays for a place that beats elsewhere.
-- **The boroughs' populations add up** to the city's, both in the city that mayors are shown and in each night's reports. Each is the number of households that live in that borough.
+- No lot ever has more households or workers than its zone holds.
+- A household only moves to a place that it scores higher, and only leaves the city if it scores elsewhere higher. It compares them with its home and job after step 1, by the city's own land, taxes, bridges and lines, in that night's traffic. Nobody changes home between nights.
+- The boroughs' populations add up to the city's, both in what mayors are shown and in each night's reports. Each is the number of households that live there.
+- Step 1 lowers nobody's score, and any new job raises it, going by the last night's traffic.
+- In step 3, a new home or job gains at least 10 points, or 1 for the tenant of a closed lot, and is no worse than elsewhere. A happy household on an open lot keeps its home and its job.
+- Nobody leaves the city if a job within reach was free at their turn, gained them 10 points and was no worse than elsewhere. A household that was about to leave does at least as well as with that job, and only moves house if that beats staying with any free job within reach.
+- A reason for leaving is something that the move improves, or else `home_closed`, which only a closed lot's tenant gives. Nobody leaves for `long_commute` or `traffic` unless their whole commute gets shorter.
+- Nobody moves into a closed lot. Only homes are ever closed, a night closes and reopens nothing, and zoning only reopens a lot by giving it another zone.
+- A city grows no faster than its host allows, and a newcomer only stays for a place that beats elsewhere.
+- Less pay, more tax, a longer trip, fewer parks or more smoke never raises a score.
 
-**Roads and the metro**
-- **Cars only cross a border by an open bridge.** A bridge is open exactly when both boroughs consent and each end is a street. Every drive is unbroken from the home to the job. That each worker either rides or is counted once on each road of their drive is only tested.
-- **No line carries more riders than it has seats.** It has 10 for each train whose borough can pay that night, and each rider takes one. A report shows those seats, and never more riders.
-- **Nobody rides between two boroughs unless both have ordered trains on that line.** Only an open line carries anyone, and it's open exactly when each end is a station in a borough with an order. Each rider lives in the borough of one end, and works in that of the other. Walks, ride times and who gets a seat are only tested.
-- **A borough pays for just its own trains,** at 100 for each one on an open line. It pays for all of them if its treasury at the start of the night covers that, and otherwise for none. That comes off its report's net.
+**Travel**
+- Every drive is unbroken from the home to the job, and only crosses a border by an open bridge. A bridge is open exactly when both boroughs consent and each end is a street.
+- Only an open line carries anyone, and it's open exactly when each end is a station in a borough with an order. Each rider lives in the borough of one end, and works in that of the other.
+- A line has 10 seats for each train whose borough can pay that night, and each rider takes one. A report shows those seats, and never more riders.
 
-**Who can change a city**
+**Money**
+- A night gives each borough a report, and changes its treasury by exactly that report's net. Once a borough is founded, nothing else adds to its treasury.
+- A borough pays 100 for each of its own trains on an open line, out of that net. It pays for all of them if its treasury at the start of the night covers that, and otherwise for none.
+- Nobody takes over a debt unless they accept it, or the city has all six boroughs and every vacant one is in debt. Joining forgives no debt, and leaves the other boroughs' names, mayors, treasuries, taxes, consents and orders alone.
+
+**Control**
 - A new city has one borough, whose mayor is its founder and host. It has no invitation, households or past nights.
 - Only its mayors and its midnights change a city, and only its last mayor deletes it.
 - Only a borough's mayor changes its zones, tax, consents or orders of trains, or closes or reopens its homes.
 - Only the host sets the pace of newcomers, calls an extra night or changes the invitation. Any resignation ends the invitation, and the host only changes by resigning.
-- A member who joins takes one borough, for themselves. Nothing else adds a borough.
-- Nobody takes over a debt unless they accept it, or the city has all six boroughs and every vacant one is in debt. Joining forgives no debt, and leaves the other boroughs' names, mayors, treasuries, taxes, consents and orders alone. The rest of the order in which boroughs are given out is only tested.
-- Nobody joins without a code that the city accepts, or while one of its mayors is a deleted account. That it accepts just the host's latest code is only tested.
+- A member who joins takes one borough, for themselves, and nothing else adds a borough. Nobody joins without a code that the city accepts, or while one of its mayors is a deleted account.
 
-**Nights and reports**
-- Nights pass one at a time, and no midnight is repeated or skipped. A city's first is due within a day. That a midnight isn't early is checked each time that one is run. That it's at 00:00 UTC, that it does get run, even after a crash, and that a retried extra night isn't run twice, are only tested.
-- A night gives each borough a report, and changes its treasury by exactly that report's net. Once a borough is founded, nothing else adds to its treasury.
+**Nights**
+- Nights pass one at a time, and no midnight is repeated or skipped. A city's first is due within a day.
 - A report is only written by its own night, and is never rewritten. It's kept for 30 nights, counting extra ones, unless its city is deleted.
 
-**Who can see what**
-- **`GET /cities/:id`, its map and its reports give away nothing** about a city in which the caller isn't a mayor, even by a refusal. Nor do they draw on another borough's reports, and an extra night returns the caller's own. `GET /cities` and the writes' other replies are only tested, and the proof says nothing of how long a reply takes. Mayors can still work out some of a neighbor's report, from the treasuries, buildings and traffic that they all see.
+**Privacy**
+- `GET /cities/:id`, its map and its reports give away nothing about a city in which the caller isn't a mayor, even by a refusal. Nor do they draw on another borough's reports, and an extra night returns the caller's own.
+- When an account is to be deleted, the server always tells its accounts library to ask for the password.
 
-### Checked on every change, but not proved
+### Checked each time, but not proved
 
-A member is a mayor in at most 20 cities.
+- A member is a mayor in at most 20 cities.
+- A midnight isn't run early.
+- A trip's time on empty roads is whole minutes. The proofs about a shorter or longer commute rely on that.
 
 ### Only tested
 
-- Random games of one to six boroughs are compared, night by night, with a plain model (src/model.tests) that has its own numbers. That covers scores, job matching, the eight passes, who rides which line, who moves where, and every field of a report. Some games close lots. The others close none, which checks that the rules for closed lots change nothing there. The model borrows the map's geometry, the open bridges and the search for the quickest roads, and that search is compared with a slow one.
-- In those games, that no household's search misses a home worth moving to, and no last look a job worth taking.
-- That only an account's own password deletes it, however new the session. It is proved that the server always tells its accounts library to ask.
-- Prices of land, accounts, the limits on extra nights and on lines, and that a fair request is accepted.
-- That no route shows a city to an outsider, or a report to a neighbor. Scenes are played twice with different secrets, and the replies compared. Nor does repeating an old write show anything to a mayor who has resigned.
-- That the map's title and captions fit, whatever the names, that its lines join their stations, and that it marks just the closed lots. That's read from the SVG, and not seen in a browser.
-- Races between mayors, and a night's crashes and disk faults.
+**Households**
+- Working out a score, including each place's tax and commute.
+- Who's happy, who's about to leave, which jobs are within reach and which lines are crowded.
+- That a household does move when there's a better home, even from a closed lot.
+- Picking the reason that a move improves most, and counting the reasons in a report.
+
+**Travel**
+- That a drive takes the quickest roads, and that each worker either rides or is counted once on each road of their drive.
+- Walks, ride times and who gets a seat.
+
+**Money**
+- The prices of land, and every number in a report that isn't named under "Proved".
+
+**Control**
+- That a fair request is accepted, and saves what was asked for, such as closing a lot, taking back consent to a bridge or setting the pace of newcomers.
+- That a city accepts just the host's latest code, and the order in which boroughs are given out, apart from the rule on debts.
+- The limits on extra nights and on lines, and races between mayors.
+
+**Nights**
+- That midnight is at 00:00 UTC, and does get run, even after a crash or a disk fault.
+- That a retried extra night isn't run twice.
+
+**Privacy**
+- That `GET /cities` and the writes' other replies show no city to an outsider, and no report to a neighbor. Nor does repeating an old write show anything to a mayor who has resigned.
+- Accounts, and that only an account's own password deletes it, however new the session.
+
+**The picture**
+- That its title and captions fit whatever the names, its lines join their stations, it marks just the closed lots, and its roads have the right colors. That's read from the SVG, and hasn't been seen in a browser.
+
+Nothing checks what the time that a reply takes gives away. Mayors can also work out some of a neighbor's report, from the treasuries, buildings and traffic that they all see.
+
+### How it's tested
+
+- Random games of one to six boroughs are compared, night by night, with a plain model (src/model.tests) that has its own numbers. That covers scores, job matching, the eight passes, who rides which line, who moves where, and every field of a report. Some games close lots, and the others close none. They also check that no search misses a home worth moving to, and no last look a job worth taking.
+- The model borrows the map's geometry, the open bridges and the search for the quickest roads. That search is compared with a slow one.
+- The scenes in src/scenes/ run the whole server on a simulated network, disk and clock. Those on privacy are played twice with different secrets, and the replies are compared.
 - A script plays a full city of 1,104 households, whose night takes about 30 ms, and then one of 960 with 48 open lines, whose homes it closes.
